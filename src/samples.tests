@@ -1,0 +1,42 @@
+// Trails for the tests of every module.
+import time { YearMonth }
+import ./trail { Reading, Trail }
+
+// Returns the month that's `offset` months after January 2000.
+pub fn month_at(offset: Int) -> YearMonth {
+  YearMonth { year: 2000, month: 1 }.plus_months(offset) else panic("the month is in range")
+}
+
+pub fn reading_at(offset: Int, applicants: F64, openings: F64) -> Reading {
+  Reading { month: month_at(offset), applicants, openings }
+}
+
+pub fn trail_of(readings: [Reading]) -> Trail {
+  Trail.of(readings) else panic("the readings have different months")
+}
+
+// Returns a trail with one month for each (applicants, openings), from January 2000 on.
+pub fn through(points: [(F64, F64)]) -> Trail {
+  trail_of(List.filled_by(points.size, i => reading_at(i, points[i].0, points[i].1)))
+}
+
+// Returns the trail with the month at `offset` missing.
+pub fn without(trail: Trail, offset: Int) -> Trail {
+  trail_of(trail.readings.filter(reading => reading.month != month_at(offset)))
+}
+
+// Generated figures are small, so that ties, repeated points and overlaps are common.
+pub type Figure = Int where 0 <= it <= 12
+pub data Move { applicants: Figure, openings: Figure, follows_gap: (Bool, Bool, Bool) }
+
+// Returns a trail with a month for each move, after one fixed month. One move in eight skips a
+// month.
+pub fn walk(moves: [Move]) -> Trail {
+  var readings: List<Reading> = [reading_at(0, 5.0, 5.0)], offset = 0
+  for move in moves {
+    offset += if move.follows_gap == (true, true, true) { 2 } else { 1 }
+    readings.push(reading_at(offset, F64(move.applicants), F64(move.openings)))
+  }
+
+  trail_of(readings)
+}

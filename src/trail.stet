@@ -1,0 +1,82 @@
+// The months in date order, and which of them the line joins.
+import time { YearMonth }
+import vectors { Vec2, vec2 }
+
+pub type Measure = applicants | openings
+
+pub data Reading { month: YearMonth, applicants: F64, openings: F64 }
+
+pub fn Reading.amount(self, measure: Measure) -> F64 {
+  match measure {
+    :applicants => @applicants
+    :openings => @openings
+  }
+}
+
+// Applicants run along the bottom of the plot, and openings up its side.
+pub fn Reading.point(self) -> Vec2<F64> { vec2(@applicants, @openings) }
+
+// A missing month has no reading.
+pub type Trail { pub readonly readings: List<Reading> }
+  claim @readings.size > 0
+  claim is_in_date_order(@readings)
+
+pub spec fn is_in_date_order(readings: [Reading]) -> Bool {
+  every i in 1..readings.size { readings[i - 1].month.months_until(readings[i].month) > 0 }
+}
+
+// Puts the readings in date order. Returns none if there aren't any, or if two share a month.
+pub fn Trail.of(readings: [Reading]) -> Trail? {
+  claim if result is some(trail) { is_permutation(trail.readings, readings) }
+
+  sorted = readings.sorted_by(reading => reading.month.year * 12 + reading.month.month)
+  if sorted.is_empty() { return none }
+  for i in 1..sorted.size {
+    if sorted[i - 1].month.months_until(sorted[i].month) <= 0 { return none }
+  }
+
+  Trail { readings: sorted }
+}
+
+// One month's piece of the line. The line is drawn from these alone, and only this module can make
+// one. `index` is the position of `from` in the trail.
+pub type Segment { pub readonly index: Size, pub readonly from: Reading, pub readonly to: Reading }
+  claim @from.month.months_until(@to.month) == 1
+
+// Whether the reading at `index` is followed by the very next month's.
+pub fn Trail.is_joined(self, index: Int) -> Bool {
+  0 <= index < @readings.size - 1
+    and @readings[index].month.months_until(@readings[index + 1].month) == 1
+}
+
+// Returns every piece of the line, in date order.
+pub fn Trail.segments(self) -> List<Segment> {
+  claim every segment in result {
+    segment.index + 1 < @readings.size
+      and identical(segment.from, @readings[segment.index])
+      and identical(segment.to, @readings[segment.index + 1])
+  }
+
+  claim every i in 1..result.size { result[i - 1].index < result[i].index }
+
+  // The line breaks nowhere but at a missing month.
+  claim every i in 0..@readings.size - 1 {
+    if @readings[i].month.months_until(@readings[i + 1].month) == 1 {
+      any segment in result { segment.index == i }
+    }
+  }
+
+  var segments = List<Segment>()
+  for index in 0..@readings.size - 1 {
+    if @is_joined(index) {
+      segments.push(Segment { index, from: @readings[index], to: @readings[index + 1] })
+    }
+  }
+
+  segments
+}
+
+// Returns a month as the chart shows it, such as "Mar 2020".
+pub fn month_text(month: YearMonth) -> Text {
+  "{time.month_names[month.month - 1].first_bytes(3)} {month.year}"
+}

@@ -38,6 +38,10 @@ pub fn Trail.of(readings: [Reading]) -> Trail? {
   Trail { readings: sorted }
 }
 
+pub fn Trail.first(self) -> Reading { @readings[0] }
+
+pub fn Trail.last(self) -> Reading { @readings[@readings.size - 1] }
+
 // One month's piece of the line. The line is drawn from these alone, and only this module can make
 // one. `index` is the position of `from` in the trail.
 pub type Segment { pub readonly index: Size, pub readonly from: Reading, pub readonly to: Reading }
@@ -76,7 +80,30 @@ pub fn Trail.segments(self) -> List<Segment> {
   segments
 }
 
+// Whether a month is missing just before or just after the reading at `index`.
+pub fn Trail.is_beside_gap(self, index: Int) -> Bool {
+  (index > 0 and not @is_joined(index - 1))
+    or (index < @readings.size - 1 and not @is_joined(index))
+}
+
+// Returns the first and last month of each stretch that's missing.
+pub fn Trail.gaps(self) -> List<(YearMonth, YearMonth)> {
+  var gaps = List<(YearMonth, YearMonth)>()
+  for index in 0..@readings.size - 1 {
+    if @is_joined(index) { continue }
+    first = @readings[index].month.plus_months(1) else panic("a later month exists")
+    last = @readings[index + 1].month.plus_months(-1) else panic("an earlier month exists")
+    gaps.push((first, last))
+  }
+
+  gaps
+}
+
 // Returns a month as the chart shows it, such as "Mar 2020".
 pub fn month_text(month: YearMonth) -> Text {
   "{time.month_names[month.month - 1].first_bytes(3)} {month.year}"
+}
+
+pub fn period_text(first: YearMonth, last: YearMonth) -> Text {
+  if first == last { month_text(first) } else { "{month_text(first)} to {month_text(last)}" }
 }

@@ -7,6 +7,12 @@ test "a missing month breaks the line, and a new year doesn't" {
   expect joined == ["2000-12 2001-01", "2001-03 2001-04"]
 }
 
+test "gaps are the months that are missing" {
+  trail = trail_of([0, 1, 3, 4, 5, 9].map(offset => reading_at(offset, 1.0, 1.0)))
+  expect trail.gaps() == [(month_at(2), month_at(2)), (month_at(6), month_at(8))]
+  expect [0, 1, 2, 3, 4, 5].filter(index => trail.is_beside_gap(index)) == [1, 2, 4, 5]
+}
+
 test "a trail needs a month, and can't have one twice" {
   expect Trail.of([]) is none
   expect Trail.of([3, 4, 3].map(offset => reading_at(offset, 1.0, 1.0))) is none

@@ -1,9 +1,16 @@
 // The words above and below the plot.
-import ./chart { Chart }
+import ./chart { Chart, Season }
 import ./trail { Trail, month_text, period_text }
 
 pub fn subtitle(chart: Chart) -> Text {
-  "Each dot is a month, {period_text(chart.trail.first().month, chart.trail.last().month)}."
+  period = period_text(chart.trail.first().month, chart.trail.last().month)
+  "Each dot is a month, {period}. {season_text(chart.season)}"
+}
+
+table season_text(season: Season) -> Str {
+  :removed            => "Seasonally adjusted."
+  :kept               => "Not seasonally adjusted."
+  :too_little_history => "Not seasonally adjusted, which takes two of each calendar month."
 }
 
 pub fn notes(chart: Chart) -> List<Text> {

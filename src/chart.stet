@@ -1,7 +1,23 @@
 // Decides what goes where. Positions are in pixels from the top left corner of the plot.
+import ./seasons
 import ./trail { Trail }
 import ./view { View }
 
-pub data Chart { trail: Trail, view: View }
+pub type Season = removed | kept | too_little_history
 
-pub fn lay_out(trail: Trail) -> Chart { Chart { trail, view: View.of(trail) } }
+// `trail` has the figures as they're plotted.
+pub data Chart { trail: Trail, season: Season, view: View }
+
+pub fn lay_out(reported: Trail, keeps_season: Bool) -> Chart {
+  claim result.trail.has_same_months_as(reported)
+
+  (trail, season) = plotted(reported, keeps_season)
+  view = View.of(trail)
+  Chart { trail, season, view }
+}
+
+fn plotted(reported: Trail, keeps_season: Bool) -> (Trail, Season) {
+  if keeps_season { return (reported, :kept) }
+  adjusted = seasons.adjust(reported) else return (reported, :too_little_history)
+  (adjusted, :removed)
+}

@@ -1,4 +1,4 @@
-// trail [FILE] [-o FILE] [--title TEXT]
+// trail [FILE] [-o FILE] [--title TEXT] [--raw]
 import cli
 import io
 import system
@@ -11,6 +11,7 @@ data Options {
   file: cli.FileOrDash?,  // CSV with the columns month, openings and applicants (default: stdin)
   out: cli.FileOrDash?,  // where to save the SVG (default: stdout)
   title: Text = "Jobs and applicants",  // the chart's heading
+  raw: Bool,  // keep the seasonal swing, as for figures that are already adjusted
 }
 
 Options is cli.Cli { file as "FILE", out as "-o --out", title as "--title TEXT" }
@@ -30,7 +31,7 @@ fn read_text(options: Options) -> Text {
 fn run(options: Options) {
   text = read_text(options) catch io.Error(e) { fail Failure { exit_code: 2, message: "{e}" } }
   trail = input.read_trail(text) catch e { fail Failure { exit_code: 1, message: e.message() } }
-  image = svg.render(chart.lay_out(trail), options.title)
+  image = svg.render(chart.lay_out(trail, keeps_season: options.raw), options.title)
   io.save_or_print(options.out?.path(), add => add(image)) catch e {
     fail Failure { exit_code: 3, message: "can't write the chart: {e}" }
   }

@@ -3,6 +3,7 @@ import tasks
 import server/scenarios { CommandResult, read_file, run_command, start_command }
 
 const months = "month,openings,applicants\n2024-04,30,5\n2024-01,10,9\n2024-02,20,8\n2024-05,25,2\n"
+const board: Str = embed "../examples/board.csv"
 
 fn with_tool(scene: fn()) {
   scenarios.run(main, autostart: false, files: [("in", months)], scene)
@@ -30,6 +31,17 @@ test "a missing month is left out of the line, and named" with scenarios {
   })
 }
 
+test "the chart says whether the season was removed" with scenarios {
+  with_tool(() => {
+    expect run_command("", input: board).stdout.contains(". Seasonally adjusted.</text>")
+    expect run_command("in").stdout.contains("adjusted, which takes two of each calendar month.")
+
+    raw = run_command("--raw", input: board).stdout
+    expect raw.contains(". Not seasonally adjusted.</text>")
+    expect raw.contains("Jan 2014: 10,722 openings, 70,835 applicants")
+  })
+}
+
 test "a title can't add markup" with scenarios {
   with_tool(() => {
     expect run_command("in --title R&D<b>").stdout.contains(">R&amp;D&lt;b&gt;</text>")
@@ -51,7 +63,7 @@ test "damaged input is drawn or refused" (position: u16, new_byte: u8?) {
   index = Int(position) % damaged.size
   if new_byte is some(byte) { damaged[index] = byte } else { damaged.truncate(index) }
   trail = input.read_trail(damaged.utf8_lossy()) catch _ { return }
-  image = svg.render(chart.lay_out(trail), "")
+  image = svg.render(chart.lay_out(trail, keeps_season: false), "")
   expect not image.contains("NaN") and not image.contains("Infinity")
 }
 

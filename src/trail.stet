@@ -42,6 +42,24 @@ pub fn Trail.first(self) -> Reading { @readings[0] }
 
 pub fn Trail.last(self) -> Reading { @readings[@readings.size - 1] }
 
+pub spec fn Trail.has_same_months_as(self, other: Trail) -> Bool {
+  @readings.size == other.readings.size
+    and every i in 0..@readings.size { @readings[i].month == other.readings[i].month }
+}
+
+// Returns the same months with new figures.
+pub fn Trail.with_amounts(self, amount: pure fn(Reading, Measure) -> F64) -> Trail {
+  claim result.has_same_months_as(self)
+
+  readings = @readings.map(reading => Reading {
+    month: reading.month,
+    applicants: amount(reading, :applicants),
+    openings: amount(reading, :openings),
+  })
+
+  Trail { readings }
+}
+
 // One month's piece of the line. The line is drawn from these alone, and only this module can make
 // one. `index` is the position of `from` in the trail.
 pub type Segment { pub readonly index: Size, pub readonly from: Reading, pub readonly to: Reading }

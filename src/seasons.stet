@@ -1,0 +1,91 @@
+// Removes the usual seasonal swing. A figure is taken to be a trend times its calendar month's
+// factor times whatever else happened, and only the factor is divided out.
+import arrays
+import sorted
+import time { YearMonth }
+import ./trail { Measure, Reading, Trail }
+
+// The trend and the factors each depend on the other, so they're refined in turn until they settle.
+const passes = 60
+
+// Returns none if a calendar month appears only once, since nothing then says what's usual for it.
+pub fn adjust(trail: Trail) -> Trail? {
+  // No month is added, lost or moved.
+  claim if result is some(adjusted) { adjusted.has_same_months_as(trail) }
+
+  for month in 1..=12 {
+    if trail.readings.count(reading => reading.month.month == month) == 1 { return none }
+  }
+
+  applicants = factors(trail, :applicants)
+  openings = factors(trail, :openings)
+  trail.with_amounts((reading, measure) => {
+    by_month = if measure is :applicants { applicants } else { openings }
+    without_rounding_error(reading.amount(measure) / by_month[reading.month.month - 1])
+  })
+}
+
+// Keeps nine digits, so that a measure with nothing but a season comes out exactly flat. The plot
+// would otherwise magnify its rounding errors into a tangle.
+fn without_rounding_error(amount: F64) -> F64 {
+  if amount == 0.0 { return amount }
+  unit = 10.0.pow(amount.log10().floor() - 8.0)
+  (amount / unit).round() * unit
+}
+
+// `level` is the logarithm of a figure, which turns factors into offsets.
+data Sample { month: YearMonth, level: F64 }
+
+// Returns each calendar month's usual multiple of the trend. They average 1.
+fn factors(trail: Trail, measure: Measure) -> [F64; 12] {
+  // A zero is no multiple of anything, so it says nothing about the season, and stays zero.
+  samples = trail.readings
+    .filter(reading => reading.amount(measure) > 0.0)
+    .map(reading => Sample { month: reading.month, level: reading.amount(measure).ln() })
+
+  var offsets = [0.0; 12]
+  for _ in 0..passes { offsets = refined(samples, offsets) }
+
+  seen = Set.of(samples.map(sample => sample.month.month)).keys()
+  if seen.is_empty() { return [1.0; 12] }
+  mean = seen.sum(month => offsets[month - 1].exp()) / F64(seen.size)
+  arrays.map(offsets, offset => offset.exp() / mean)
+}
+
+fn refined(samples: [Sample], offsets: [F64; 12]) -> [F64; 12] {
+  adjusted =
+    samples.map(each => Sample { ..each, level: each.level - offsets[each.month.month - 1] })
+  var swings = List.filled(12, List<F64>())
+  for index, sample in samples {
+    swings[sample.month.month - 1].push(sample.level - trend_at(adjusted, index))
+  }
+
+  // With the median, a shock in one year isn't mistaken for the season.
+  var next = [0.0; 12]
+  for month, swing in swings {
+    if swing.size < 2 { continue }
+    if sorted.quantiles(swing, [0.5]) is some([median]) { next[month] = median }
+  }
+
+  next
+}
+
+// Fits a line to the year around a sample. In a full year that's the usual centered 12-month
+// average, but unlike the average, it isn't thrown off by a gap or by either end of the data.
+fn trend_at(samples: [Sample], index: Int) -> F64 {
+  var weights = 0.0, sum_x = 0.0, sum_y = 0.0, sum_xx = 0.0, sum_xy = 0.0
+  for sample in samples[max(index - 6, 0)..min(index + 7, samples.size)] {
+    months = samples[index].month.months_until(sample.month)
+    if months.abs() > 6 { continue }
+    weight = if months.abs() == 6 { 0.5 } else { 1.0 }
+    x = F64(months)
+    weights += weight
+    sum_x += weight * x
+    sum_y += weight * sample.level
+    sum_xx += weight * x * x
+    sum_xy += weight * x * sample.level
+  }
+
+  if sum_xx == 0.0 { return samples[index].level }
+  (sum_xx * sum_y - sum_x * sum_xy) / (weights * sum_xx - sum_x * sum_x)
+}

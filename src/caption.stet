@@ -15,6 +15,16 @@ table season_text(season: Season) -> Str {
 
 pub fn notes(chart: Chart) -> List<Text> {
   var lines = List<Text>()
+  if chart.crossing_count > 0 {
+    times = if chart.crossing_count == 1 {
+      "once"
+    } else {
+      "{chart.crossing_count.with_commas()} times"
+    }
+
+    lines.push("The trail crosses itself {times}, with later months bridging over earlier ones.")
+  }
+
   if gap_note(chart.trail) is some(note) { lines.push(note) }
   lines
 }

@@ -1,19 +1,24 @@
 // Decides what goes where. Positions are in pixels from the top left corner of the plot.
+import ./crossings
+import ./panel { Panel }
 import ./seasons
+import ./strokes
 import ./trail { Trail }
 import ./view { View }
 
 pub type Season = removed | kept | too_little_history
 
 // `trail` has the figures as they're plotted.
-pub data Chart { trail: Trail, season: Season, view: View }
+pub data Chart { trail: Trail, season: Season, crossing_count: Int, plot: Panel }
 
 pub fn lay_out(reported: Trail, keeps_season: Bool) -> Chart {
   claim result.trail.has_same_months_as(reported)
 
   (trail, season) = plotted(reported, keeps_season)
   view = View.of(trail)
-  Chart { trail, season, view }
+  found = crossings.find(trail.segments())
+  plot = Panel { view, strokes: strokes.inked(trail, found, view) }
+  Chart { trail, season, crossing_count: found.size, plot }
 }
 
 fn plotted(reported: Trail, keeps_season: Bool) -> (Trail, Season) {

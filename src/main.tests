@@ -42,6 +42,14 @@ test "the chart says whether the season was removed" with scenarios {
   })
 }
 
+test "a crossing cuts the earlier line in two" with scenarios {
+  with_tool(() => {
+    rows = "month,openings,applicants\n2024-01,0,0\n2024-02,4,4\n2024-03,4,0\n2024-04,0,4\n"
+    image = run_command("", input: rows).stdout
+    expect image.count(`class="line"`) == 4 and image.contains("crosses itself once")
+  })
+}
+
 test "a title can't add markup" with scenarios {
   with_tool(() => {
     expect run_command("in --title R&D<b>").stdout.contains(">R&amp;D&lt;b&gt;</text>")

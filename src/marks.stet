@@ -3,7 +3,9 @@ import colors
 import markup
 import time { YearMonth }
 import ./geometry { Point }
-import ./trail { Reading, Segment, Trail, month_text }
+import ./panel { Panel }
+import ./strokes { Stroke }
+import ./trail { Reading, Trail, month_text }
 import ./view { View }
 
 pub const ink = "#1f2430"
@@ -27,9 +29,9 @@ fn shade_of(trail: Trail, month: YearMonth) -> Text {
   shade(F64(trail.first().month.months_until(month)) / F64(length))
 }
 
-pub fn draw_trail(trail: Trail, view: View) -> Html {
-  lines = trail.segments().map(segment => draw_segment(trail, view, segment))
-  dots = List.filled_by(trail.readings.size, index => draw_dot(trail, view, index))
+pub fn draw_panel(trail: Trail, panel: Panel) -> Html {
+  lines = panel.strokes.map(stroke => draw_stroke(trail, panel.view, stroke))
+  dots = List.filled_by(trail.readings.size, index => draw_dot(trail, panel.view, index))
   """
     <g fill="none" stroke-width="2.2" stroke-linecap="round">
     {lines}</g>
@@ -39,9 +41,10 @@ pub fn draw_trail(trail: Trail, view: View) -> Html {
     """
 }
 
-fn draw_segment(trail: Trail, view: View, segment: Segment) -> Html {
-  path = path_through([view.place(segment.from), view.place(segment.to)])
-  "<path class=\"line\" d=\"{path}\" stroke=\"{shade_of(trail, segment.to.month)}\"/>\n"
+fn draw_stroke(trail: Trail, view: View, stroke: Stroke) -> Html {
+  (start, end) = stroke.ends(view)
+  color = shade_of(trail, stroke.segment.to.month)
+  "<path class=\"line\" d=\"{path_through([start, end])}\" stroke=\"{color}\"/>\n"
 }
 
 // A month that's next to a missing one gets a hollow dot.

@@ -22,9 +22,10 @@ const note_style = Style { size: 13.0, weight: 400, color: muted_ink }
 type Page { width: F64, height: F64 = page_margin, parts: List<Html> = [] }
 
 pub fn render(chart: Chart, title: Str) -> Text {
-  tick_widths = chart.view.ticks(:openings).map(tick => lettering.width(tick.text, tick_font_size))
+  tick_widths =
+    chart.plot.view.ticks(:openings).map(tick => lettering.width(tick.text, tick_font_size))
   left = (page_margin + 34.0 + (tick_widths.max() else panic("an axis has ticks"))).round()
-  size = chart.view.frame.high
+  size = chart.plot.view.frame.high
   subtitle = caption.subtitle(chart)
   notes = caption.notes(chart)
 
@@ -83,7 +84,7 @@ fn draw_key(trail: Trail) -> Html {
 }
 
 fn draw_plot(chart: Chart, axis_width: F64) -> Html {
-  "{draw_axes(chart.view, axis_width)}{marks.draw_trail(chart.trail, chart.view)}"
+  "{draw_axes(chart.plot.view, axis_width)}{marks.draw_panel(chart.trail, chart.plot)}"
 }
 
 fn draw_axes(view: View, axis_width: F64) -> Html {

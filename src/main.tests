@@ -50,6 +50,22 @@ test "a crossing cuts the earlier line in two" with scenarios {
   })
 }
 
+test "the first, last and extreme months are written on the chart" with scenarios {
+  with_tool(() => {
+    labels = run_command("in").stdout.lines().filter(line => line.contains(`class="label"`))
+    for (month, role) in [
+      ("Jan 2024", "first month"),
+      ("Jan 2024", "fewest openings"),
+      ("Jan 2024", "most applicants"),
+      ("Apr 2024", "most openings"),
+      ("May 2024", "last month"),
+      ("May 2024", "fewest applicants"),
+    ] {
+      expect labels.any(line => line.contains(">{month}<") and line.contains(">{role}<"))
+    }
+  })
+}
+
 test "a title can't add markup" with scenarios {
   with_tool(() => {
     expect run_command("in --title R&D<b>").stdout.contains(">R&amp;D&lt;b&gt;</text>")

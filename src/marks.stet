@@ -3,6 +3,7 @@ import colors
 import markup
 import time { YearMonth }
 import ./geometry { Point }
+import ./labels { Label, Request, detail_size, heading_size, line_height }
 import ./panel { Panel }
 import ./strokes { Stroke }
 import ./trail { Reading, Trail, month_text }
@@ -37,6 +38,7 @@ pub fn draw_panel(trail: Trail, panel: Panel) -> Html {
     {lines}</g>
     <g stroke-width="1.4">
     {dots}</g>
+    {panel.labels.map(draw_pointer)}{panel.labels.map(draw_words)}
 
     """
 }
@@ -55,6 +57,54 @@ fn draw_dot(trail: Trail, view: View, index: Int) -> Html {
   (radius, fill) = if trail.is_beside_gap(index) { (3.6, "white") } else { (1.7, color[..]) }
   """
     <circle class="month" cx="{pixels(at.x)}" cy="{pixels(at.y)}" r="{radius}" fill="{fill}" stroke="{color}"><title>{tooltip(reading)}</title></circle>
+
+    """
+}
+
+// A ring marks the month that a label is about, and a leader joins the two if they're apart.
+fn draw_pointer(label: Label) -> Html {
+  at = label.request.anchor
+  (radius, width) = if label.request.subject is :landmark(_) { (4.8, 1.6) } else { (3.8, 1.0) }
+  var pointer: Html = """
+    <circle cx="{pixels(at.x)}" cy="{pixels(at.y)}" r="{radius}" fill="none" stroke="{ink}" stroke-width="{width}"/>
+
+    """
+  if label.leader() is some(leader) {
+    start = at + (leader.to - at).normalize_or_zero() * radius
+    path = path_through([start, leader.to])
+    pointer.add("<path d=\"{path}\" stroke=\"{muted_ink}\" stroke-width=\"0.8\"/>\n")
+  }
+
+  pointer
+}
+
+fn draw_words(label: Label) -> Html {
+  Request { subject, anchor, heading, details } = label.request
+  box = label.box
+
+  // The box is only an estimate, so the words keep to the side of it that's nearest their month.
+  (x, alignment) = if anchor.x <= box.low.x {
+    (box.low.x, "start")
+  } else if anchor.x >= box.high.x {
+    (box.high.x, "end")
+  } else {
+    (box.center().x, "middle")
+  }
+
+  baseline = box.low.y + 11.0
+  weight = if subject is :date(_) { 400 } else { 700 }
+  var lines: Html = """
+    <text x="{pixels(x)}" y="{pixels(baseline)}" font-size="{heading_size}" font-weight="{weight}" fill="{ink}">{heading}</text>
+    """
+  for position, detail in details {
+    y = baseline + line_height * F64(position + 1)
+    lines.add("""
+      <text x="{pixels(x)}" y="{pixels(y)}" font-size="{detail_size}" fill="{muted_ink}">{detail}</text>
+      """)
+  }
+
+  """
+    <g class="label" text-anchor="{alignment}" stroke="white" stroke-width="3" stroke-linejoin="round" paint-order="stroke">{lines}</g>
 
     """
 }

@@ -1,0 +1,38 @@
+import ./samples { Move, through, walk }
+
+fn words_of(chart: Chart) -> List<Text> {
+  chart.plot.labels.map(label => "{label.request.heading}: {label.request.details.join(", ")}")
+}
+
+test "the first, last and extreme months are labeled with their roles" {
+  trail = through([(5.0, 5.0), (9.0, 1.0), (4.0, 8.0), (1.0, 7.0), (2.0, 8.0)])
+  expect words_of(lay_out(trail, keeps_season: true)) == [
+    "Jan 2000: first month",
+    "May 2000: last month",
+    "Mar 2000: most openings (tied)",
+    "Feb 2000: fewest openings, most applicants",
+    "Apr 2000: fewest applicants",
+  ]
+}
+
+test "a single month has every role" {
+  [label] = lay_out(through([(0.0, 3.0)]), keeps_season: false).plot.labels else panic("one label")
+  expect label.request.details.size == 6
+}
+
+fn expect_readable(chart: Chart, panel: Panel) {
+  for position, label in panel.labels {
+    expect panel.view.frame.has(label.box.low) and panel.view.frame.has(label.box.high)
+    expect not panel.labels[..position].any(other => other.box.overlaps(label.box))
+    if label.request.subject is :landmark(index) | :date(index) {
+      reading = chart.trail.readings[index]
+      expect label.request.heading == trail.month_text(reading.month)
+      expect label.request.anchor == panel.view.place(reading)
+    }
+  }
+}
+
+test "labels name their own months, and never overlap" (moves: List<Move>, keeps_season: Bool) {
+  chart = lay_out(walk(moves), keeps_season)
+  expect_readable(chart, chart.plot)
+}

@@ -1,0 +1,125 @@
+// Finds room for labels, clear of the line and of each other.
+import math { tau }
+import vectors { vec2 }
+import ./geometry { Line, Point, Rect, distance }
+import ./lettering
+
+pub const heading_size = 12.5
+pub const detail_size = 11.0
+pub const line_height = 13.5
+
+// A label that's farther than this from its month gets a leader line.
+const adjacent = 10.0
+
+// These are the distances to try between a month and the edge of its label.
+const reaches = [7.0, 18.0, 30.0, 45.0, 65.0, 90.0, 125.0, 170.0, 230.0, 300.0]
+const directions = 24
+
+// Costs are in pixels of reach. Covering a piece of the line is as bad as being 150 pixels away.
+const covering_cost = 150.0
+const leader_crossing_cost = 14.0
+const struck_out_cost = 1e6  // A leader runs through another label.
+const overlap_cost = 1e12
+
+// A label that isn't essential is left out if its best place costs more than this.
+const acceptable_cost = 110.0
+
+// `index` is the month's position in the trail.
+pub type Subject = landmark(index: Int) | date(index: Int)
+
+pub data Request { subject: Subject, anchor: Point, heading: Text, details: List<Text> = [] }
+
+pub data Label { request: Request, box: Rect }
+
+pub fn Label.leader(self) -> Line? { leader_between(@request.anchor, @box) }
+
+fn leader_between(anchor: Point, box: Rect) -> Line? {
+  edge = box.nearest(anchor)
+  if distance(edge, anchor) <= adjacent { return none }
+  Line { from: anchor, to: edge }
+}
+
+// A frame that's being labeled. `lines` is the trail, in which a month's dot is a line of no
+// length.
+pub type Board { frame: Rect, lines: List<Line>, pub readonly labels: List<Label> = [] }
+
+pub fn Board.new(frame: Rect, lines: [Line]) -> Board { Board { frame, lines } }
+
+pub spec fn has_label(labels: [Label], subject: Subject) -> Bool {
+  any label in labels { label.request.subject == subject }
+}
+
+// Adds a label in the best place that there is, however crowded.
+pub fn Board.insist(edit self, request: Request) {
+  claim has_label(@labels, request.subject)
+  claim every label in old @labels { has_label(@labels, label.request.subject) }
+
+  @labels.push(Label { request, box: @best_place(request).0 })
+}
+
+// Adds a label if there's a good place for it, and returns whether there was.
+pub fn Board.offer(edit self, request: Request) -> Bool {
+  claim every label in old @labels { has_label(@labels, label.request.subject) }
+
+  (box, cost) = @best_place(request)
+  if cost > acceptable_cost { return false }
+  @labels.push(Label { request, box })
+  true
+}
+
+fn Board.best_place(self, request: Request) -> (Rect, F64) {
+  size = size_of(request)
+  var best = (Rect.sized(request.anchor, size), F64.infinity())
+  for reach in reaches {
+    if reach > best.1 { break }
+    for step in 0..directions {
+      angle = tau * F64(step) / F64(directions)
+      box = beside(request.anchor, size, vec2(angle.cos(), -angle.sin()), reach)
+        .moved_into(@frame.grown(-3.0))
+      cost = @cost(request.anchor, box)
+      if cost < best.1 { best = (box, cost) }
+    }
+  }
+
+  best
+}
+
+fn size_of(request: Request) -> Point {
+  // The heading may be bold, which is a little wider.
+  var width = lettering.width(request.heading, heading_size) * 1.03
+  for detail in request.details { width = max(width, lettering.width(detail, detail_size)) }
+  vec2(width, line_height * F64(1 + request.details.size))
+}
+
+// Returns a box whose nearest edge or corner is about `reach` from the anchor.
+fn beside(anchor: Point, size: Point, direction: Point, reach: F64) -> Rect {
+  side = direction.map(part => (part * 2.0).clamp(-1.0, 1.0))
+  center = anchor + direction * reach + side.times(size) / 2.0
+  Rect.sized(center - size / 2.0, size)
+}
+
+fn Board.cost(self, anchor: Point, box: Rect) -> F64 {
+  leader = leader_between(anchor, box)
+  padded = box.grown(4.0)
+  if padded.has(anchor) or @labels.any(other => padded.overlaps(other.box)) { return overlap_cost }
+
+  var cost = distance(anchor, box.nearest(anchor))
+  for other in @labels {
+    if leader is some(own) and other.box.touches(own) { cost += struck_out_cost }
+    theirs = other.leader() else continue
+    if box.touches(theirs) { cost += struck_out_cost }
+    if leader is some(own) and own.crosses(theirs) { cost += covering_cost }
+  }
+
+  for line in @lines {
+    if padded.touches(line) {
+      cost += covering_cost
+    } else if box.grown(9.0).touches(line) {
+      cost += 2.0
+    }
+
+    if leader is some(own) and own.crosses(line) { cost += leader_crossing_cost }
+  }
+
+  cost
+}

@@ -1,11 +1,13 @@
 // Decides what goes where. Positions are in pixels from the top left corner of the plot.
+import ./arrows
 import ./crossings
 import ./labels { Board }
 import ./landmarks
-import ./panel { Panel }
+import ./panel { Dates, Panel }
 import ./seasons
 import ./strokes
 import ./trail { Trail }
+import ./turns { Turn }
 import ./view { View }
 
 pub type Season = removed | kept | too_little_history
@@ -22,7 +24,12 @@ pub fn lay_out(reported: Trail, keeps_season: Bool) -> Chart {
   found = crossings.find(trail.segments())
   var board = Board.new(view.frame, panel.obstacles(trail, view))
   landmarks.label(edit board, trail, view)
-  plot = Panel { view, strokes: strokes.inked(trail, found, view), labels: board.labels }
+  corners = turns.find(trail, view)
+  date_plot(edit board, trail, view, corners)
+  inked = strokes.inked(trail, found, view)
+  bridges = found.map(crossing => view.place_point(crossing.point))
+  heads = arrows.after_turns(trail, view, inked, corners, bridges)
+  plot = Panel { view, strokes: inked, arrows: heads, labels: board.labels }
   Chart { trail, season, crossing_count: found.size, plot }
 }
 
@@ -30,4 +37,20 @@ fn plotted(reported: Trail, keeps_season: Bool) -> (Trail, Season) {
   if keeps_season { return (reported, :kept) }
   adjusted = seasons.adjust(reported) else return (reported, :too_little_history)
   (adjusted, :removed)
+}
+
+fn date_plot(edit board: Board, trail: Trail, view: View, corners: [Turn]) {
+  claim every label in old board.labels { labels.has_label(board.labels, label.request.subject) }
+
+  turning = corners.map(turn => turn.index)
+  breaks = trail.runs().flat_map(((first, last)) => [first, last])
+  panel.add_dates(edit board, trail, view, Dates {
+    indexes: turning + breaks,
+    limit: 14,
+    spacing: 26.0,
+  })
+
+  // Januaries fill in the long stretches that have no turns.
+  januaries = trail.indexes_where(reading => reading.month.month == 1)
+  panel.add_dates(edit board, trail, view, Dates { indexes: januaries, limit: 8, spacing: 75.0 })
 }

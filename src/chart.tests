@@ -15,6 +15,12 @@ test "the first, last and extreme months are labeled with their roles" {
   ]
 }
 
+test "a turn gets a date, and so does a January that's far from other labels" {
+  trail = through(List.filled_by(41, i => (F64(i + min(i, 20) * 4), F64(i + max(i - 20, 0) * 4))))
+  expect words_of(lay_out(trail, keeps_season: true))[2..]
+    == ["Sep 2001: ", "Jan 2001: ", "Jan 2002: ", "Jan 2003: "]
+}
+
 test "a single month has every role" {
   [label] = lay_out(through([(0.0, 3.0)]), keeps_season: false).plot.labels else panic("one label")
   expect label.request.details.size == 6

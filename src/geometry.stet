@@ -7,6 +7,13 @@ pub fn distance(a: Point, b: Point) -> F64 { (a - b).length() }
 
 pub data Line { from: Point, to: Point }
 
+pub fn Line.distance_to(self, point: Point) -> F64 {
+  step = @to - @from
+  if step.length_squared() == 0.0 { return distance(@from, point) }
+  along = (point - @from).dot(step) / step.length_squared()
+  distance(@from.mix(@to, along.clamp(0.0, 1.0)), point)
+}
+
 // Lines that only touch don't cross.
 pub fn Line.crosses(self, other: Line) -> Bool { @separates(other) and other.separates(self) }
 

@@ -2,6 +2,7 @@
 import colors
 import markup
 import time { YearMonth }
+import ./arrows { Arrow }
 import ./geometry { Point }
 import ./labels { Label, Request, detail_size, heading_size, line_height }
 import ./panel { Panel }
@@ -38,7 +39,7 @@ pub fn draw_panel(trail: Trail, panel: Panel) -> Html {
     {lines}</g>
     <g stroke-width="1.4">
     {dots}</g>
-    {panel.labels.map(draw_pointer)}{panel.labels.map(draw_words)}
+    {panel.arrows.map(arrow => draw_arrow(trail, arrow))}{panel.labels.map(draw_pointer)}{panel.labels.map(draw_words)}
 
     """
 }
@@ -59,6 +60,14 @@ fn draw_dot(trail: Trail, view: View, index: Int) -> Html {
     <circle class="month" cx="{pixels(at.x)}" cy="{pixels(at.y)}" r="{radius}" fill="{fill}" stroke="{color}"><title>{tooltip(reading)}</title></circle>
 
     """
+}
+
+fn draw_arrow(trail: Trail, arrow: Arrow) -> Html {
+  ahead = arrow.step.normalize_or_zero()
+  across = ahead.perpendicular() * 5.0
+  back = arrow.at - ahead * 5.5
+  path = path_through([arrow.at + ahead * 6.5, back + across, back + ahead * 2.0, back - across])
+  "<path class=\"arrow\" d=\"{path}Z\" fill=\"{shade_of(trail, arrow.stroke.segment.to.month)}\"/>\n"
 }
 
 // A ring marks the month that a label is about, and a leader joins the two if they're apart.

@@ -1,11 +1,12 @@
 // What's drawn in one frame.
-import ./geometry { Line }
-import ./labels { Label }
+import ./arrows { Arrow }
+import ./geometry { Line, distance }
+import ./labels { Board, Label, Request, has_label }
 import ./strokes { Stroke }
-import ./trail { Trail }
+import ./trail { Trail, month_text }
 import ./view { View }
 
-pub data Panel { view: View, strokes: List<Stroke>, labels: List<Label> }
+pub data Panel { view: View, strokes: List<Stroke>, arrows: List<Arrow>, labels: List<Label> }
 
 // Returns the line and the dots that show in a view, for labels to keep clear of.
 pub fn obstacles(trail: Trail, view: View) -> List<Line> {
@@ -13,4 +14,24 @@ pub fn obstacles(trail: Trail, view: View) -> List<Line> {
     trail.segments().map(each => Line { from: view.place(each.from), to: view.place(each.to) })
   dots = trail.readings.map(each => Line { from: view.place(each), to: view.place(each) })
   (lines + dots).filter(line => view.frame.touches(line))
+}
+
+// Months that would be worth a date, best first. Up to `limit` get one, if they're at least
+// `spacing` pixels from every month that's already labeled.
+pub data Dates { indexes: List<Int>, limit: Int, spacing: F64 }
+
+pub fn add_dates(edit board: Board, trail: Trail, view: View, dates: Dates) {
+  claim every label in old board.labels { has_label(board.labels, label.request.subject) }
+
+  var added = 0
+  for index in dates.indexes {
+    if added == dates.limit { break }
+    anchor = view.place(trail.readings[index])
+    if board.labels.any(label => distance(label.request.anchor, anchor) < dates.spacing) {
+      continue
+    }
+
+    heading = month_text(trail.readings[index].month)
+    if board.offer(Request { subject: :date(index), anchor, heading }) { added += 1 }
+  }
 }

@@ -42,6 +42,10 @@ pub fn Trail.first(self) -> Reading { @readings[0] }
 
 pub fn Trail.last(self) -> Reading { @readings[@readings.size - 1] }
 
+pub fn Trail.indexes_where(self, is_wanted: fn(Reading) -> Bool) -> List<Int> {
+  List.filled_by(@readings.size, index => index).filter(index => is_wanted(@readings[index]))
+}
+
 pub spec fn Trail.has_same_months_as(self, other: Trail) -> Bool {
   @readings.size == other.readings.size
     and every i in 0..@readings.size { @readings[i].month == other.readings[i].month }
@@ -102,6 +106,18 @@ pub fn Trail.segments(self) -> List<Segment> {
 pub fn Trail.is_beside_gap(self, index: Int) -> Bool {
   (index > 0 and not @is_joined(index - 1))
     or (index < @readings.size - 1 and not @is_joined(index))
+}
+
+// Returns the first and last index of each unbroken stretch.
+pub fn Trail.runs(self) -> List<(Int, Int)> {
+  var runs = List<(Int, Int)>(), first = 0
+  for index in 0..@readings.size {
+    if @is_joined(index) { continue }
+    runs.push((first, index))
+    first = index + 1
+  }
+
+  runs
 }
 
 // Returns the first and last month of each stretch that's missing.

@@ -9,6 +9,7 @@ test "a missing month breaks the line, and a new year doesn't" {
 
 test "gaps are the months that are missing" {
   trail = trail_of([0, 1, 3, 4, 5, 9].map(offset => reading_at(offset, 1.0, 1.0)))
+  expect trail.runs() == [(0, 1), (2, 4), (5, 5)]
   expect trail.gaps() == [(month_at(2), month_at(2)), (month_at(6), month_at(8))]
   expect [0, 1, 2, 3, 4, 5].filter(index => trail.is_beside_gap(index)) == [1, 2, 4, 5]
 }

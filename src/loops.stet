@@ -1,0 +1,121 @@
+// Separates large loops from jitter.
+import time { YearMonth }
+import ./crossings { Crossing }
+import ./geometry { Point, distance }
+import ./noise
+import ./trail { Trail }
+
+// Pure noise often makes loops that are one or two ordinary changes wide, but hardly ever three.
+pub const least_width = 3.0
+
+// A stretch of the trail between two passes through one point. `first` and `last` are the indexes
+// of the readings in between, and `width` is in ordinary month-to-month changes.
+pub type Loop {
+  pub readonly first: Size,
+  pub readonly last: Size,
+  pub readonly closing: Point,
+  pub readonly width: F64,
+  pub readonly is_clockwise: Bool,
+}
+  claim @width >= 3.0
+
+pub fn Loop.outline(self, trail: Trail) -> List<Point> {
+  [@closing] + trail.readings[@first..=@last].map(reading => reading.point())
+}
+
+pub fn Loop.months(self, trail: Trail) -> (YearMonth, YearMonth) {
+  (trail.readings[@first].month, trail.readings[@last].month)
+}
+
+// No month is missing from the loop, or from the two segments that close it.
+pub spec fn Loop.is_unbroken(self, trail: Trail) -> Bool {
+  1 <= @first <= @last < trail.readings.size - 1
+    and trail.readings[@first - 1].month.months_until(trail.readings[@last + 1].month)
+      == @last - @first + 2
+}
+
+// Returns the loops that are worth calling out, in date order.
+pub fn find(trail: Trail, crossings: [Crossing]) -> List<Loop> {
+  claim every each in result { each.is_unbroken(trail) }
+
+  overall = noise.ordinary_change(trail.readings)
+  var loops = List<Loop>()
+
+  // Jitter can close one loop several times over. The first closing counts, by the shortest way
+  // round.
+  for crossing in crossings.sorted_by(each => (each.later.index, -each.earlier.index)) {
+    if judge(trail, crossing, overall, loops) is some(found) { loops.push(found) }
+  }
+
+  loops.sorted_by(each => each.first)
+}
+
+// Returns the loop that a crossing closes, if it's large and isn't one of the `known` ones.
+fn judge(trail: Trail, crossing: Crossing, overall: Point, known: [Loop]) -> Loop? {
+  claim if result is some(found) { found.is_unbroken(trail) }
+
+  (first, last) = (crossing.earlier.index + 1, crossing.later.index)
+  months = trail.readings[first - 1].month.months_until(trail.readings[last + 1].month)
+  if first > last or months != last - first + 2 { return none }
+
+  // A loop has to be large without the help of the known loops inside it.
+  var outline: List<Point> = [crossing.point], next = first
+  for inner in known
+      .filter(each => first <= each.first and each.last <= last)
+      .sorted_by(each => each.first) {
+    for index in next..inner.first { outline.push(trail.readings[index].point()) }
+    next = max(next, inner.last + 1)
+  }
+
+  for index in next..=last { outline.push(trail.readings[index].point()) }
+  if signed_width(outline, overall).abs() < least_width { return none }
+
+  signed = signed_width(outline, overall.max(local_noise(trail, first, last)))
+  width = signed.abs()
+  if not (width >= least_width) { return none }
+  found = Loop { first, last, closing: crossing.point, width, is_clockwise: signed < 0.0 }
+  if is_repeat(found, known) { none } else { found }
+}
+
+// Noise changes as a job board grows, so a loop also has to beat the noise of its own time. That's
+// the greatest of the noise during it, around its start and around its end.
+fn local_noise(trail: Trail, first: Int, last: Int) -> Point {
+  var greatest = Point.zero()
+  for (from, to) in [(first, last), (first - 12, first + 6), (last - 6, last + 12)] {
+    nearby = trail.readings[max(from, 0)..min(to + 1, trail.readings.size)]
+    greatest = greatest.max(noise.ordinary_change(nearby))
+  }
+
+  greatest
+}
+
+// A trail that circles twice crosses its own track all along the way, and each crossing closes some
+// lap. One that takes over a third of its months from known loops is only new if it's much wider.
+fn is_repeat(found: Loop, known: [Loop]) -> Bool {
+  var shared = 0, widest = 0.0
+  for other in known {
+    months = min(other.last, found.last) - max(other.first, found.first) + 1
+    if months <= 0 { continue }
+    shared += months
+    widest = max(widest, other.width)
+  }
+
+  3 * shared > found.last - found.first + 1 and found.width < 2.0 * widest
+}
+
+// Returns four times the area over the perimeter, with each measure counted in units of its noise.
+// That's the diameter of a circle and the side of a square, but it's small for a sliver however
+// long, and for a scribble, whose areas cancel. It's negative for a clockwise outline.
+fn signed_width(outline: [Point], unit: Point) -> F64 {
+  if unit.x == 0.0 or unit.y == 0.0 { return 0.0 }
+  var twice_area = 0.0, perimeter = 0.0, previous = Point.zero()
+  for point in outline[1..] {
+    current = (point - outline[0]).over(unit)
+    twice_area += previous.cross(current)
+    perimeter += distance(previous, current)
+    previous = current
+  }
+
+  if twice_area == 0.0 { return 0.0 }
+  2.0 * twice_area / (perimeter + previous.length())
+}

@@ -1,0 +1,105 @@
+import math { tau }
+import random
+import ./crossings
+import ./samples { Move, through, without }
+
+fn loops_of(trail: Trail) -> List<Loop> { find(trail, crossings.find(trail.segments())) }
+
+fn spans_of(trail: Trail) -> List<(Int, Int)> {
+  loops_of(trail).map(each => (each.first, each.last))
+}
+
+// Walks one unit a month from (50, 50), by legs such as ('E', 5).
+fn route(legs: [(Char, Int)]) -> List<(F64, F64)> {
+  var x = 50.0, y = 50.0, points: List<(F64, F64)> = [(x, y)]
+  for (heading, months) in legs {
+    for _ in 0..months {
+      x += F64(Int(heading == 'E') - Int(heading == 'W'))
+      y += F64(Int(heading == 'N') - Int(heading == 'S'))
+      points.push((x, y))
+    }
+  }
+
+  points
+}
+
+fn box(width: Int, height: Int) -> List<(F64, F64)> {
+  route([('E', width + 1), ('N', height), ('W', width), ('S', height + 1)])
+}
+
+test "a square loop is as wide as its side, in any units" {
+  scale = each(1.0, 1000.0)
+  [found] = loops_of(through(box(5, 5).map(((x, y)) => (x * scale, y)))) else panic("one loop")
+  expect (found.first, found.last, found.width, found.is_clockwise) == (2, 20, 5.0, false)
+  expect loops_of(through(box(5, 5).reversed()))[0].is_clockwise
+}
+
+test "a small loop is jitter, and so is a sliver however long" {
+  expect loops_of(through(box(3, 3))).size == 1
+  expect loops_of(through(box(3, 2))).is_empty()
+  expect loops_of(through(box(40, 1))).is_empty()
+}
+
+test "a missing month opens a loop" {
+  expect loops_of(without(through(box(5, 5)), each(2..=20))).is_empty()
+}
+
+test "both halves of a figure of eight are loops" {
+  eight = route([('E', 6), ('N', 5), ('W', 5), ('S', 10), ('W', 5), ('N', 4), ('E', 6)])
+  expect loops_of(through(eight)).map(each => each.is_clockwise) == [false, true]
+}
+
+test "a loop within a loop counts, but a loop with a tail doesn't count twice" {
+  inner = [('E', 12), ('N', 4), ('W', 4), ('S', 5)]
+  nested = route(inner + [('E', 10), ('N', 12), ('W', 17), ('S', 13)])
+  expect spans_of(through(nested)) == [(2, 74), (9, 23)]
+  expect spans_of(through(route(inner + [('W', 7), ('N', 2)]))) == [(9, 23)]
+}
+
+test "a noisy cycle is one loop for each lap" {
+  var rng = random.new(each(0..10))
+  points = List.filled_by(140, i => {  // With the drift, the laps close at 51, 91 and 131.
+    angle = tau * F64(i) / 40.0
+    (
+      F64(i) * 0.3 + 100.0 + 30.0 * angle.cos() + rng.normal(),
+      100.0 + 30.0 * angle.sin() + rng.normal(),
+    )
+  })
+
+  spans = spans_of(through(points))
+  expect spans.size == 3
+  expect spans.all(((first, last)) => 34 <= last - first <= 46)
+}
+
+test "pure noise has no loops, even where it's ten times its usual size" {
+  var rng = random.new(each(0..20))
+  loudness = each(1.0, 10.0)
+  points = List.filled_by(120, i => {
+    size = if i < 75 { 1.0 } else { loudness }
+    (100.0 + size * rng.normal(), 100.0 + size * rng.normal())
+  })
+
+  expect loops_of(through(points)).is_empty()
+}
+
+// The moves are steps here, since a wandering trail makes loops of every size.
+test "a loop spans more than most months' changes, in both measures" (moves: List<Move>) {
+  var x = 0.0, y = 0.0, points: List<(F64, F64)> = [(x, y)]
+  for move in moves.first_items(12) {
+    for _ in 0..3 {
+      x += F64(move.applicants - 6)
+      y += F64(move.openings - 6)
+      points.push((x, y))
+    }
+  }
+
+  trail = through(points + [(0.0, 0.0)])
+  for found in loops_of(trail) {
+    span = geometry.Rect.around(found.outline(trail)).size()
+    for axis in 0..2 {
+      changes =
+        trail.segments().map(each => (each.to.point() - each.from.point()).abs().component(axis))
+      expect 2 * changes.count(change => change < span.component(axis)) >= changes.size
+    }
+  }
+}

@@ -1,50 +1,50 @@
 month,openings,applicants
-2014-01,10722,70835
-2014-02,11279,65574
-2014-03,12040,61328
-2014-04,12478,59882
-2014-05,11891,59247
-2014-06,11835,60834
-2014-07,11806,58596
-2014-08,11981,56310
-2014-09,12472,61301
-2014-10,12112,55958
-2014-11,11347,50489
-2014-12,10327,41451
-2015-01,12332,65130
-2015-02,13043,59113
-2015-03,13937,54775
-2015-04,14081,52378
-2015-05,13891,52820
-2015-06,13566,53248
+2014-01,12574,63867
+2014-02,13153,59345
+2014-03,13963,55718
+2014-04,14392,54622
+2014-05,13642,54265
+2014-06,13507,55950
+2014-07,13404,54116
+2014-08,13534,52220
+2014-09,14018,57081
+2014-10,13547,52316
+2014-11,12632,47387
+2014-12,11444,39051
+2015-01,13604,61578
+2015-02,14327,56080
+2015-03,15249,52136
+2015-04,15347,50017
+2015-05,15085,50597
+2015-06,14680,51163
 2015-07,,
 2015-08,,
 2015-09,,
-2015-10,14286,49936
-2015-11,12939,44586
-2015-12,11846,36999
-2016-01,14069,58623
-2016-02,15074,51873
-2016-03,15882,50136
-2016-04,16332,47815
-2016-05,16233,48521
-2016-06,15523,47894
-2016-07,15655,46034
-2016-08,15987,45719
-2016-09,16849,47478
-2016-10,16486,45148
-2016-11,15024,40278
-2016-12,13734,32802
+2015-10,15244,48531
+2015-11,13756,43447
+2015-12,12546,36147
+2016-01,14840,57414
+2016-02,15830,50924
+2016-03,16600,49331
+2016-04,16984,47148
+2016-05,16793,47942
+2016-06,15974,47413
+2016-07,16026,45654
+2016-08,16286,45417
+2016-09,17083,47238
+2016-10,16644,44984
+2016-11,15110,40186
+2016-12,13769,32767
 2017-01,16616,52319
-2017-02,17541,47336
-2017-03,18496,45567
-2017-04,18865,43181
-2017-05,18249,44655
-2017-06,18237,43403
-2017-07,17797,41981
-2017-08,17799,41667
-2017-09,19161,44882
-2017-10,18473,41748
+2017-02,17511,47376
+2017-03,18446,45628
+2017-04,18807,43248
+2017-05,18194,44723
+2017-06,18190,43461
+2017-07,17762,42025
+2017-08,17776,41696
+2017-09,19148,44898
+2017-10,18470,41752
 2017-11,16552,37412
 2017-12,15238,30987
 2018-01,17942,49412
@@ -112,46 +112,46 @@ month,openings,applicants
 2023-03,23028,33961
 2023-04,22388,32836
 2023-05,21241,35026
-2023-06,18906,36442
-2023-07,17483,35348
-2023-08,17622,36334
-2023-09,17157,39433
-2023-10,16023,39558
+2023-06,18913,36442
+2023-07,17504,35348
+2023-08,17660,36334
+2023-09,17203,39433
+2023-10,16059,39558
 2023-11,13651,36061
-2023-12,12288,30831
-2024-01,13608,50922
-2024-02,14008,46740
-2024-03,14339,46392
-2024-04,14030,45122
-2024-05,13943,46529
-2024-06,12954,48297
-2024-07,12541,46479
-2024-08,12541,46811
-2024-09,12941,50021
-2024-10,12296,47896
-2024-11,11072,43287
-2024-12,9743,37228
-2025-01,11561,58078
-2025-02,12166,52749
-2025-03,12639,52762
-2025-04,12515,50175
-2025-05,12286,51401
-2025-06,11391,51900
-2025-07,11058,49459
-2025-08,11491,49008
-2025-09,11508,53358
-2025-10,10995,52204
-2025-11,10093,46741
-2025-12,8726,37982
-2026-01,10403,60620
-2026-02,10504,56993
-2026-03,10993,55670
-2026-04,10919,53001
-2026-05,10291,54613
-2026-06,9829,55188
-2026-07,9907,54621
-2026-08,9647,56187
-2026-09,9769,56850
-2026-10,9629,55768
-2026-11,8335,51670
-2026-12,7522,43650
+2023-12,12231,30807
+2024-01,13455,50801
+2024-02,13734,46557
+2024-03,13929,46181
+2024-04,13500,44965
+2024-05,13299,46529
+2024-06,12240,48556
+2024-07,11720,47007
+2024-08,11585,47648
+2024-09,11826,51261
+2024-10,11140,49422
+2024-11,9981,44976
+2024-12,8783,38942
+2025-01,10489,61147
+2025-02,11172,55918
+2025-03,11795,56359
+2025-04,11911,54054
+2025-05,11954,55902
+2025-06,11355,57000
+2025-07,11317,54834
+2025-08,12093,54797
+2025-09,12474,60074
+2025-10,12291,59054
+2025-11,11649,52979
+2025-12,10409,42993
+2026-01,12846,68271
+2026-02,13454,63653
+2026-03,14632,61498
+2026-04,15121,57787
+2026-05,14840,58667
+2026-06,14768,58335
+2026-07,15512,56761
+2026-08,15738,57379
+2026-09,16601,57051
+2026-10,17033,55020
+2026-11,15334,50161
+2026-12,14375,41752

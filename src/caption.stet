@@ -1,4 +1,5 @@
 // The words above and below the plot.
+import ./callouts
 import ./chart { Chart, Season }
 import ./trail { Trail, month_text, period_text }
 
@@ -15,6 +16,15 @@ table season_text(season: Season) -> Str {
 
 pub fn notes(chart: Chart) -> List<Text> {
   var lines = List<Text>()
+  for position, each in chart.loops {
+    (first, last) = each.months(chart.trail)
+    turning = if each.is_clockwise { "clockwise" } else { "counterclockwise" }
+    course = "{callouts.name(position, chart.loops.size)}: {period_text(first, last)}, {turning}"
+    lines.push(
+      "{course}, about {each.width.to_fixed(0)} times as wide as an ordinary month's change."
+    )
+  }
+
   if chart.crossing_count > 0 {
     times = if chart.crossing_count == 1 {
       "once"
@@ -22,7 +32,15 @@ pub fn notes(chart: Chart) -> List<Text> {
       "{chart.crossing_count.with_commas()} times"
     }
 
-    lines.push("The trail crosses itself {times}, with later months bridging over earlier ones.")
+    verdict = if chart.loops.is_empty() {
+      " No loop stands out from the month-to-month noise."
+    } else {
+      ""
+    }
+
+    lines.push(
+      "The trail crosses itself {times}, with later months bridging over earlier ones.{verdict}"
+    )
   }
 
   if gap_note(chart.trail) is some(note) { lines.push(note) }

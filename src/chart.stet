@@ -1,8 +1,10 @@
 // Decides what goes where. Positions are in pixels from the top left corner of the plot.
 import ./arrows
+import ./callouts
 import ./crossings
 import ./labels { Board }
 import ./landmarks
+import ./loops { Loop }
 import ./panel { Dates, Panel }
 import ./seasons
 import ./strokes
@@ -13,24 +15,27 @@ import ./view { View }
 pub type Season = removed | kept | too_little_history
 
 // `trail` has the figures as they're plotted.
-pub data Chart { trail: Trail, season: Season, crossing_count: Int, plot: Panel }
+pub data Chart { trail: Trail, season: Season, crossing_count: Int, loops: List<Loop>, plot: Panel }
 
 pub fn lay_out(reported: Trail, keeps_season: Bool) -> Chart {
   claim result.trail.has_same_months_as(reported)
   claim landmarks.are_labeled(result.trail, result.plot.labels)
+  claim every each in result.loops { each.is_unbroken(result.trail) }
 
   (trail, season) = plotted(reported, keeps_season)
   view = View.of(trail)
   found = crossings.find(trail.segments())
+  large = loops.find(trail, found)
   var board = Board.new(view.frame, panel.obstacles(trail, view))
   landmarks.label(edit board, trail, view)
+  callouts.label(edit board, trail, view, large)
   corners = turns.find(trail, view)
   date_plot(edit board, trail, view, corners)
   inked = strokes.inked(trail, found, view)
   bridges = found.map(crossing => view.place_point(crossing.point))
   heads = arrows.after_turns(trail, view, inked, corners, bridges)
   plot = Panel { view, strokes: inked, arrows: heads, labels: board.labels }
-  Chart { trail, season, crossing_count: found.size, plot }
+  Chart { trail, season, crossing_count: found.size, loops: large, plot }
 }
 
 fn plotted(reported: Trail, keeps_season: Bool) -> (Trail, Season) {

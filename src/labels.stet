@@ -24,8 +24,8 @@ const overlap_cost = 1e12
 // A label that isn't essential is left out if its best place costs more than this.
 const acceptable_cost = 110.0
 
-// `index` is the month's position in the trail.
-pub type Subject = landmark(index: Int) | date(index: Int)
+// `index` is a month's position in the trail. The label of an area may cover its anchor.
+pub type Subject = landmark(index: Int) | date(index: Int) | area
 
 pub data Request { subject: Subject, anchor: Point, heading: Text, details: List<Text> = [] }
 
@@ -41,7 +41,11 @@ fn leader_between(anchor: Point, box: Rect) -> Line? {
 
 // A frame that's being labeled. `lines` is the trail, in which a month's dot is a line of no
 // length.
-pub type Board { frame: Rect, lines: List<Line>, pub readonly labels: List<Label> = [] }
+pub type Board {
+  frame: Rect,
+  pub readonly lines: List<Line>,
+  pub readonly labels: List<Label> = [],
+}
 
 pub fn Board.new(frame: Rect, lines: [Line]) -> Board { Board { frame, lines } }
 
@@ -70,12 +74,18 @@ pub fn Board.offer(edit self, request: Request) -> Bool {
 fn Board.best_place(self, request: Request) -> (Rect, F64) {
   size = size_of(request)
   var best = (Rect.sized(request.anchor, size), F64.infinity())
+  if request.subject is :area {
+    centered = Rect.sized(request.anchor - size / 2.0, size).moved_into(@frame)
+    best = (centered, @cost(request.anchor, centered))
+  }
+
   for reach in reaches {
     if reach > best.1 { break }
     for step in 0..directions {
       angle = tau * F64(step) / F64(directions)
       box = beside(request.anchor, size, vec2(angle.cos(), -angle.sin()), reach)
         .moved_into(@frame.grown(-3.0))
+      if box.grown(4.0).has(request.anchor) { continue }
       cost = @cost(request.anchor, box)
       if cost < best.1 { best = (box, cost) }
     }
@@ -101,7 +111,7 @@ fn beside(anchor: Point, size: Point, direction: Point, reach: F64) -> Rect {
 fn Board.cost(self, anchor: Point, box: Rect) -> F64 {
   leader = leader_between(anchor, box)
   padded = box.grown(4.0)
-  if padded.has(anchor) or @labels.any(other => padded.overlaps(other.box)) { return overlap_cost }
+  if @labels.any(other => padded.overlaps(other.box)) { return overlap_cost }
 
   var cost = distance(anchor, box.nearest(anchor))
   for other in @labels {

@@ -38,7 +38,7 @@ test "the chart says whether the season was removed" with scenarios {
 
     raw = run_command("--raw", input: board).stdout
     expect raw.contains(". Not seasonally adjusted.</text>")
-    expect raw.contains("Jan 2014: 10,722 openings, 70,835 applicants")
+    expect raw.contains("Jan 2014: 12,574 openings, 63,867 applicants")
   })
 }
 
@@ -47,6 +47,7 @@ test "a crossing cuts the earlier line in two" with scenarios {
     rows = "month,openings,applicants\n2024-01,0,0\n2024-02,4,4\n2024-03,4,0\n2024-04,0,4\n"
     image = run_command("", input: rows).stdout
     expect image.count(`class="line"`) == 4 and image.contains("crosses itself once")
+    expect image.count(`class="loop"`) == 0 and image.contains("No loop stands out")
   })
 }
 
@@ -63,6 +64,14 @@ test "the first, last and extreme months are written on the chart" with scenario
     ] {
       expect labels.any(line => line.contains(">{month}<") and line.contains(">{role}<"))
     }
+  })
+}
+
+test "the example's one large loop is shaded, labeled and described" with scenarios {
+  with_tool(() => {
+    image = run_command("", input: board).stdout
+    expect image.count(`class="loop"`) == 1 and image.contains(">Loop</text>")
+    expect image.contains(">Loop: May 2020 to Apr 2025, counterclockwise, about")
   })
 }
 

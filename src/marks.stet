@@ -5,6 +5,7 @@ import time { YearMonth }
 import ./arrows { Arrow }
 import ./geometry { Point }
 import ./labels { Label, Request, detail_size, heading_size, line_height }
+import ./loops { Loop }
 import ./panel { Panel }
 import ./strokes { Stroke }
 import ./trail { Reading, Trail, month_text }
@@ -12,6 +13,7 @@ import ./view { View }
 
 pub const ink = "#1f2430"
 pub const muted_ink = "#5b6270"
+const loop_ink = "#9a5b00"
 
 pub fn pixels(length: F64) -> Text { length.round_to(2).to_fixed(2).without_trailing_zeros() }
 
@@ -29,6 +31,11 @@ fn shade_of(trail: Trail, month: YearMonth) -> Text {
   length = trail.first().month.months_until(trail.last().month)
   if length == 0 { return shade(1.0) }
   shade(F64(trail.first().month.months_until(month)) / F64(length))
+}
+
+pub fn draw_loop(trail: Trail, view: View, found: Loop) -> Html {
+  path = path_through(found.outline(trail).map(point => view.place_point(point)))
+  "<path class=\"loop\" d=\"{path}Z\" fill=\"#f5b53d\" fill-opacity=\"0.14\"/>\n"
 }
 
 pub fn draw_panel(trail: Trail, panel: Panel) -> Html {
@@ -73,7 +80,12 @@ fn draw_arrow(trail: Trail, arrow: Arrow) -> Html {
 // A ring marks the month that a label is about, and a leader joins the two if they're apart.
 fn draw_pointer(label: Label) -> Html {
   at = label.request.anchor
-  (radius, width) = if label.request.subject is :landmark(_) { (4.8, 1.6) } else { (3.8, 1.0) }
+  (radius, width) = match label.request.subject {
+    :landmark(_) => (4.8, 1.6)
+    :date(_) => (3.8, 1.0)
+    :area => if label.box.has(at) { return "" } else { (0.8, 1.6) }
+  }
+
   var pointer: Html = """
     <circle cx="{pixels(at.x)}" cy="{pixels(at.y)}" r="{radius}" fill="none" stroke="{ink}" stroke-width="{width}"/>
 
@@ -102,8 +114,9 @@ fn draw_words(label: Label) -> Html {
 
   baseline = box.low.y + 11.0
   weight = if subject is :date(_) { 400 } else { 700 }
+  color = if subject is :area { loop_ink } else { ink }
   var lines: Html = """
-    <text x="{pixels(x)}" y="{pixels(baseline)}" font-size="{heading_size}" font-weight="{weight}" fill="{ink}">{heading}</text>
+    <text x="{pixels(x)}" y="{pixels(baseline)}" font-size="{heading_size}" font-weight="{weight}" fill="{color}">{heading}</text>
     """
   for position, detail in details {
     y = baseline + line_height * F64(position + 1)
@@ -113,7 +126,7 @@ fn draw_words(label: Label) -> Html {
   }
 
   """
-    <g class="label" text-anchor="{alignment}" stroke="white" stroke-width="3" stroke-linejoin="round" paint-order="stroke">{lines}</g>
+    <g class="label" text-anchor="{alignment}" stroke="white" stroke-opacity="0.7" stroke-width="3" stroke-linejoin="round" paint-order="stroke">{lines}</g>
 
     """
 }

@@ -84,7 +84,8 @@ fn draw_key(trail: Trail) -> Html {
 }
 
 fn draw_plot(chart: Chart, axis_width: F64) -> Html {
-  "{draw_axes(chart.plot.view, axis_width)}{marks.draw_panel(chart.trail, chart.plot)}"
+  shading = chart.loops.map(each => marks.draw_loop(chart.trail, chart.plot.view, each))
+  "{draw_axes(chart.plot.view, axis_width)}{shading}{marks.draw_panel(chart.trail, chart.plot)}"
 }
 
 fn draw_axes(view: View, axis_width: F64) -> Html {

@@ -1,0 +1,71 @@
+// Labels each loop in the open space inside it.
+import vectors { vec2 }
+import ./geometry { Line, Point, Rect }
+import ./labels { Board, Request, has_label }
+import ./loops { Loop }
+import ./trail { Trail, period_text }
+import ./view { View }
+
+const samples_per_side = 24
+
+// A loop with no room for a label is still shaded, and listed under the plot.
+pub fn label(edit board: Board, trail: Trail, view: View, found: [Loop]) {
+  claim every label in old board.labels { has_label(board.labels, label.request.subject) }
+
+  for position, each in found {
+    outline = each.outline(trail).map(point => view.place_point(point))
+    anchor = most_open_point(outline, board.lines) else continue
+    (first, last) = each.months(trail)
+    heading = name(position, found.size)
+
+    details: List<Text> = [period_text(first, last)]
+    if not board.offer(Request { subject: :area, anchor, heading, details }) {
+      _ = board.offer(Request { subject: :area, anchor, heading })
+    }
+  }
+}
+
+pub fn name(position: Int, count: Int) -> Text {
+  if count == 1 { "Loop" } else { "Loop {position + 1}" }
+}
+
+// Returns the point inside the outline that's farthest from the trail.
+fn most_open_point(outline: [Point], lines: [Line]) -> Point? {
+  bounds = Rect.around(outline)
+  nearby = lines.filter(line => bounds.touches(line))
+  var best: Point? = none, most_room = 0.0
+  for row in 1..samples_per_side {
+    for column in 1..samples_per_side {
+      point = bounds.low + bounds.size().times(vec2(F64(column), F64(row))) / F64(samples_per_side)
+      if not encloses(outline, point) or nearby.any(line => line.distance_to(point) <= most_room) {
+        continue
+      }
+
+      most_room = nearby.map(line => line.distance_to(point)).min() else panic("a loop has lines")
+      best = point
+    }
+  }
+
+  best
+}
+
+// Whether the outline winds around the point, which is also how SVG fills it.
+fn encloses(outline: [Point], point: Point) -> Bool {
+  var winding = 0
+  for index, from in outline {
+    to = outline[(index + 1) % outline.size]
+    side = (to - from).cross(point - from)
+    if from.y <= point.y < to.y and side > 0.0 { winding += 1 }
+    if to.y <= point.y < from.y and side < 0.0 { winding -= 1 }
+  }
+
+  winding != 0
+}
+
+test "the most open point of an L is in the L, and not in the middle of its bounds" {
+  outline = [(0, 0), (240, 0), (240, 40), (40, 40), (40, 240), (0, 240)].map(
+    ((x, y)) => vec2(F64(x), F64(y))
+  )
+  lines = List.filled_by(6, i => Line { from: outline[i], to: outline[(i + 1) % 6] })
+  expect most_open_point(outline, lines) == vec2(20.0, 20.0)
+}

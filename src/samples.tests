@@ -40,3 +40,9 @@ pub fn walk(moves: [Move]) -> Trail {
 
   trail_of(readings)
 }
+
+// Returns months that cross their own line `count` times, in a small patch beside (x, y).
+pub fn knot(x: F64, y: F64, count: Int) -> List<(F64, F64)> {
+  zigzag = List.filled_by(count + 1, i => (x + 1.0 - F64(i) * 0.2, y - 0.5 + F64(i % 2)))
+  [(x - 1.0, y), (x + 1.5, y)] + zigzag
+}

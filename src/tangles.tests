@@ -1,0 +1,19 @@
+import ./samples { knot, through }
+
+// Returns the applicants at the middle of the worst tangle.
+fn worst_of(points: [(F64, F64)]) -> F64? {
+  trail = through(points)
+  view = View.of(trail)
+  square = try find_worst(trail, crossings.find(trail.segments()), view)
+  (view.shown.low.x + square.center().x / view.frame.size().x * view.shown.size().x).round()
+}
+
+test "the worst tangle is the one with the most crossings" {
+  expect worst_of(knot(10.0, 90.0, 4) + knot(90.0, 10.0, 6)) == 90.0
+  expect worst_of(knot(10.0, 90.0, 6) + knot(90.0, 10.0, 4)) == 10.0
+}
+
+test "a couple of crossings aren't a tangle" {
+  expect worst_of(knot(10.0, 90.0, 2) + knot(90.0, 10.0, 2)) is none
+  expect worst_of([(1.0, 1.0)]) is none
+}

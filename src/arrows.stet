@@ -41,6 +41,17 @@ pub fn after_turns(
   arrows
 }
 
+// In a tangle every month is a turn, so any stroke that's long enough gets an arrow.
+pub fn wherever_they_fit(view: View, strokes: [Stroke]) -> List<Arrow> {
+  choices = strokes.map(stroke => Arrow.on(stroke, view))
+  var arrows = List<Arrow>()
+  for arrow in choices.sorted_by(each => -each.step.length()) {
+    if arrow.step.length() >= apart and has_room(arrow, arrows) { arrows.push(arrow) }
+  }
+
+  arrows
+}
+
 // Returns the first and last index of each stretch that has no turn or gap in it.
 fn legs(trail: Trail, turns: [Turn]) -> List<(Int, Int)> {
   var result = List<(Int, Int)>()

@@ -2,12 +2,14 @@
 import ./arrows
 import ./callouts
 import ./crossings
+import ./inset { Inset }
 import ./labels { Board }
 import ./landmarks
 import ./loops { Loop }
 import ./panel { Dates, Panel }
 import ./seasons
 import ./strokes
+import ./tangles
 import ./trail { Trail }
 import ./turns { Turn }
 import ./view { View }
@@ -15,7 +17,14 @@ import ./view { View }
 pub type Season = removed | kept | too_little_history
 
 // `trail` has the figures as they're plotted.
-pub data Chart { trail: Trail, season: Season, crossing_count: Int, loops: List<Loop>, plot: Panel }
+pub data Chart {
+  trail: Trail,
+  season: Season,
+  crossing_count: Int,
+  loops: List<Loop>,
+  plot: Panel,
+  inset: Inset?,
+}
 
 pub fn lay_out(reported: Trail, keeps_season: Bool) -> Chart {
   claim result.trail.has_same_months_as(reported)
@@ -28,6 +37,12 @@ pub fn lay_out(reported: Trail, keeps_season: Bool) -> Chart {
   large = loops.find(trail, found)
   var board = Board.new(view.frame, panel.obstacles(trail, view))
   landmarks.label(edit board, trail, view)
+  tangle = tangles.find_worst(trail, found, view)
+  closeup = tangle.map(source => inset.enlarge(source, trail, found, view, board))
+  if closeup is some(shown) {
+    board.reserve(shown.box, shown.connectors() + shown.source.edges())
+  }
+
   callouts.label(edit board, trail, view, large)
   corners = turns.find(trail, view)
   date_plot(edit board, trail, view, corners)
@@ -35,7 +50,7 @@ pub fn lay_out(reported: Trail, keeps_season: Bool) -> Chart {
   bridges = found.map(crossing => view.place_point(crossing.point))
   heads = arrows.after_turns(trail, view, inked, corners, bridges)
   plot = Panel { view, strokes: inked, arrows: heads, labels: board.labels }
-  Chart { trail, season, crossing_count: found.size, loops: large, plot }
+  Chart { trail, season, crossing_count: found.size, loops: large, plot, inset: closeup }
 }
 
 fn plotted(reported: Trail, keeps_season: Bool) -> (Trail, Season) {

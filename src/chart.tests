@@ -1,4 +1,5 @@
-import ./samples { Move, through, walk }
+import ./samples { Move, knot, through, walk }
+import ./geometry
 
 fn words_of(chart: Chart) -> List<Text> {
   chart.plot.labels.map(label => "{label.request.heading}: {label.request.details.join(", ")}")
@@ -41,4 +42,44 @@ fn expect_readable(chart: Chart, panel: Panel) {
 test "labels name their own months, and never overlap" (moves: List<Move>, keeps_season: Bool) {
   chart = lay_out(walk(moves), keeps_season)
   expect_readable(chart, chart.plot)
+  if chart.inset is some(shown) { expect_readable(chart, shown.panel) }
+}
+
+// The inset covers nothing, and shows its source at a larger scale.
+fn expect_faithful(chart: Chart, shown: Inset) {
+  (whole, close) = (chart.plot.view, shown.panel.view)
+  expect shown.zoom() > 2.0
+  expect not panel.obstacles(chart.trail, whole).any(line => shown.box.touches(line))
+  expect not chart.plot.labels.any(label => label.box.overlaps(shown.box))
+  for reading in chart.trail.readings {
+    scaled = close.frame.low + (whole.place(reading) - shown.source.low) * shown.zoom()
+    expect geometry.distance(close.place(reading), scaled) < 0.01
+  }
+
+  for stroke in shown.panel.strokes {
+    (start, end) = stroke.ends(close)
+    expect close.frame.grown(0.01).has(start) and close.frame.grown(0.01).has(end)
+  }
+}
+
+test "the inset goes in an empty corner, with dates and arrows of its own" {
+  chart = lay_out(through(knot(10.0, 90.0, 6) + [(90.0, 10.0)]), keeps_season: true)
+  shown = chart.inset else panic("there's a tangle")
+  expect_faithful(chart, shown)
+  expect chart.plot.view.frame.has(shown.box.low) and chart.plot.view.frame.has(shown.box.high)
+  expect shown.panel.labels.size >= 2 and shown.panel.arrows.size >= 2
+  expect shown.connectors().size == 2
+}
+
+test "the inset goes beside a plot that's full" {
+  hatching = List.filled_by(12, i => (F64(20 + 7 * i), F64(80 * (i % 2))))
+  chart = lay_out(through(knot(10.0, 90.0, 6) + [(0.0, 0.0)] + hatching), keeps_season: true)
+  shown = chart.inset else panic("there's a tangle")
+  expect_faithful(chart, shown)
+  expect shown.box.low.x > chart.plot.view.frame.high.x
+}
+
+test "any inset is faithful" (moves: List<Move>) {
+  chart = lay_out(walk(moves + moves.reversed()), keeps_season: true)
+  if chart.inset is some(shown) { expect_faithful(chart, shown) }
 }

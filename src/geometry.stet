@@ -42,6 +42,11 @@ pub fn Rect.size(self) -> Point { @high - @low }
 
 pub fn Rect.center(self) -> Point { @low.mix(@high, 0.5) }
 
+pub fn Rect.edges(self) -> List<Line> {
+  corners = [@low, vec2(@high.x, @low.y), @high, vec2(@low.x, @high.y)]
+  List.filled_by(4, i => Line { from: corners[i], to: corners[(i + 1) % 4] })
+}
+
 pub fn Rect.grown(self, margin: F64) -> Rect {
   Rect { low: @low - vec2(margin, margin), high: @high + vec2(margin, margin) }
 }

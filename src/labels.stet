@@ -45,9 +45,22 @@ pub type Board {
   frame: Rect,
   pub readonly lines: List<Line>,
   pub readonly labels: List<Label> = [],
+  reserved: List<Rect> = [],
 }
 
 pub fn Board.new(frame: Rect, lines: [Line]) -> Board { Board { frame, lines } }
+
+// Keeps later labels out of a box, and off some more lines.
+pub fn Board.reserve(edit self, box: Rect, lines: [Line]) {
+  @reserved.push(box)
+  @lines.extend(lines)
+}
+
+pub fn Board.is_clear(self, box: Rect) -> Bool {
+  not @lines.any(line => box.touches(line))
+    and not @labels.any(label => box.overlaps(label.box))
+    and not @labels.any(label => label.leader() is some(leader) and box.touches(leader))
+}
 
 pub spec fn has_label(labels: [Label], subject: Subject) -> Bool {
   any label in labels { label.request.subject == subject }
@@ -112,6 +125,7 @@ fn Board.cost(self, anchor: Point, box: Rect) -> F64 {
   leader = leader_between(anchor, box)
   padded = box.grown(4.0)
   if @labels.any(other => padded.overlaps(other.box)) { return overlap_cost }
+  if @reserved.any(other => padded.overlaps(other)) { return overlap_cost }
 
   var cost = distance(anchor, box.nearest(anchor))
   for other in @labels {

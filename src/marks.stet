@@ -2,8 +2,10 @@
 import colors
 import markup
 import time { YearMonth }
+import vectors { vec2 }
 import ./arrows { Arrow }
-import ./geometry { Point }
+import ./geometry { Point, Rect }
+import ./inset { Inset }
 import ./labels { Label, Request, detail_size, heading_size, line_height }
 import ./loops { Loop }
 import ./panel { Panel }
@@ -38,9 +40,35 @@ pub fn draw_loop(trail: Trail, view: View, found: Loop) -> Html {
   "<path class=\"loop\" d=\"{path}Z\" fill=\"#f5b53d\" fill-opacity=\"0.14\"/>\n"
 }
 
+// This goes under the plot's own marks.
+pub fn draw_inset_source(inset: Inset) -> Html {
+  connectors = inset.connectors().map(line => path_through([line.from, line.to])).join("")
+  """
+    <path d="{connectors}" stroke="#aab0ba" stroke-width="0.8" stroke-dasharray="3 3"/>
+    <path d="{outline(inset.source)}" fill="none" stroke="#7d8491"/>
+
+    """
+}
+
+pub fn draw_inset(trail: Trail, inset: Inset) -> Html {
+  heading = Rect { ..inset.box, high: vec2(inset.box.high.x, inset.panel.view.frame.low.y) }
+  zoom = inset.zoom().to_fixed(1).without_trailing_zeros()
+  """
+    <g class="inset">
+    <path d="{outline(inset.box)}" fill="white"/><path d="{outline(heading)}" fill="#edeff2"/>
+    <text x="{pixels(heading.low.x + 8.0)}" y="{pixels(heading.high.y - 7.0)}" font-size="12" fill="{ink}">The worst tangle, enlarged {zoom}×</text>
+    {draw_panel(trail, inset.panel)}<path d="{outline(inset.box)}" fill="none" stroke="#7d8491"/>
+    </g>
+
+    """
+}
+
+fn outline(rect: Rect) -> Text { path_through(rect.edges().map(edge => edge.from)) + "Z" }
+
 pub fn draw_panel(trail: Trail, panel: Panel) -> Html {
   lines = panel.strokes.map(stroke => draw_stroke(trail, panel.view, stroke))
-  dots = List.filled_by(trail.readings.size, index => draw_dot(trail, panel.view, index))
+  shown = trail.indexes_where(reading => panel.view.frame.has(panel.view.place(reading)))
+  dots = shown.map(index => draw_dot(trail, panel.view, index))
   """
     <g fill="none" stroke-width="2.2" stroke-linecap="round">
     {lines}</g>

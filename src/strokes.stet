@@ -1,7 +1,7 @@
 // Works out which parts of the line are inked. Where the trail crosses itself, the earlier stretch
 // stops short on both sides, so the later one reads as a bridge over it.
 import ./crossings { Crossing }
-import ./geometry { Point }
+import ./geometry { Line, Point }
 import ./trail { Segment, Trail }
 import ./view { View }
 
@@ -19,7 +19,7 @@ pub fn Stroke.ends(self, view: View) -> (Point, Point) {
   (from.mix(to, @start), from.mix(to, @end))
 }
 
-// Returns the strokes in date order, which is the order to draw them in.
+// Returns the strokes that are in view, in date order, which is the order to draw them in.
 pub fn inked(trail: Trail, crossings: [Crossing], view: View) -> List<Stroke> {
   var gaps = List.filled(trail.readings.size, List<(F64, F64)>())
   for crossing in crossings {
@@ -28,13 +28,16 @@ pub fn inked(trail: Trail, crossings: [Crossing], view: View) -> List<Stroke> {
 
   var strokes = List<Stroke>()
   for segment in trail.segments() {
-    var start = 0.0
+    line = Line { from: view.place(segment.from), to: view.place(segment.to) }
+    (entry, exit) = view.frame.clip(line) else continue
+    var start = entry
     for (gap_start, gap_end) in gaps[segment.index].sorted_by(gap => gap.0) {
-      if start < gap_start { strokes.push(Stroke { segment, start, end: gap_start }) }
+      end = min(gap_start, exit)
+      if start < end { strokes.push(Stroke { segment, start, end }) }
       start = max(start, gap_end)
     }
 
-    if start < 1.0 { strokes.push(Stroke { segment, start, end: 1.0 }) }
+    if start < exit { strokes.push(Stroke { segment, start, end: exit }) }
   }
 
   strokes

@@ -29,7 +29,7 @@ pub fn render(chart: Chart, title: Str) -> Text {
   subtitle = caption.subtitle(chart)
   notes = caption.notes(chart)
 
-  var page = Page { width: left + size.x + page_margin }
+  var page = Page { width: left + max(size.x, chart.inset?.box.high.x else 0.0) + page_margin }
   page.write(title, title_style)
   page.write(subtitle, subtitle_style)
   page.add(draw_key(chart.trail), vec2(page_margin, 10.0), 26.0)
@@ -84,8 +84,15 @@ fn draw_key(trail: Trail) -> Html {
 }
 
 fn draw_plot(chart: Chart, axis_width: F64) -> Html {
-  shading = chart.loops.map(each => marks.draw_loop(chart.trail, chart.plot.view, each))
-  "{draw_axes(chart.plot.view, axis_width)}{shading}{marks.draw_panel(chart.trail, chart.plot)}"
+  var layers: List<Html> = [draw_axes(chart.plot.view, axis_width)]
+  for each in chart.loops {
+    layers.push(marks.draw_loop(chart.trail, chart.plot.view, each))
+  }
+
+  if chart.inset is some(inset) { layers.push(marks.draw_inset_source(inset)) }
+  layers.push(marks.draw_panel(chart.trail, chart.plot))
+  if chart.inset is some(inset) { layers.push(marks.draw_inset(chart.trail, inset)) }
+  Html.join(layers)
 }
 
 fn draw_axes(view: View, axis_width: F64) -> Html {

@@ -53,6 +53,14 @@ fn banked_aspect(trail: Trail, range: Rect) -> F64 {
   (travel.y / travel.x).clamp(tallest_aspect, widest_aspect)
 }
 
+// Returns a view that fills `frame` with what this one shows in `part` of its own frame.
+pub fn View.zoomed(self, part: Rect, frame: Rect) -> View {
+  per_pixel = @shown.size().over(@frame.size())
+  offset = vec2(part.low.x - @frame.low.x, @frame.high.y - part.high.y)
+  shown = Rect.sized(@shown.low + offset.times(per_pixel), part.size().times(per_pixel))
+  View { frame, shown }
+}
+
 pub fn View.place_point(self, point: Point) -> Point {
   offset = (point - @shown.low).over(@shown.size()).times(@frame.size())
   vec2(@frame.low.x + offset.x, @frame.high.y - offset.y)

@@ -12,9 +12,21 @@ const samples_per_side = 24
 pub fn label(edit board: Board, trail: Trail, view: View, found: [Loop]) {
   claim every label in old board.labels { has_label(board.labels, label.request.subject) }
 
+  outlines = found.map(each => each.outline(trail).map(point => view.place_point(point)))
   for position, each in found {
-    outline = each.outline(trail).map(point => view.place_point(point))
-    anchor = most_open_point(outline, board.lines) else continue
+    outline = outlines[position]
+    bounds = Rect.around(outline)
+    lines = board.lines.filter(line => bounds.touches(line))
+      + board.labels.flat_map(label => label.box.edges())
+
+    // Where loops overlap, a label is clearest in the part that's in only its own.
+    anchor = most_open_point(
+      outline,
+      lines,
+      point => outlines.count(other => encloses(other, point)) == 1,
+    )
+      else most_open_point(outline, lines, _ => true)
+      else continue
     (first, last) = each.months(trail)
     heading = name(position, found.size)
 
@@ -29,19 +41,19 @@ pub fn name(position: Int, count: Int) -> Text {
   if count == 1 { "Loop" } else { "Loop {position + 1}" }
 }
 
-// Returns the point inside the outline that's farthest from the trail.
-fn most_open_point(outline: [Point], lines: [Line]) -> Point? {
+// Returns the point inside the outline that's farthest from these lines.
+fn most_open_point(outline: [Point], lines: [Line], is_allowed: fn(Point) -> Bool) -> Point? {
   bounds = Rect.around(outline)
-  nearby = lines.filter(line => bounds.touches(line))
   var best: Point? = none, most_room = 0.0
   for row in 1..samples_per_side {
     for column in 1..samples_per_side {
       point = bounds.low + bounds.size().times(vec2(F64(column), F64(row))) / F64(samples_per_side)
-      if not encloses(outline, point) or nearby.any(line => line.distance_to(point) <= most_room) {
+      if not encloses(outline, point) or lines.any(line => line.distance_to(point) <= most_room) {
         continue
       }
 
-      most_room = nearby.map(line => line.distance_to(point)).min() else panic("a loop has lines")
+      if not is_allowed(point) { continue }
+      most_room = lines.map(line => line.distance_to(point)).min() else panic("a loop has lines")
       best = point
     }
   }
@@ -67,5 +79,5 @@ test "the most open point of an L is in the L, and not in the middle of its boun
     ((x, y)) => vec2(F64(x), F64(y))
   )
   lines = List.filled_by(6, i => Line { from: outline[i], to: outline[(i + 1) % 6] })
-  expect most_open_point(outline, lines) == vec2(20.0, 20.0)
+  expect most_open_point(outline, lines, _ => true) == vec2(20.0, 20.0)
 }

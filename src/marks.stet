@@ -41,11 +41,10 @@ pub fn draw_loop(trail: Trail, view: View, found: Loop) -> Html {
 }
 
 // This goes under the plot's own marks.
-pub fn draw_inset_source(inset: Inset) -> Html {
+pub fn draw_connectors(inset: Inset) -> Html {
   connectors = inset.connectors().map(line => path_through([line.from, line.to])).join("")
   """
     <path d="{connectors}" stroke="#aab0ba" stroke-width="0.8" stroke-dasharray="3 3"/>
-    <path d="{outline(inset.source)}" fill="none" stroke="#7d8491"/>
 
     """
 }
@@ -57,7 +56,7 @@ pub fn draw_inset(trail: Trail, inset: Inset) -> Html {
     <g class="inset">
     <path d="{outline(inset.box)}" fill="white"/><path d="{outline(heading)}" fill="#edeff2"/>
     <text x="{pixels(heading.low.x + 8.0)}" y="{pixels(heading.high.y - 7.0)}" font-size="12" fill="{ink}">The worst tangle, enlarged {zoom}×</text>
-    {draw_panel(trail, inset.panel)}<path d="{outline(inset.box)}" fill="none" stroke="#7d8491"/>
+    {draw_panel(trail, inset.panel)}<path d="{outline(inset.box)}{outline(inset.source)}" fill="none" stroke="{muted_ink}"/>
     </g>
 
     """
@@ -111,13 +110,17 @@ fn draw_pointer(label: Label) -> Html {
   (radius, width) = match label.request.subject {
     :landmark(_) => (4.8, 1.6)
     :date(_) => (3.8, 1.0)
-    :area => if label.box.has(at) { return "" } else { (0.8, 1.6) }
+    :area => (0.0, 0.0)
   }
 
-  var pointer: Html = """
-    <circle cx="{pixels(at.x)}" cy="{pixels(at.y)}" r="{radius}" fill="none" stroke="{ink}" stroke-width="{width}"/>
+  var pointer: Html = ""
+  if radius > 0.0 {
+    pointer.add("""
+      <circle cx="{pixels(at.x)}" cy="{pixels(at.y)}" r="{radius}" fill="none" stroke="{ink}" stroke-width="{width}"/>
 
-    """
+      """)
+  }
+
   if label.leader() is some(leader) {
     start = at + (leader.to - at).normalize_or_zero() * radius
     path = path_through([start, leader.to])

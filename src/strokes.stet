@@ -8,8 +8,11 @@ import ./view { View }
 // The earlier line ends this many pixels from the middle of the later one.
 const clearance = 4.6
 
-// A shallow crossing would need a gap so long that it would look like a missing month.
-const longest_half_gap = 9.0
+// A shallow crossing would need a gap so long that it would look like a missing month, and so would
+// one that took most of a short segment.
+const longest_half_gap = 8.0
+const shortest_half_gap = 3.2
+const half_gap_share = 0.2
 
 // A part of a segment, from 0 at its earlier month to 1 at its later one.
 pub data Stroke { segment: Segment, start: F64, end: F64 }
@@ -48,7 +51,8 @@ fn gap_under(crossing: Crossing, trail: Trail, view: View) -> (F64, F64) {
   under = step_from(crossing.earlier.index, trail, view)
   over = step_from(crossing.later.index, trail, view)
   sine = under.normalize_or_zero().cross(over.normalize_or_zero()).abs()
-  half = min(clearance / sine, longest_half_gap) / under.length()
+  limit = (under.length() * half_gap_share).clamp(shortest_half_gap, longest_half_gap)
+  half = min(clearance / sine, limit) / under.length()
   (crossing.earlier.along - half, crossing.earlier.along + half)
 }
 

@@ -32,7 +32,7 @@ test "the line is left out under later stretches, and nowhere else" (moves: List
       along = F64(step) / 20.0
       at = view.place(segment.from).mix(view.place(segment.to), along)
       expect own.any(stroke => stroke.start <= along <= stroke.end)
-        or bridges.any(each => distance(view.place_point(each.point), at) < 9.01)
+        or bridges.any(each => distance(view.place_point(each.point), at) < 8.01)
     }
   }
 }

@@ -89,7 +89,7 @@ fn draw_plot(chart: Chart, axis_width: F64) -> Html {
     layers.push(marks.draw_loop(chart.trail, chart.plot.view, each))
   }
 
-  if chart.inset is some(inset) { layers.push(marks.draw_inset_source(inset)) }
+  if chart.inset is some(inset) { layers.push(marks.draw_connectors(inset)) }
   layers.push(marks.draw_panel(chart.trail, chart.plot))
   if chart.inset is some(inset) { layers.push(marks.draw_inset(chart.trail, inset)) }
   Html.join(layers)

@@ -1,4 +1,5 @@
 // Finds the patch of the plot where the trail crosses itself most.
+import sorted
 import vectors { vec2 }
 import ./crossings { Crossing }
 import ./geometry { Point, Rect }
@@ -18,7 +19,7 @@ pub fn find_worst(trail: Trail, crossings: [Crossing], view: View) -> Rect? {
   window = try busiest_window(places)
 
   // The square closes in on the crossings, and on the nearby months whose lines make them.
-  var points = List<Point>(), months = Set<Int>()
+  var points: List<Point> = [window.center()], months = Set<Int>()
   for position, crossing in crossings {
     if not window.has(places[position]) { continue }
     points.push(places[position])
@@ -53,11 +54,22 @@ fn busiest_window(places: [Point]) -> Rect? {
   busiest = try totals.entry_list().max_by(entry => entry.value)
   if busiest.value < least_crossings { return none }
   corner = vec2(F64(busiest.key.0), F64(busiest.key.1)) * cell_pixels
-  size = vec2(cell_pixels, cell_pixels) * F64(window_cells)
+  window = Rect.sized(corner, vec2(cell_pixels, cell_pixels) * F64(window_cells))
+  around_core(places.filter(place => window.has(place)))
+}
 
-  // Many windows may tie, and some have the crossings right at their edge.
-  inside = places.filter(place => Rect.sized(corner, size).has(place))
-  Rect.sized(Rect.around(inside).center() - size / 2.0, size)
+// Returns a window that's centered on the bulk of these crossings. A few strays would otherwise
+// keep the inset from getting close to a tight knot.
+fn around_core(places: [Point]) -> Rect {
+  middle =
+    vec2(quantile(places.map(place => place.x), 0.5), quantile(places.map(place => place.y), 0.5))
+  spread = quantile(places.map(place => (place - middle).max_abs_component()), 0.75)
+  reach = (3.0 * spread).clamp(cell_pixels * 2.0, cell_pixels * F64(window_cells) / 2.0)
+  Rect { low: middle, high: middle }.grown(reach)
+}
+
+fn quantile(values: [F64], fraction: F64) -> F64 {
+  (sorted.quantiles(values, [fraction]) else panic("a tangle has crossings"))[0]
 }
 
 fn cell_of(place: Point) -> (Int, Int) {

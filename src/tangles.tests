@@ -13,6 +13,13 @@ test "the worst tangle is the one with the most crossings" {
   expect worst_of(knot(10.0, 90.0, 6) + knot(90.0, 10.0, 4)) == 10.0
 }
 
+test "a stray crossing doesn't widen the square around a tight knot" {
+  stray = [(13.0, 85.0), (14.0, 84.0), (13.0, 84.0), (14.0, 85.0), (90.0, 10.0)]
+  trail = through(knot(10.0, 90.0, 6) + stray)
+  square = find_worst(trail, crossings.find(trail.segments()), View.of(trail))
+  expect square is some(found) and found.size().x < 30.0
+}
+
 test "a couple of crossings aren't a tangle" {
   expect worst_of(knot(10.0, 90.0, 2) + knot(90.0, 10.0, 2)) is none
   expect worst_of([(1.0, 1.0)]) is none

@@ -6,7 +6,7 @@ import ./trail { Measure, Reading, Trail }
 
 // The trail always gets this many square pixels. Only their shape is chosen.
 const trail_area = 420_000.0
-const tallest_aspect = 0.65
+const tallest_aspect = 0.75
 const widest_aspect = 1.9
 
 // This leaves room to label the extreme months, which lie on the edges of the trail's area.

@@ -17,7 +17,7 @@ test "the proportions bring the slopes to 45 degrees, whatever the units" {
 
 test "the plot is never a sliver" {
   expect aspect_of(List.filled_by(40, i => (F64(i), F64(i % 2)))) == 1.9
-  expect aspect_of(List.filled_by(40, i => (F64(i % 2), F64(i)))) == 0.65
+  expect aspect_of(List.filled_by(40, i => (F64(i % 2), F64(i)))) == 0.75
 }
 
 test "more applicants is to the right, and more openings is up" {

@@ -1,5 +1,5 @@
 // Places arrowheads on the line.
-import ./geometry { Point, distance }
+import ./geometry { Line, Point, distance }
 import ./strokes { Stroke }
 import ./trail { Trail }
 import ./turns { Turn }
@@ -11,6 +11,8 @@ const repeat_after = 170.0
 const apart = 24.0
 const from_crossing = 11.0
 const roomy_stroke = 14.0
+const long_stroke = 80.0
+const half_width = 5.0
 
 // An arrowhead sits in the middle of a stroke, and points from its earlier month to its later one.
 pub data Arrow { stroke: Stroke, at: Point, step: Point }
@@ -19,6 +21,8 @@ fn Arrow.on(stroke: Stroke, view: View) -> Arrow {
   (start, end) = stroke.ends(view)
   Arrow { stroke, at: start.mix(end, 0.5), step: end - start }
 }
+
+fn Arrow.line(self) -> Line { Line { from: @at - @step / 2.0, to: @at + @step / 2.0 } }
 
 // Puts an arrow just after each start and each turn, and more along a long leg between two turns.
 // `bridges` has the places of the crossings, which arrows keep away from.
@@ -38,18 +42,36 @@ pub fn after_turns(
     add_along_leg(edit arrows, choices, from, to, bridges)
   }
 
+  add_to_bare_strokes(edit arrows, view, strokes, long_stroke)
   arrows
 }
 
-// In a tangle every month is a turn, so any stroke that's long enough gets an arrow.
+// In a tangle every month is a turn, so any stroke that has room gets an arrow.
 pub fn wherever_they_fit(view: View, strokes: [Stroke]) -> List<Arrow> {
-  choices = strokes.map(stroke => Arrow.on(stroke, view))
   var arrows = List<Arrow>()
-  for arrow in choices.sorted_by(each => -each.step.length()) {
-    if arrow.step.length() >= apart and has_room(arrow, arrows) { arrows.push(arrow) }
-  }
-
+  add_to_bare_strokes(edit arrows, view, strokes, apart)
   arrows
+}
+
+fn add_to_bare_strokes(edit arrows: List<Arrow>, view: View, strokes: [Stroke], least_length: F64) {
+  choices = strokes.map(stroke => Arrow.on(stroke, view))
+  for arrow in choices.sorted_by(each => -each.step.length()) {
+    if arrow.step.length() < least_length { break }
+    index = arrow.stroke.segment.index
+    if arrows.any(other => other.stroke.segment.index == index) or not has_room(arrow, arrows) {
+      continue
+    }
+
+    // An arrow that touched two lines could be read as the direction of either.
+    if choices.any(
+      other => other.stroke.segment.index != index
+        and other.line().distance_to(arrow.at) < half_width
+    ) {
+      continue
+    }
+
+    arrows.push(arrow)
+  }
 }
 
 // Returns the first and last index of each stretch that has no turn or gap in it.

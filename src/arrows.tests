@@ -18,6 +18,10 @@ test "arrows follow the start, a turn and a gap, and repeat on a long leg" {
   expect months_of(without(corner, 3)) == [0, 4, 7, 10, 13, 16, 19]
 }
 
+test "every long stroke gets an arrow, even if its turns are within the noise" {
+  expect months_of(through([(0.0, 0.0), (1.0, 3.0), (2.0, 0.0), (3.0, 3.0)])).sorted() == [0, 1, 2]
+}
+
 test "a trail that stands still has no direction" {
   expect arrows_of(through([(1.0, 1.0), (1.0, 1.0)])).is_empty()
 }

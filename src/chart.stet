@@ -2,6 +2,7 @@
 import ./arrows
 import ./callouts
 import ./crossings
+import ./geometry { distance }
 import ./inset { Inset }
 import ./labels { Board }
 import ./landmarks
@@ -73,4 +74,10 @@ fn date_plot(edit board: Board, trail: Trail, view: View, corners: [Turn]) {
   // Januaries fill in the long stretches that have no turns.
   januaries = trail.indexes_where(reading => reading.month.month == 1)
   panel.add_dates(edit board, trail, view, Dates { indexes: januaries, limit: 8, spacing: 75.0 })
+
+  // A short or wild trail has no turns that beat its noise, but it has months out on their own.
+  outlying = trail.segments()
+    .filter(each => distance(view.place(each.from), view.place(each.to)) > 120.0)
+    .map(each => each.index + 1)
+  panel.add_dates(edit board, trail, view, Dates { indexes: outlying, limit: 10, spacing: 75.0 })
 }

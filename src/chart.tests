@@ -22,6 +22,11 @@ test "a turn gets a date, and so does a January that's far from other labels" {
     == ["Sep 2001: ", "Jan 2001: ", "Jan 2002: ", "Jan 2003: "]
 }
 
+test "a short trail has a date on every month" {
+  trail = through([(0.0, 0.0), (1.0, 3.0), (2.0, 1.0), (3.0, 4.0), (4.0, 2.0)])
+  expect lay_out(trail, keeps_season: true).plot.labels.size == 5
+}
+
 test "a single month has every role" {
   [label] = lay_out(through([(0.0, 3.0)]), keeps_season: false).plot.labels else panic("one label")
   expect label.request.details.size == 6

@@ -11,7 +11,7 @@ pub fn subtitle(chart: Chart) -> Text {
 table season_text(season: Season) -> Str {
   :removed            => "Seasonally adjusted."
   :kept               => "Not seasonally adjusted."
-  :too_little_history => "Not seasonally adjusted, which takes two of each calendar month."
+  :too_little_history => "Not seasonally adjusted: that needs each calendar month twice."
 }
 
 pub fn notes(chart: Chart) -> List<Text> {

@@ -8,6 +8,9 @@ import ./trail { Measure, Reading, Trail }
 // The trend and the factors each depend on the other, so they're refined in turn until they settle.
 const passes = 60
 
+// Two years that differ by more than about a fifth aren't showing the same season.
+const shock = 0.2
+
 // Returns none if a calendar month appears only once, since nothing then says what's usual for it.
 pub fn adjust(trail: Trail) -> Trail? {
   // No month is added, lost or moved.
@@ -55,19 +58,36 @@ fn factors(trail: Trail, measure: Measure) -> [F64; 12] {
 fn refined(samples: [Sample], offsets: [F64; 12]) -> [F64; 12] {
   adjusted =
     samples.map(each => Sample { ..each, level: each.level - offsets[each.month.month - 1] })
+  steady = without_spikes(adjusted)
   var swings = List.filled(12, List<F64>())
   for index, sample in samples {
-    swings[sample.month.month - 1].push(sample.level - trend_at(adjusted, index))
+    swings[sample.month.month - 1].push(sample.level - trend_at(steady, index))
   }
 
-  // With the median, a shock in one year isn't mistaken for the season.
   var next = [0.0; 12]
-  for month, swing in swings {
-    if swing.size < 2 { continue }
-    if sorted.quantiles(swing, [0.5]) is some([median]) { next[month] = median }
+  for month, years in swings { next[month] = usual(years) }
+  next
+}
+
+// Replaces each level with the median of the five around it, so that a spike can't drag the trend.
+// A steady rise or fall is left as it is.
+fn without_spikes(samples: [Sample]) -> List<Sample> {
+  List.filled_by(samples.size, index => {
+    reach = min(2, min(index, samples.size - 1 - index))
+    around = samples[index - reach..=index + reach].sorted_by(sample => sample.level)
+    Sample { ..samples[index], level: around[reach].level }
+  })
+}
+
+// Returns the swing that's usual among these years'. A shock in one of them mustn't be mistaken for
+// the season, so it's the median, or the milder of just two that are far apart.
+fn usual(years: [F64]) -> F64 {
+  if years.size < 2 { return 0.0 }
+  if years is [a, b] and (a - b).abs() > shock {
+    return if a.abs() < b.abs() { a } else { b }
   }
 
-  next
+  (sorted.quantiles(years, [0.5]) else panic("the levels are finite"))[0]
 }
 
 // Fits a line to the year around a sample. In a full year that's the usual centered 12-month

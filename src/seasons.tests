@@ -46,6 +46,14 @@ test "a shock in one year is kept, and doesn't echo in the others" {
   expect worst_error(seasonal(84, slump), slump) < 1e-6
 }
 
+fn early_slump(month: Int) -> F64 {
+  if month == 14 { 200.0 } else { 1000.0 }
+}
+
+test "with only two years, a shock still isn't shared between them" {
+  expect worst_error(seasonal(24, early_slump), early_slump) < 1e-6
+}
+
 test "every calendar month has to appear twice" {
   expect adjust(seasonal(each(1, 12, 23), growing)) is none
   expect adjust(without(seasonal(24, growing), 3)) is none

@@ -21,7 +21,7 @@ const leader_crossing_cost = 14.0
 const struck_out_cost = 1e6  // A leader runs through another label.
 const overlap_cost = 1e12
 
-// A label that isn't essential is left out if its best place costs more than this.
+// A label that isn't essential is left out if its best place costs this much.
 const acceptable_cost = 110.0
 
 // `index` is a month's position in the trail. The label of an area may cover its anchor.
@@ -71,25 +71,26 @@ pub fn Board.insist(edit self, request: Request) {
   claim has_label(@labels, request.subject)
   claim every label in old @labels { has_label(@labels, label.request.subject) }
 
-  @labels.push(Label { request, box: @best_place(request).0 })
+  @labels.push(Label { request, box: @best_place(request, F64.infinity()).0 })
 }
 
 // Adds a label if there's a good place for it, and returns whether there was.
 pub fn Board.offer(edit self, request: Request) -> Bool {
   claim every label in old @labels { has_label(@labels, label.request.subject) }
 
-  (box, cost) = @best_place(request)
-  if cost > acceptable_cost { return false }
+  (box, cost) = @best_place(request, acceptable_cost)
+  if cost >= acceptable_cost { return false }
   @labels.push(Label { request, box })
   true
 }
 
-fn Board.best_place(self, request: Request) -> (Rect, F64) {
+// Returns the cheapest box and its cost. Nothing is tried further once it costs `limit`.
+fn Board.best_place(self, request: Request, limit: F64) -> (Rect, F64) {
   size = size_of(request)
-  var best = (Rect.sized(request.anchor, size), F64.infinity())
+  var best = (Rect.sized(request.anchor, size), limit)
   if request.subject is :area {
     centered = Rect.sized(request.anchor - size / 2.0, size).moved_into(@frame)
-    best = (centered, @cost(request.anchor, centered))
+    best = (centered, min(@cost(request.anchor, centered, limit), limit))
   }
 
   for reach in reaches {
@@ -99,7 +100,7 @@ fn Board.best_place(self, request: Request) -> (Rect, F64) {
       box = beside(request.anchor, size, vec2(angle.cos(), -angle.sin()), reach)
         .moved_into(@frame.grown(-3.0))
       if box.grown(4.0).has(request.anchor) { continue }
-      cost = @cost(request.anchor, box)
+      cost = @cost(request.anchor, box, best.1)
       if cost < best.1 { best = (box, cost) }
     }
   }
@@ -121,7 +122,7 @@ fn beside(anchor: Point, size: Point, direction: Point, reach: F64) -> Rect {
   Rect.sized(center - size / 2.0, size)
 }
 
-fn Board.cost(self, anchor: Point, box: Rect) -> F64 {
+fn Board.cost(self, anchor: Point, box: Rect, limit: F64) -> F64 {
   leader = leader_between(anchor, box)
   padded = box.grown(4.0)
   if @labels.any(other => padded.overlaps(other.box)) { return overlap_cost }
@@ -136,6 +137,7 @@ fn Board.cost(self, anchor: Point, box: Rect) -> F64 {
   }
 
   for line in @lines {
+    if cost >= limit { break }
     if padded.touches(line) {
       cost += covering_cost
     } else if box.grown(9.0).touches(line) {

@@ -1,6 +1,6 @@
 // These tests run the real main on a simulated machine.
-import tasks
 import server/scenarios { CommandResult, read_file, run_command, start_command }
+import ./samples
 
 const months = "month,openings,applicants\n2024-04,30,5\n2024-01,10,9\n2024-02,20,8\n2024-05,25,2\n"
 const board: Str = embed "../examples/board.csv"
@@ -98,6 +98,28 @@ test "damaged input is drawn or refused" (position: u16, new_byte: u8?) {
   trail = input.read_trail(damaged.utf8_lossy()) catch _ { return }
   image = svg.render(chart.lay_out(trail, keeps_season: false), "")
   expect not image.contains("NaN") and not image.contains("Infinity")
+}
+
+table Amount     | text: Str {
+  blank          | ""
+  zero           | "0"
+  smallest       | "0.000001"
+  one            | "1"
+  nearly_one     | "1.0000000003"
+  nearly_largest | "999999999999999"
+  largest        | "1e15"
+}
+
+test "figures of any allowed size are drawn" (rows: List<(Amount, Amount)>, keeps_season: Bool) {
+  var text = "month,openings,applicants\n"
+  for index, (openings, applicants) in (rows + rows + rows).first_items(40) {
+    text.add("{samples.month_at(index)},{openings.text},{applicants.text}\n")
+  }
+
+  trail = input.read_trail(text) catch :no_months { return }
+  image = svg.render(chart.lay_out(trail, keeps_season), "")
+  expect not image.contains("NaN") and not image.contains("Infinity")
+  expect image.contains(">first month<") and image.contains(">last month<")
 }
 
 test "a reader that goes away ends the tool with 141" with scenarios {

@@ -1,6 +1,5 @@
 // Removes the usual seasonal swing. A figure is taken to be a trend times its calendar month's
 // factor times whatever else happened, and only the factor is divided out.
-import arrays
 import sorted
 import time { YearMonth }
 import ./trail { Measure, Reading, Trail }
@@ -40,7 +39,7 @@ fn without_rounding_error(amount: F64) -> F64 {
 data Sample { month: YearMonth, level: F64 }
 
 // Returns each calendar month's usual multiple of the trend. They average 1.
-fn factors(trail: Trail, measure: Measure) -> [F64; 12] {
+fn factors(trail: Trail, measure: Measure) -> List<F64> {
   // A zero is no multiple of anything, so it says nothing about the season, and stays zero.
   samples = trail.readings
     .filter(reading => reading.amount(measure) > 0.0)
@@ -50,9 +49,9 @@ fn factors(trail: Trail, measure: Measure) -> [F64; 12] {
   for _ in 0..passes { offsets = refined(samples, offsets) }
 
   seen = Set.of(samples.map(sample => sample.month.month)).keys()
-  if seen.is_empty() { return [1.0; 12] }
+  if seen.is_empty() { return List.filled(12, 1.0) }
   mean = seen.sum(month => offsets[month - 1].exp()) / F64(seen.size)
-  arrays.map(offsets, offset => offset.exp() / mean)
+  offsets.map(offset => offset.exp() / mean)
 }
 
 fn refined(samples: [Sample], offsets: [F64; 12]) -> [F64; 12] {

@@ -13,3 +13,18 @@
 4. A loop is called out only when it's larger than the ordinary month-to-month noise.
 5. Where the trail crosses itself, the later stretch is on top.
 6. Removing the seasonal swing doesn't remove a real change, and the chart says whether it was removed.
+
+## Other rules
+- A month may be written as any date in it, such as 2024-03-01. A month that's listed twice is refused, even if one row is blank.
+- A figure is 0, or from 0.000001 to 1e15, with no thousands separators. Anything else is refused.
+- Blank months before the first full one, or after the last, aren't shown as gaps.
+- `--out` refuses to overwrite the input.
+- Both measures are adjusted or neither is. A zero stays zero. If a calendar month has only two years and they're far apart, the milder one is taken as its season.
+- Noise leaves out months in which the measure didn't change. A loop has to beat the noise of the whole trail, of its own months, and around its start and its end.
+- Coming back to exactly the same spot counts as crossing. A trail that nearly closes has no loop.
+- A loop inside another is called out too, and the outer one has to be large without it. A loop that takes over a third of its months from earlier ones is a repeat, unless it's twice as wide.
+- A loop with no room for its label is still shaded, and listed under the plot.
+- Dates other than the first, last and extreme months are left out where there's no room.
+- There's an inset only if three crossings are close together. It goes in an empty part of the plot, or else beside it.
+- The axes fit the data, and needn't start at zero.
+- Hovering over a dot shows its month and its figures as plotted.

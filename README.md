@@ -21,18 +21,18 @@ Rows and columns may be in any order, and other columns are ignored. A month wit
 
 - **The season** is each calendar month's median ratio to the trend of the year around it. That needs every calendar month in the data at least twice. With less, the figures are drawn as reported, and the chart says so.
 - **Noise** is each measure's median change from one month to the next.
-- **A loop** is called out if it's at least three such changes wide. Its width is four times its area over its perimeter, so a sliver or a scribble doesn't count.
+- **A loop** is called out only if it's at least three such changes wide. Its width is four times its area over its perimeter, so a sliver or a scribble doesn't count.
 - **The proportions** make the trail travel as far across as up and down, between 3:4 and 1.9:1.
 
 Every pair of months is compared, so time grows faster than the data. A few decades take well under a second. 250 years of pure noise took 6 seconds, and 10,000 years of a random walk about a minute.
 
 ## What's proved and what's tested
 
-These are proved of the chart's layout, for every input:
+These are proved, for every input:
 
 - The months are in strict date order, and seasonal adjustment doesn't add, lose or move one.
-- A piece of the line only ever joins a month to the very next one, and there's a piece for every such pair.
-- The first and last months have a label, and so does a month with the most, and one with the fewest, of each measure as plotted.
+- A piece of the line only ever joins a month to the very next one, and the trail has a piece for every such pair. That each piece is then drawn, apart from under a bridge, is only tested.
+- In the layout, the first and last months have a label, and so does a month with the most, and one with the fewest, of each measure as plotted.
 - No loop that's called out has a missing month in it, or a measured width under three. Measuring the width and the noise is only tested.
 
 The rest is only tested, with examples and generated trails: reading the CSV, the adjusted figures, finding crossings and loops, the bridges, the turns, the arrows and the inset, that labels name the right month and don't overlap, and that the SVG shows what was laid out. Text widths are estimates for Helvetica and Arial.

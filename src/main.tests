@@ -1,6 +1,8 @@
 // These tests run the real main on a simulated machine.
-import server/scenarios { CommandResult, read_file, run_command, start_command }
+import time { YearMonth }
+import server/scenarios { CommandResult, read_file, run_command, start_command, write_file }
 import ./samples
+import ./trail { month_text }
 
 const months = "month,openings,applicants\n2024-04,30,5\n2024-01,10,9\n2024-02,20,8\n2024-05,25,2\n"
 const board: Str = embed "../examples/board.csv"
@@ -42,6 +44,122 @@ test "the chart says whether the season was removed" with scenarios {
   })
 }
 
+const adjusted = "Seasonally adjusted."
+const too_short = "Not seasonally adjusted: that needs each calendar month three times."
+const left_raw = "Not seasonally adjusted."
+
+// `offset` counts months from Jan 2019, and a figure that's none is left blank.
+data Row { offset: Int, openings: Int?, applicants: Int? }
+
+fn Row.month(self) -> YearMonth { samples.month_at(19 * 12 + @offset) }
+
+fn row_at(offset: Int, openings: Int) -> Row {
+  Row { offset, openings, applicants: 5000 + 10 * offset }
+}
+
+// Openings are 1,000 until Mar 2020, and 600 from then on.
+fn fall(count: Int) -> List<Row> {
+  List.filled_by(count, offset => row_at(offset, if offset < 15 { 1000 } else { 600 }))
+}
+
+// The same fall, with Januaries a fifth high and Decembers a fifth low.
+fn seasonal_fall(count: Int) -> List<Row> {
+  fifths = [6, 5, 5, 5, 5, 5, 5, 5, 5, 5, 5, 4]
+  fall(count)
+    .map(row => Row { ..row, openings: row.openings.map(n => n / 5 * fifths[row.offset % 12]) })
+}
+
+fn with_blank(take rows: List<Row>, offset: Int) -> List<Row> {
+  rows[offset].openings = none
+  rows
+}
+
+fn saved_chart(rows: [Row], options: Str = "") -> Text {
+  var text = "month,openings,applicants\n"
+  for row in rows {
+    cells = [row.openings, row.applicants].map(figure => figure.map(n => "{n}") else "")
+    text.add("{row.month()},{cells.join(",")}\n")
+  }
+
+  write_file("board.csv", text)
+  expect run_command("{options} board.csv -o chart.svg") == CommandResult { exit_code: 0 }
+  read_file("chart.svg") else panic("the chart was saved")
+}
+
+// Returns the text of each element that's on a line with `marker`, and ends with the tag `closing`.
+fn texts(image: Str, marker: Str, closing: Str) -> List<Text> {
+  image.lines()
+    .filter(line => line.contains(marker))
+    .map(line => "{line.cut_text(closing).0.cut_last('>').1 else panic("the element has a tag")}")
+}
+
+// Returns what the subtitle says after the period. It may be wrapped over several lines.
+fn season_words(image: Str) -> Text {
+  subtitle = texts(image, `font-size="14" font-weight="400"`, "</text>").join(" ")
+  subtitle.cut_text(". ").1 else panic("the subtitle has two sentences")
+}
+
+// Returns each dot's month and figures. The inset comes last, and only repeats some of them.
+fn dots(image: Str) -> List<Text> {
+  texts(image.cut_text(`class="inset"`).0, `class="month"`, "</title>")
+}
+
+fn dots_as_reported(rows: [Row]) -> List<Text> {
+  rows.filter_map(row => {
+    (openings, applicants) = ((try row.openings).with_commas(), (try row.applicants).with_commas())
+    "{month_text(row.month())}: {openings} openings, {applicants} applicants"
+  })
+}
+
+fn has_label(image: Str, month: Str, role: Str) -> Bool {
+  image.lines().any(line => {
+    line.contains(`class="label"`) and line.contains(">{month}<") and line.contains(">{role}<")
+  })
+}
+
+test "a fall in the second of two years isn't drawn as a boom in the first" with scenarios {
+  with_tool(() => {
+    (options, words) = each(("", too_short), ("--raw", left_raw))
+    image = saved_chart(fall(24), options)
+    expect dots(image) == dots_as_reported(fall(24))
+    expect season_words(image) == words
+    expect has_label(image, "Jan 2019", "most openings (tied)")
+    expect has_label(image, "Apr 2020", "fewest openings (tied)")
+  })
+}
+
+test "part of each year isn't adjusted as if it were all of it" with scenarios {
+  with_tool(() => {
+    rows =
+      [0, 12, 24].flat_map(at => [row_at(at, 1000), row_at(at + 1, 1100), row_at(at + 2, 1300)])
+    image = saved_chart(rows)
+    expect dots(image) == dots_as_reported(rows)
+    expect season_words(image) == too_short
+  })
+}
+
+test "one month short of three years is drawn as reported" with scenarios {
+  with_tool(() => {
+    rows = each(seasonal_fall(35), with_blank(seasonal_fall(36), 18))
+    image = saved_chart(rows)
+    expect dots(image) == dots_as_reported(rows)
+    expect season_words(image) == too_short
+  })
+}
+
+test "with each calendar month three times, the season goes and the fall stays" with scenarios {
+  with_tool(() => {
+    (rows, wanted) = each(
+      (seasonal_fall(36), fall(36)),
+      (with_blank(seasonal_fall(37), 12), with_blank(fall(37), 12)),
+    )
+    image = saved_chart(rows)
+    expect dots(image).map(dot => dot.cut_text(" openings").0)
+      == dots_as_reported(wanted).map(dot => dot.cut_text(" openings").0)
+    expect season_words(image) == adjusted
+  })
+}
+
 test "a crossing cuts the earlier line in two" with scenarios {
   with_tool(() => {
     rows = "month,openings,applicants\n2024-01,0,0\n2024-02,4,4\n2024-03,4,0\n2024-04,0,4\n"
@@ -53,7 +171,7 @@ test "a crossing cuts the earlier line in two" with scenarios {
 
 test "the first, last and extreme months are written on the chart" with scenarios {
   with_tool(() => {
-    labels = run_command("in").stdout.lines().filter(line => line.contains(`class="label"`))
+    image = run_command("in").stdout
     for (month, role) in [
       ("Jan 2024", "first month"),
       ("Jan 2024", "fewest openings"),
@@ -62,7 +180,7 @@ test "the first, last and extreme months are written on the chart" with scenario
       ("May 2024", "last month"),
       ("May 2024", "fewest applicants"),
     ] {
-      expect labels.any(line => line.contains(">{month}<") and line.contains(">{role}<"))
+      expect has_label(image, month, role)
     }
   })
 }

@@ -4,6 +4,8 @@ import ./chart { Chart, Season }
 import ./trail { Trail, month_text, period_text }
 
 pub fn subtitle(chart: Chart) -> Text {
+  claim result.ends_with("Seasonally adjusted.") == (chart.season is :removed)
+
   period = period_text(chart.trail.first().month, chart.trail.last().month)
   "Each dot is a month, {period}. {season_text(chart.season)}"
 }

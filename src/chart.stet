@@ -32,6 +32,16 @@ pub fn lay_out(reported: Trail, keeps_season: Bool) -> Chart {
   claim landmarks.are_labeled(result.trail, result.plot.labels)
   claim every each in result.loops { each.is_unbroken(result.trail) }
 
+  // The season is removed just when it's wanted, and each calendar month appears three times.
+  claim (result.season is :kept) == keeps_season
+  claim (result.season is :removed)
+    == (not keeps_season and every month in 1..=12 {
+      reported.readings.count(reading => reading.month.month == month) >= 3
+    })
+
+  // No figure is changed unless the chart says so.
+  claim if result.season is not :removed { identical(result.trail, reported) }
+
   (trail, season) = plotted(reported, keeps_season)
   view = View.of(trail)
   found = crossings.find(trail.segments())

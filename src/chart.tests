@@ -32,6 +32,21 @@ test "a single month has every role" {
   expect label.request.details.size == 6
 }
 
+type Months = Int where 1 <= it <= 30
+type Level = Int where 1 <= it <= 5000
+
+test "one lasting rise or fall is plotted as it happened, in a history of any length" (
+  before: Months,
+  after: Months,
+  level: Level,
+) {
+  points = List.filled(before, (1000.0, F64(level))) + List.filled(after, (F64(level), 1000.0))
+  for index, reading in lay_out(through(points), keeps_season: false).trail.readings {
+    expect (reading.applicants / points[index].0).is_near(1.0, 0.001)
+    expect (reading.openings / points[index].1).is_near(1.0, 0.001)
+  }
+}
+
 fn expect_readable(chart: Chart, panel: Panel) {
   for position, label in panel.labels {
     expect panel.view.frame.has(label.box.low) and panel.view.frame.has(label.box.high)

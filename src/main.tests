@@ -160,6 +160,46 @@ test "with each calendar month three times, the season goes and the fall stays" 
   })
 }
 
+type Offset = Int where 0 <= it < 48
+type Flaw = no_row | blank_openings | blank_applicants | zero_openings | zero_applicants
+type Flaws = List<(Offset, Flaw)> where it.size <= 6
+
+// The histories are close to three years long, so that one flaw often decides the matter.
+test "a chart is adjusted just if each calendar month appears three times, or else is as reported" (
+  flaws: Flaws,
+) with scenarios {
+  with_tool(() => {
+    var rows = seasonal_fall(each(35, 36, 42, 48))
+    for (offset, flaw) in flaws {
+      index = rows.find_where(row => row.offset == offset) else continue
+      match flaw {
+        :no_row => _ = rows.remove(index)
+        :blank_openings => rows[index].openings = none
+        :blank_applicants => rows[index].applicants = none
+        :zero_openings => rows[index].openings = 0
+        :zero_applicants => rows[index].applicants = 0
+      }
+    }
+
+    var counts = [0; 12]
+    for row in rows {
+      if row.openings is not none and row.applicants is not none { counts[row.offset % 12] += 1 }
+    }
+
+    image = saved_chart(rows)
+    if counts.all(count => count >= 3) {
+      expect season_words(image) == adjusted
+    } else {
+      expect season_words(image) == too_short
+      expect dots(image) == dots_as_reported(rows)
+    }
+
+    raw = saved_chart(rows, "--raw")
+    expect season_words(raw) == left_raw
+    expect dots(raw) == dots_as_reported(rows)
+  })
+}
+
 test "a crossing cuts the earlier line in two" with scenarios {
   with_tool(() => {
     rows = "month,openings,applicants\n2024-01,0,0\n2024-02,4,4\n2024-03,4,0\n2024-04,0,4\n"

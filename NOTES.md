@@ -1,10 +1,7 @@
 # Notes
 
 ## Open questions about the spec
-- **Which measure goes where?** "Openings against applicants" is read as openings up the side and applicants along the bottom, as in a Beveridge curve.
-- **What is an extreme month?** It's taken to be a month with the most or the fewest openings or applicants *as plotted*, so after the seasonal swing is removed. Of tied months, the earliest is labeled.
-- **How much larger than noise must a loop be?** Three times. Pure noise often makes loops a little wider than one ordinary month's change, and those shouldn't be called out.
-- **What if the history is too short to show a season?** The figures are drawn as reported, and the chart says so.
+- **Should a year of zeros count toward the three?** A month with a zero counts, as the owner asked, but a zero says nothing about the season. So a year of zeros and then two real years is adjusted from just those two, and a fall in the second can be drawn as a boom in the first. Leaving the zeros blank avoids that.
 
 ## Rules that must always hold
 1. The line only ever joins a month to the very next one, whatever order my rows are in.
@@ -12,14 +9,18 @@
 3. The first, last and extreme months are always labeled, and I can read those labels.
 4. A loop is called out only when it's larger than the ordinary month-to-month noise.
 5. Where the trail crosses itself, the later stretch is on top.
-6. Removing the seasonal swing doesn't remove a real change, and the chart says whether it was removed.
+6. Removing the seasonal swing doesn't remove a real change, except that with only a few years some of one can be taken for the season.
+7. The chart says "Seasonally adjusted." exactly when I didn't ask for `--raw` and every calendar month appears at least three times.
+8. When it doesn't say so, every figure is drawn as I reported it.
 
 ## Other rules
+- Openings go up the side, and applicants along the bottom.
+- An extreme month has the most or the fewest openings or applicants as plotted. Of tied months, the earliest is labeled.
 - A month may be written as any date in it, such as 2024-03-01. A month that's listed twice is refused, even if one row is blank.
 - A figure is 0, or from 0.000001 to 1e15, with no thousands separators. Anything else is refused.
 - Blank months before the first full one, or after the last, aren't shown as gaps.
 - `--out` refuses to overwrite the input.
-- Both measures are adjusted or neither is. A zero stays zero. If a calendar month has only two years and they're far apart, the milder one is taken as its season.
+- Both measures are adjusted or neither is. A zero stays zero. If a calendar month has only two years that aren't zero and they're far apart, the milder one is taken as its season.
 - Noise leaves out months in which the measure didn't change. A loop has to beat the noise of the whole trail, of its own months, and around its start and its end.
 - Coming back to exactly the same spot counts as crossing. A trail that nearly closes has no loop.
 - A loop inside another is called out too, and the outer one has to be large without it. A loop that takes over a third of its months from earlier ones is a repeat, unless it's twice as wide.
@@ -27,4 +28,4 @@
 - Dates other than the first, last and extreme months are left out where there's no room.
 - There's an inset only if three crossings are close together. It goes in an empty part of the plot, or else beside it.
 - The axes fit the data, and needn't start at zero.
-- Hovering over a dot shows its month and its figures as plotted.
+- Hovering over a dot shows its month and its figures as plotted, to four significant digits or the nearest whole number, whichever is finer.

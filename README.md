@@ -19,7 +19,7 @@ Rows and columns may be in any order, and other columns are ignored. A month wit
 
 ## How it decides
 
-- **The season** is each calendar month's median ratio to the trend of the year around it. That needs every calendar month in the data at least twice. With less, the figures are drawn as reported, and the chart says so.
+- **The season** is each calendar month's median ratio to the trend of the year around it. It's removed only when each of the twelve calendar months appears at least three times. A missing month doesn't count, and a month with a zero does. Otherwise both measures are drawn as reported, and the chart says so. With only a few years, some of a real change can still be taken for the season.
 - **Noise** is each measure's median change from one month to the next.
 - **A loop** is called out only if it's at least three such changes wide. Its width is four times its area over its perimeter, so a sliver or a scribble doesn't count.
 - **The proportions** make the trail travel as far across as up and down, between 3:4 and 1.9:1.
@@ -31,6 +31,7 @@ Every pair of months is compared, so time grows faster than the data. A few deca
 These are proved, for every input:
 
 - The months are in strict date order, and seasonal adjustment doesn't add, lose or move one.
+- The subtitle ends "Seasonally adjusted." exactly when `--raw` is off and every calendar month appears at least three times. Otherwise the layout has the very figures that were read. Passing on `--raw`, leaving out months with a blank, and placing each dot at its figures are only tested.
 - A piece of the line only ever joins a month to the very next one, and the trail has a piece for every such pair. That each piece is then drawn, apart from under a bridge, is only tested.
 - In the layout, the first and last months have a label, and so does a month with the most, and one with the fewest, of each measure as plotted.
 - No loop that's called out has a missing month in it, or a measured width under three. Measuring the width and the noise is only tested.

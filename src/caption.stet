@@ -13,7 +13,7 @@ pub fn subtitle(chart: Chart) -> Text {
 table season_text(season: Season) -> Str {
   :removed            => "Seasonally adjusted."
   :kept               => "Not seasonally adjusted."
-  :too_little_history => "Not seasonally adjusted: that needs each calendar month twice."
+  :too_little_history => "Not seasonally adjusted: that needs each calendar month three times."
 }
 
 pub fn notes(chart: Chart) -> List<Text> {

@@ -36,7 +36,8 @@ test "a missing month is left out of the line, and named" with scenarios {
 test "the chart says whether the season was removed" with scenarios {
   with_tool(() => {
     expect run_command("", input: board).stdout.contains(". Seasonally adjusted.</text>")
-    expect run_command("in").stdout.contains("adjusted: that needs each calendar month twice.")
+    expect run_command("in").stdout
+      .contains("adjusted: that needs each calendar month three times.")
 
     raw = run_command("--raw", input: board).stdout
     expect raw.contains(". Not seasonally adjusted.</text>")

@@ -7,16 +7,19 @@ import ./trail { Measure, Reading, Trail }
 // The trend and the factors each depend on the other, so they're refined in turn until they settle.
 const passes = 60
 
+// Two years can't settle which of them was the usual one.
+const years_needed = 3
+
 // Two years that differ by more than about a fifth aren't showing the same season.
 const shock = 0.2
 
-// Returns none if a calendar month appears only once, since nothing then says what's usual for it.
+// Returns none if any calendar month appears too seldom to say what's usual for it.
 pub fn adjust(trail: Trail) -> Trail? {
   // No month is added, lost or moved.
   claim if result is some(adjusted) { adjusted.has_same_months_as(trail) }
 
   for month in 1..=12 {
-    if trail.readings.count(reading => reading.month.month == month) == 1 { return none }
+    if trail.readings.count(reading => reading.month.month == month) < years_needed { return none }
   }
 
   applicants = factors(trail, :applicants)
@@ -79,7 +82,8 @@ fn without_spikes(samples: [Sample]) -> List<Sample> {
 }
 
 // Returns the swing that's usual among these years'. A shock in one of them mustn't be mistaken for
-// the season, so it's the median, or the milder of just two that are far apart.
+// the season, so it's the median, or the milder of just two that are far apart. There are
+// only fewer than three where zeros were left out.
 fn usual(years: [F64]) -> F64 {
   if years.size < 2 { return 0.0 }
   if years is [a, b] and (a - b).abs() > shock {

@@ -271,7 +271,8 @@ table Amount     | text: Str {
 
 test "figures of any allowed size are drawn" (rows: List<(Amount, Amount)>, keeps_season: Bool) {
   var text = "month,openings,applicants\n"
-  for index, (openings, applicants) in (rows + rows + rows).first_items(40) {
+  (copies, most) = each((3, 40), (12, 72))  // The longer is often enough to adjust, despite blanks.
+  for index, (openings, applicants) in List.filled(copies, rows).join([]).first_items(most) {
     text.add("{samples.month_at(index)},{openings.text},{applicants.text}\n")
   }
 

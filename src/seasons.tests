@@ -66,7 +66,7 @@ test "every calendar month has to appear three times" {
 }
 
 test "zeros stay zero, and nothing else becomes zero" (moves: List<Move>) {
-  trail = walk(moves + moves + moves)
+  trail = walk(List.filled(each(3, 6), moves).join([]))
   adjusted = adjust(trail) else return
   for index, reading in adjusted.readings {
     for measure in Measure.all {

@@ -25,8 +25,15 @@ pub spec fn is_in_date_order(readings: [Reading]) -> Bool {
   every i in 1..readings.size { readings[i - 1].month.months_until(readings[i].month) > 0 }
 }
 
+pub spec fn has_no_repeated_month(readings: [Reading]) -> Bool {
+  every i in 0..readings.size {
+    every j in 0..i { readings[j].month != readings[i].month }
+  }
+}
+
 // Puts the readings in date order. Returns none if there aren't any, or if two share a month.
 pub fn Trail.of(readings: [Reading]) -> Trail? {
+  claim (result is not none) == (readings.size > 0 and has_no_repeated_month(readings))
   claim if result is some(trail) { is_permutation(trail.readings, readings) }
 
   sorted = readings.sorted_by(reading => reading.month.year * 12 + reading.month.month)

@@ -1,6 +1,7 @@
 // Reads a trail from CSV with the columns month, openings and applicants.
 import csv
 import time { YearMonth }
+import ./sheet
 import ./trail { Measure, Reading, Trail }
 
 // These are far beyond any real count or rate, and keep the arithmetic from overflowing.
@@ -30,20 +31,87 @@ pub fn Problem.message(self) -> Text {
 
 // A row with a blank figure is a missing month, just as if the row weren't there.
 pub fn read_trail(text: Str) -> Trail fails Problem {
+  spec end = sheet.cells(text).size
+  claim if succeeds { sheet.are_read(result.readings, text, end) }
+
+  // A file is refused only for a mistake in it, and no row's mistake is let through.
+  claim if sheet.is_well_formed(text) {
+    succeeds
+      == ((every row in 1..end { sheet.is_valid_row(text, row) })
+        and any row in 1..end { sheet.has_figures(text, row) })
+  }
+
   readings = read_rows(text) catch csv.ParseError(error) { fail Problem.not_csv(error) }
   if readings.is_empty() { fail Problem.no_months }
   Trail.of(readings) else panic("repeated months were refused")
 }
 
-fn read_rows(text: Str) -> List<Reading> {
+fn read_header(text: Str) -> csv.Reader {
+  claim if succeeds { sheet.is_past(result, text, 0) }
+  claim if sheet.is_well_formed(text) { never fails }
+
   var rows = csv.named_reader(text, ',')
-  rows.rename_columns(name => name.trim().lower_ascii())
-  for name in ["month", "openings", "applicants"] {
-    if not rows.names.has(name) { fail Problem.no_column(name) }
+  prove if sheet.cells(text).size == 0 { rows.names.size == 0 }
+  prove if sheet.cells(text).size > 0 {
+    rows.names.size == sheet.cells(text)[0].size
+      and every i in 0..rows.names.size { rows.names[i] == sheet.cells(text)[0][i] }
   }
 
+  prove if sheet.is_well_formed(text) { csv.is_table(rows.remaining(), ',', rows.max_cells) }
+  prove if sheet.is_well_formed(text) {
+    every i in 0..rows.names.size {
+      every j in 0..i {
+        rows.names[i].trim().lower_ascii() == ""
+          or rows.names[i].trim().lower_ascii() != rows.names[j].trim().lower_ascii()
+      }
+    }
+  }
+
+  spec before = rows.names
+  rows.rename_columns(name => name.trim().lower_ascii())
+  prove rows.names.size == before.size
+  prove every i in 0..before.size { rows.names[i] == before[i].trim().lower_ascii() }
+  for name in ["month", "openings", "applicants"] {
+    if not rows.names.any(each => each == name) { fail Problem.no_column(name) }
+  }
+
+  prove rows.names.size > 0
+  rows
+}
+
+fn read_rows(text: Str) -> List<Reading> {
+  spec end = sheet.cells(text).size
+  claim if succeeds { sheet.are_read(result, text, end) }
+  claim if sheet.is_well_formed(text) {
+    succeeds == every row in 1..end { sheet.is_valid_row(text, row) }
+  }
+
+  claim if succeeds { trail.has_no_repeated_month(result) }
+
+  var rows = read_header(text)
   var readings = List<Reading>(), lines = Map<YearMonth, Int>()
+  spec var row = 0  // This is how many rows have been read.
   while rows.next() {
+    invariant sheet.is_past(rows, text, row)
+    invariant sheet.are_read(readings, text, row + 1)
+    invariant every done in 1..row + 1 { sheet.is_valid_row(text, done) }
+    invariant every month: YearMonth {
+      lines.has(month) == any done in 1..row + 1 {
+        not sheet.is_blank(text, done) and sheet.month_in(sheet.cell(text, done, "month")) == month
+      }
+    }
+
+    invariant every reading in readings { lines.has(reading.month) }
+    invariant trail.has_no_repeated_month(readings)
+
+    spec row += 1
+    prove sheet.is_past(rows, text, row)
+    prove rows.row.size == sheet.cells(text)[row].size
+      and every i in 0..rows.row.size { rows.row[i] == sheet.cells(text)[row][i] }
+    prove rows.row.all(each => each.is_blank()) == sheet.is_blank(text, row)
+    prove cell(rows, "month") == sheet.cell(text, row, "month")
+    prove cell(rows, "applicants") == sheet.cell(text, row, "applicants")
+    prove cell(rows, "openings") == sheet.cell(text, row, "openings")
     if rows.row.all(each => each.is_blank()) { continue }
     month = parse_month(cell(rows, "month")) else fail Problem.bad_month(rows.line)
     if lines.get(month) is some(first_line) {
@@ -53,6 +121,7 @@ fn read_rows(text: Str) -> List<Reading> {
     lines[month] = rows.line
     amounts = (read_amount(rows, :applicants), read_amount(rows, :openings))
     if amounts is (some(applicants), some(openings)) {
+      prove sheet.says(text, row, Reading { month, applicants, openings })
       readings.push(Reading { month, applicants, openings })
     }
   }
@@ -66,12 +135,19 @@ fn cell(rows: csv.Reader, column: Str) -> Text {
 
 // Spreadsheets tend to turn a month into a date, so any date stands for its month.
 fn parse_month(text: Str) -> YearMonth? {
+  claim result == sheet.month_in(text)
+
   if time.Date.read(text) is some(date) { return YearMonth { year: date.year, month: date.month } }
   YearMonth.parse(text)
 }
 
 // Returns none for a blank cell.
 fn read_amount(rows: csv.Reader, measure: Measure) -> F64? {
+  spec written = cell(rows, measure.name)
+  claim succeeds == (written == "" or sheet.figure_in(written) is not none)
+  claim if succeeds { (result is none) == (written == "") }
+  claim if succeeds and written != "" { identical(result, sheet.figure_in(written)) }
+
   text = cell(rows, measure.name)
   if text.is_empty() { return none }
   amount = text.to_float() else fail Problem.bad_amount(rows.line, measure)

@@ -27,11 +27,11 @@ pub fn notes(chart: Chart) -> List<Text> {
     )
   }
 
-  if chart.crossing_count > 0 {
-    times = if chart.crossing_count == 1 {
+  if chart.crossings.size > 0 {
+    times = if chart.crossings.size == 1 {
       "once"
     } else {
-      "{chart.crossing_count.with_commas()} times"
+      "{chart.crossings.size.with_commas()} times"
     }
 
     verdict = if chart.loops.is_empty() {

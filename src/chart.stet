@@ -1,7 +1,7 @@
 // Decides what goes where. Positions are in pixels from the top left corner of the plot.
 import ./arrows
 import ./callouts
-import ./crossings
+import ./crossings { Crossing }
 import ./geometry { distance }
 import ./inset { Inset }
 import ./labels { Board }
@@ -21,7 +21,7 @@ pub type Season = removed | kept | too_little_history
 pub data Chart {
   trail: Trail,
   season: Season,
-  crossing_count: Int,
+  crossings: List<Crossing>,
   loops: List<Loop>,
   plot: Panel,
   inset: Inset?,
@@ -31,6 +31,9 @@ pub fn lay_out(reported: Trail, keeps_season: Bool) -> Chart {
   claim result.trail.has_same_months_as(reported)
   claim landmarks.are_labeled(result.trail, result.plot.labels)
   claim every each in result.loops { each.is_unbroken(result.trail) }
+  claim crossings.are_found(result.crossings, result.trail.segments())
+  claim result.plot.traces(result.trail, result.crossings)
+  claim if result.inset is some(shown) { shown.panel.traces(result.trail, result.crossings) }
 
   // The season is removed just when it's wanted, and each calendar month appears three times.
   claim (result.season is :kept) == keeps_season
@@ -61,7 +64,7 @@ pub fn lay_out(reported: Trail, keeps_season: Bool) -> Chart {
   bridges = found.map(crossing => view.place_point(crossing.point))
   heads = arrows.after_turns(trail, view, inked, corners, bridges)
   plot = Panel { view, strokes: inked, arrows: heads, labels: board.labels }
-  Chart { trail, season, crossing_count: found.size, loops: large, plot, inset: closeup }
+  Chart { trail, season, crossings: found, loops: large, plot, inset: closeup }
 }
 
 fn plotted(reported: Trail, keeps_season: Bool) -> (Trail, Season) {

@@ -8,13 +8,45 @@ pub data Spot { index: Size, along: F64 }
 // `point` is in applicants and openings.
 pub data Crossing { earlier: Spot, later: Spot, point: Point }
 
+spec fn Crossing.is_between(self, earlier: Segment, later: Segment) -> Bool {
+  @earlier.index == earlier.index
+    and @later.index == later.index
+    and earlier.index + 1 < later.index
+    and identical(meeting(earlier, later), some((@earlier.along, @later.along)))
+}
+
+// Each crossing is where a segment meets a later one that isn't its neighbor, and none is missed.
+pub spec fn are_found(crossings: [Crossing], segments: [Segment]) -> Bool {
+  opaque
+
+  (every crossing in crossings {
+    any earlier in segments {
+      any later in segments { crossing.is_between(earlier, later) }
+    }
+  }) and every position, later in segments { has_each(crossings, segments[..position], later) }
+}
+
+spec fn has_each(crossings: [Crossing], before: [Segment], later: Segment) -> Bool {
+  every earlier in before {
+    if earlier.index + 1 < later.index and meeting(earlier, later) is not none {
+      any crossing in crossings { crossing.is_between(earlier, later) }
+    }
+  }
+}
+
 // Touching counts as crossing, since a trail that comes back to the same spot has closed a loop.
 pub fn find(segments: [Segment]) -> List<Crossing> {
   claim every crossing in result { crossing.earlier.index < crossing.later.index }
+  claim are_found(result, segments)
 
   var crossings = List<Crossing>()
   for position, later in segments {
-    for earlier in segments[..position] {
+    invariant every done in 0..position { has_each(crossings, segments[..done], segments[done]) }
+
+    for at, earlier in segments[..position] {
+      invariant every done in 0..position { has_each(crossings, segments[..done], segments[done]) }
+      invariant has_each(crossings, segments[..at], later)
+
       if earlier.index + 1 >= later.index { continue }
       (along_earlier, along_later) = meeting(earlier, later) else continue
       crossings.push(Crossing {

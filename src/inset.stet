@@ -42,6 +42,8 @@ pub fn enlarge(
   whole: View,
   plot: Board,
 ) -> Inset {
+  claim result.panel.traces(trail, crossings)
+
   box = find_room(source, whole.frame, plot) else beside(source, whole.frame)
   view = whole.zoomed(source, Rect { ..box, low: box.low + vec2(0.0, heading_height) })
   inked = strokes.inked(trail, crossings, view)

@@ -1,5 +1,6 @@
 // What's drawn in one frame.
 import ./arrows { Arrow }
+import ./crossings { Crossing }
 import ./geometry { Line, distance }
 import ./labels { Board, Label, Request, has_label }
 import ./strokes { Stroke }
@@ -7,6 +8,11 @@ import ./trail { Trail, month_text }
 import ./view { View }
 
 pub data Panel { view: View, strokes: List<Stroke>, arrows: List<Arrow>, labels: List<Label> }
+
+// The strokes join each month to the very next one and nothing else, and break only under bridges.
+pub spec fn Panel.traces(self, trail: Trail, crossings: [Crossing]) -> Bool {
+  strokes.follow(@strokes, trail) and strokes.cover(@strokes, trail, crossings, @view)
+}
 
 // Returns the line and the dots that show in a view, for labels to keep clear of.
 pub fn obstacles(trail: Trail, view: View) -> List<Line> {

@@ -76,6 +76,12 @@ pub fn Trail.with_amounts(self, amount: pure fn(Reading, Measure) -> F64) -> Tra
 pub type Segment { pub readonly index: Size, pub readonly from: Reading, pub readonly to: Reading }
   claim @from.month.months_until(@to.month) == 1
 
+pub spec fn Segment.is_in(self, trail: Trail) -> Bool {
+  @index + 1 < trail.readings.size
+    and identical(@from, trail.readings[@index])
+    and identical(@to, trail.readings[@index + 1])
+}
+
 // Whether the reading at `index` is followed by the very next month's.
 pub fn Trail.is_joined(self, index: Int) -> Bool {
   0 <= index < @readings.size - 1
@@ -84,12 +90,7 @@ pub fn Trail.is_joined(self, index: Int) -> Bool {
 
 // Returns every piece of the line, in date order.
 pub fn Trail.segments(self) -> List<Segment> {
-  claim every segment in result {
-    segment.index + 1 < @readings.size
-      and identical(segment.from, @readings[segment.index])
-      and identical(segment.to, @readings[segment.index + 1])
-  }
-
+  claim every segment in result { segment.is_in(self) }
   claim every i in 1..result.size { result[i - 1].index < result[i].index }
 
   // The line breaks nowhere but at a missing month.

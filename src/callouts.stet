@@ -1,7 +1,7 @@
 // Labels each loop in the open space inside it.
 import vectors { vec2 }
 import ./geometry { Line, Point, Rect }
-import ./labels { Board, Request, has_label }
+import ./labels { Board, Request, has_label, name_their_months }
 import ./loops { Loop }
 import ./trail { Trail, period_text }
 import ./view { View }
@@ -11,6 +11,9 @@ const samples_per_side = 24
 // A loop with no room for a label is still shaded, and listed under the plot.
 pub fn label(edit board: Board, trail: Trail, view: View, found: [Loop]) {
   claim every label in old board.labels { has_label(board.labels, label.request.subject) }
+  claim if name_their_months(old board.labels, trail, view) {
+    name_their_months(board.labels, trail, view)
+  }
 
   outlines = found.map(each => each.outline(trail).map(point => view.place_point(point)))
   for position, each in found {

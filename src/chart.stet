@@ -4,7 +4,7 @@ import ./callouts
 import ./crossings { Crossing }
 import ./geometry { distance }
 import ./inset { Inset }
-import ./labels { Board }
+import ./labels { Board, name_their_months }
 import ./landmarks
 import ./loops { Loop }
 import ./panel { Dates, Panel }
@@ -30,6 +30,11 @@ pub data Chart {
 pub fn lay_out(reported: Trail, keeps_season: Bool) -> Chart {
   claim result.trail.has_same_months_as(reported)
   claim landmarks.are_labeled(result.trail, result.plot.labels)
+  claim name_their_months(result.plot.labels, result.trail, result.plot.view)
+  claim if result.inset is some(shown) {
+    name_their_months(shown.panel.labels, result.trail, shown.panel.view)
+  }
+
   claim every each in result.loops { each.is_unbroken(result.trail) }
   claim crossings.are_found(result.crossings, result.trail.segments())
   claim result.plot.traces(result.trail, result.crossings)
@@ -75,6 +80,9 @@ fn plotted(reported: Trail, keeps_season: Bool) -> (Trail, Season) {
 
 fn date_plot(edit board: Board, trail: Trail, view: View, corners: [Turn]) {
   claim every label in old board.labels { labels.has_label(board.labels, label.request.subject) }
+  claim if name_their_months(old board.labels, trail, view) {
+    name_their_months(board.labels, trail, view)
+  }
 
   turning = corners.map(turn => turn.index)
   breaks = trail.runs().flat_map(((first, last)) => [first, last])

@@ -3,7 +3,7 @@ import vectors { vec2 }
 import ./arrows
 import ./crossings { Crossing }
 import ./geometry { Line, Rect, distance }
-import ./labels { Board }
+import ./labels { Board, name_their_months }
 import ./panel { Dates, Panel }
 import ./strokes
 import ./trail { Trail }
@@ -43,6 +43,7 @@ pub fn enlarge(
   plot: Board,
 ) -> Inset {
   claim result.panel.traces(trail, crossings)
+  claim name_their_months(result.panel.labels, trail, result.panel.view)
 
   box = find_room(source, whole.frame, plot) else beside(source, whole.frame)
   view = whole.zoomed(source, Rect { ..box, low: box.low + vec2(0.0, heading_height) })

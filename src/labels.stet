@@ -3,6 +3,8 @@ import math { tau }
 import vectors { vec2 }
 import ./geometry { Line, Point, Rect, distance }
 import ./lettering
+import ./trail { Trail, month_text }
+import ./view { View }
 
 pub const heading_size = 12.5
 pub const detail_size = 11.0
@@ -64,6 +66,17 @@ pub fn Board.is_clear(self, box: Rect) -> Bool {
 
 pub spec fn has_label(labels: [Label], subject: Subject) -> Bool {
   any label in labels { label.request.subject == subject }
+}
+
+// Each label that's about a month is headed by that month, and points at its dot.
+pub spec fn name_their_months(labels: [Label], trail: Trail, view: View) -> Bool {
+  every label in labels {
+    if label.request.subject is :landmark(index) | :date(index) {
+      0 <= index < trail.readings.size
+        and label.request.heading == month_text(trail.readings[index].month)
+        and identical(label.request.anchor, view.place(trail.readings[index]))
+    }
+  }
 }
 
 // Adds a label in the best place that there is, however crowded.

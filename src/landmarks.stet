@@ -1,5 +1,5 @@
 // The months that are always labeled: the first, the last and the extremes.
-import ./labels { Board, Label, Request, has_label }
+import ./labels { Board, Label, Request, has_label, name_their_months }
 import ./trail { Measure, Trail, month_text }
 import ./view { View }
 
@@ -27,6 +27,9 @@ spec fn labels_extremes(trail: Trail, labels: [Label], measure: Measure) -> Bool
 
 pub fn label(edit board: Board, trail: Trail, view: View) {
   claim are_labeled(trail, board.labels)
+  claim if name_their_months(old board.labels, trail, view) {
+    name_their_months(board.labels, trail, view)
+  }
 
   landmarks = find(trail)
   for landmark in landmarks {

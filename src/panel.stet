@@ -2,7 +2,7 @@
 import ./arrows { Arrow }
 import ./crossings { Crossing }
 import ./geometry { Line, distance }
-import ./labels { Board, Label, Request, has_label }
+import ./labels { Board, Label, Request, has_label, name_their_months }
 import ./strokes { Stroke }
 import ./trail { Trail, month_text }
 import ./view { View }
@@ -28,6 +28,9 @@ pub data Dates { indexes: List<Int>, limit: Int, spacing: F64 }
 
 pub fn add_dates(edit board: Board, trail: Trail, view: View, dates: Dates) {
   claim every label in old board.labels { has_label(board.labels, label.request.subject) }
+  claim if name_their_months(old board.labels, trail, view) {
+    name_their_months(board.labels, trail, view)
+  }
 
   var added = 0
   for index in dates.indexes {

@@ -143,6 +143,9 @@ pub fn Trail.gaps(self) -> List<(YearMonth, YearMonth)> {
 
 // Returns a month as the chart shows it, such as "Mar 2020".
 pub fn month_text(month: YearMonth) -> Text {
+  spec names = "JanFebMarAprMayJunJulAugSepOctNovDec".bytes
+  claim result == names[3 * month.month - 3..3 * month.month] + " " + signed_decimal(month.year)
+
   "{time.month_names[month.month - 1].first_bytes(3)} {month.year}"
 }
 

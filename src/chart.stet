@@ -37,6 +37,7 @@ pub fn lay_out(reported: Trail, keeps_season: Bool) -> Chart {
 
   claim every each in result.loops { each.is_unbroken(result.trail) }
   claim crossings.are_found(result.crossings, result.trail.segments())
+  claim identical(result.loops, loops.find(result.trail, result.crossings))
   claim result.plot.traces(result.trail, result.crossings)
   claim if result.inset is some(shown) { shown.panel.traces(result.trail, result.crossings) }
 

@@ -18,6 +18,7 @@ pub type Loop {
   pub readonly is_clockwise: Bool,
 }
   claim @width >= 3.0
+  claim @first <= @last
 
 pub fn Loop.outline(self, trail: Trail) -> List<Point> {
   [@closing] + trail.readings[@first..=@last].map(reading => reading.point())
@@ -34,16 +35,84 @@ pub spec fn Loop.is_unbroken(self, trail: Trail) -> Bool {
       == @last - @first + 2
 }
 
+pub spec fn Loop.is_closed_by(self, crossing: Crossing) -> Bool {
+  @first == crossing.earlier.index + 1
+    and @last == crossing.later.index
+    and identical(@closing, crossing.point)
+}
+
+pub spec fn Loop.shares_months_with(self, crossing: Crossing) -> Bool {
+  @first <= crossing.later.index and crossing.earlier.index < @last
+}
+
+pub spec fn Loop.is_inside(self, other: Loop) -> Bool {
+  other.first <= @first and @last <= other.last
+}
+
+// Returns the width of the stretch that a crossing closes, if that's unbroken and at least three
+// ordinary changes wide. This is the rule for a loop by itself, and only claims call it.
+pub fn large_width(trail: Trail, crossing: Crossing) -> F64? {
+  (first, last) = (crossing.earlier.index + 1, crossing.later.index)
+  readings = trail.readings
+  if not (first <= last < readings.size - 1) { return none }
+  if readings[first - 1].month.months_until(readings[last + 1].month) != last - first + 2 {
+    return none
+  }
+
+  overall = noise.ordinary_change(readings)
+  during = noise.ordinary_change(readings[first..last + 1])
+  at_start = noise.ordinary_change(readings[max(first - 12, 0)..min(first + 7, readings.size)])
+  at_end = noise.ordinary_change(readings[max(last - 6, 0)..min(last + 13, readings.size)])
+  outline = [crossing.point] + readings[first..=last].map(reading => reading.point())
+  if signed_width(outline, overall).abs() < 3.0 { return none }
+  width =
+    signed_width(outline, overall.max(Point.zero().max(during).max(at_start).max(at_end))).abs()
+  if width >= 3.0 { width } else { none }
+}
+
 // Returns the loops that are worth calling out, in date order.
 pub fn find(trail: Trail, crossings: [Crossing]) -> List<Loop> {
   claim every each in result { each.is_unbroken(trail) }
+
+  // A crossing closes each loop, and one with no other inside it has the width that the rule gives.
+  claim every each in result {
+    any crossing in crossings {
+      each.is_closed_by(crossing)
+        and if large_width(trail, crossing) returns width {
+          width == each.width or result.count(other => other.is_inside(each)) > 1
+        }
+    }
+  }
+
+  // No large loop is missed, unless it shares months with one that's called out.
+  claim every crossing in crossings {
+    if large_width(trail, crossing) returns some(_) {
+      any each in result { each.shares_months_with(crossing) }
+    }
+  }
 
   overall = noise.ordinary_change(trail.readings)
   var loops = List<Loop>()
 
   // Jitter can close one loop several times over. The first closing counts, by the shortest way
   // round.
-  for crossing in crossings.sorted_by(each => (each.later.index, -each.earlier.index)) {
+  in_order = crossings.sorted_by(each => (each.later.index, -each.earlier.index))
+  for position, crossing in in_order {
+    invariant every each in loops {
+      any done in crossings {
+        each.is_closed_by(done)
+          and if large_width(trail, done) returns width {
+            width == each.width or loops.count(other => other.is_inside(each)) > 1
+          }
+      }
+    }
+
+    invariant every done in in_order[..position] {
+      if large_width(trail, done) returns some(_) {
+        any each in loops { each.shares_months_with(done) }
+      }
+    }
+
     if judge(trail, crossing, overall, loops) is some(found) { loops.push(found) }
   }
 
@@ -52,22 +121,35 @@ pub fn find(trail: Trail, crossings: [Crossing]) -> List<Loop> {
 
 // Returns the loop that a crossing closes, if it's large and isn't one of the `known` ones.
 fn judge(trail: Trail, crossing: Crossing, overall: Point, known: [Loop]) -> Loop? {
-  claim if result is some(found) { found.is_unbroken(trail) }
+  proved require identical(overall, noise.ordinary_change(trail.readings))
+  claim if result is some(found) { found.is_unbroken(trail) and found.is_closed_by(crossing) }
+  claim if large_width(trail, crossing) returns width and result is some(found) {
+    width == found.width or any other in known { other.is_inside(found) }
+  }
+
+  claim if large_width(trail, crossing) returns some(_) {
+    result is not none or any each in known { each.shares_months_with(crossing) }
+  }
 
   (first, last) = (crossing.earlier.index + 1, crossing.later.index)
   months = trail.readings[first - 1].month.months_until(trail.readings[last + 1].month)
   if first > last or months != last - first + 2 { return none }
 
   // A loop has to be large without the help of the known loops inside it.
-  var outline: List<Point> = [crossing.point], next = first
-  for inner in known
-      .filter(each => first <= each.first and each.last <= last)
-      .sorted_by(each => each.first) {
-    for index in next..inner.first { outline.push(trail.readings[index].point()) }
-    next = max(next, inner.last + 1)
+  inside = known.filter(each => first <= each.first and each.last <= last)
+  outline = outline_without(trail, crossing, inside)
+  prove if inside.size > 0 { inside[0].shares_months_with(crossing) }
+  prove if inside.size > 0 {
+    any each in known { each.shares_months_with(crossing) }
   }
 
-  for index in next..=last { outline.push(trail.readings[index].point()) }
+  prove if inside.size == 0 {
+    identical(
+      outline,
+      [crossing.point] + trail.readings[first..=last].map(reading => reading.point()),
+    )
+  }
+
   if signed_width(outline, overall).abs() < least_width { return none }
 
   signed = signed_width(outline, overall.max(local_noise(trail, first, last)))
@@ -75,6 +157,26 @@ fn judge(trail: Trail, crossing: Crossing, overall: Point, known: [Loop]) -> Loo
   if not (width >= least_width) { return none }
   found = Loop { first, last, closing: crossing.point, width, is_clockwise: signed < 0.0 }
   if is_repeat(found, known) { none } else { found }
+}
+
+fn outline_without(trail: Trail, crossing: Crossing, inside: [Loop]) -> List<Point> {
+  spec first = crossing.earlier.index + 1
+  spec last = crossing.later.index
+  claim if inside.size == 0 and first <= last < trail.readings.size {
+    identical(
+      result,
+      [crossing.point] + trail.readings[first..=last].map(reading => reading.point()),
+    )
+  }
+
+  var outline: List<Point> = [crossing.point], next = crossing.earlier.index + 1
+  for inner in inside.sorted_by(each => each.first) {
+    for index in next..inner.first { outline.push(trail.readings[index].point()) }
+    next = max(next, inner.last + 1)
+  }
+
+  for index in next..=crossing.later.index { outline.push(trail.readings[index].point()) }
+  outline
 }
 
 // Noise changes as a job board grows, so a loop also has to beat the noise of its own time. That's
@@ -92,6 +194,10 @@ fn local_noise(trail: Trail, first: Int, last: Int) -> Point {
 // A trail that circles twice crosses its own track all along the way, and each crossing closes some
 // lap. One that takes over a third of its months from known loops is only new if it's much wider.
 fn is_repeat(found: Loop, known: [Loop]) -> Bool {
+  claim if result {
+    any other in known { other.first <= found.last and found.first <= other.last }
+  }
+
   var shared = 0, widest = 0.0
   for other in known {
     months = min(other.last, found.last) - max(other.first, found.first) + 1

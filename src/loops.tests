@@ -1,7 +1,8 @@
 import math { tau }
 import random
 import ./crossings
-import ./samples { Move, through, without }
+import ./samples { Move, plain_noise, through, wander, without }
+import ./trail { Measure }
 
 fn loops_of(trail: Trail) -> List<Loop> { find(trail, crossings.find(trail.segments())) }
 
@@ -102,4 +103,79 @@ test "a loop spans more than most months' changes, in both measures" (moves: Lis
       expect 2 * changes.count(change => change < span.component(axis)) >= changes.size
     }
   }
+}
+
+// The functions below restate the rules in README.md and NOTES.md, and share no code with `find`.
+data PlainLoop { first: Size, last: Size, width: F64, is_clockwise: Bool }
+
+fn PlainLoop.has(self, index: Int) -> Bool { @first <= index <= @last }
+
+fn noise_to_beat(trail: Trail, first: Int, last: Int, measure: Measure) -> F64 {
+  periods = [
+    (0, trail.readings.size),
+    (first, last),
+    (first - 12, first + 6),
+    (last - 6, last + 12),
+  ]
+  noises = periods.map(((from, to)) => {
+    plain_noise(trail.readings[max(from, 0)..=min(to, trail.readings.size - 1)], measure)
+  })
+
+  noises.max() else panic("there are four")
+}
+
+fn plain_loop(trail: Trail, crossing: Crossing, known: [PlainLoop]) -> PlainLoop? {
+  (first, last) = (crossing.earlier.index + 1, crossing.later.index)
+  for index in first..last {
+    if trail.readings[index].month.plus_months(1) != trail.readings[index + 1].month { return none }
+  }
+
+  var corners: List<Point> = [crossing.point]
+  for index in first..=last {
+    if known.any(each => first <= each.first and each.last <= last and each.has(index)) { continue }
+    corners.push(trail.readings[index].point())
+  }
+
+  across = noise_to_beat(trail, first, last, :applicants)
+  up = noise_to_beat(trail, first, last, :openings)
+  var area = 0.0, perimeter = 0.0
+  for index, from in corners {
+    to = corners[(index + 1) % corners.size]
+    area += (from.x - to.x) / across * (from.y + to.y) / 2.0 / up
+    perimeter += ((to.x - from.x) / across).hypot((to.y - from.y) / up)
+  }
+
+  PlainLoop { first, last, width: 4.0 * area.abs() / perimeter, is_clockwise: area < 0.0 }
+}
+
+fn plain_loops(trail: Trail) -> List<PlainLoop> {
+  var known = List<PlainLoop>()
+  closings = crossings.find(trail.segments()).reversed().sorted_by(each => each.later.index)
+  for crossing in closings {
+    found = plain_loop(trail, crossing, known) else continue
+    if not (found.width >= 3.0) { continue }
+    var taken = 0
+    for index in found.first..=found.last { taken += known.count(each => each.has(index)) }
+    is_much_wider = known.all(each => each.last < found.first or found.width >= 2.0 * each.width)
+    if is_much_wider or 3 * taken <= found.last - found.first + 1 { known.push(found) }
+  }
+
+  known.sorted_by(each => each.first)
+}
+
+// Returns how many loops there are.
+fn expect_plain_loops(trail: Trail) -> Int {
+  (found, wanted) = (loops_of(trail), plain_loops(trail))
+  expect found.map(each => (each.first, each.last, each.is_clockwise))
+    == wanted.map(each => (each.first, each.last, each.is_clockwise))
+  for index, each in found { expect each.width.is_near(wanted[index].width, 1e-6) }
+  found.size
+}
+
+test "the loops and their widths match a plain version's" (seed: u32) {
+  _ = expect_plain_loops(wander(seed, 120))
+}
+
+test "those trails do have loops to compare" {
+  expect List.filled_by(40, seed => expect_plain_loops(wander(u32(seed), 120))).sum() >= 40
 }

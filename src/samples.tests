@@ -1,6 +1,8 @@
 // Trails for the tests of every module.
+import random
 import time { YearMonth }
-import ./trail { Reading, Trail }
+import vectors { vec2 }
+import ./trail { Measure, Reading, Trail }
 
 // Returns the month that's `offset` months after January 2000.
 pub fn month_at(offset: Int) -> YearMonth {
@@ -45,4 +47,41 @@ pub fn walk(moves: [Move]) -> Trail {
 pub fn knot(x: F64, y: F64, count: Int) -> List<(F64, F64)> {
   zigzag = List.filled_by(count + 1, i => (x + 1.0 - F64(i) * 0.2, y - 0.5 + F64(i % 2)))
   [(x - 1.0, y), (x + 1.5, y)] + zigzag
+}
+
+// Returns a trail that curls this way and that, in stretches that each have a speed and a jitter of
+// their own, so that it has loops of every size and its noise changes. A few months are missing.
+pub fn wander(seed: u32, months: Int) -> Trail {
+  var rng = random.new(seed), readings = List<Reading>(), at = vec2(5000.0, 5000.0)
+  var angle = 0.0, curl = 0.0, speed = 0.0, jitter = 0.0
+  for offset in 0..months {
+    if offset == 0 or rng.below(14) == 0 {
+      (curl, speed) = (0.2 + 0.2 * rng.normal(), 1.0 + 9.0 * rng.float())
+      jitter = 8.0 * rng.float().powi(3)
+    }
+
+    angle += curl
+    at += vec2(angle.cos(), angle.sin()) * speed
+    if offset > 0 and rng.below(80) == 0 { continue }
+    readings.push(
+      reading_at(offset, at.x + jitter * rng.normal(), 0.01 * (at.y + jitter * rng.normal()))
+    )
+  }
+
+  trail_of(readings)
+}
+
+// Returns the median change from one of these months to the next, the slow and obvious way.
+pub fn plain_noise(readings: [Reading], measure: Measure) -> F64 {
+  var changes = List<F64>()
+  for from in readings {
+    to = readings.first_where(each => each.month == from.month.plus_months(1)) else continue
+    if to.amount(measure) != from.amount(measure) {
+      changes.push((to.amount(measure) - from.amount(measure)).abs())
+    }
+  }
+
+  changes.sort_by(change => change)
+  if changes.is_empty() { return 0.0 }
+  (changes[(changes.size - 1) / 2] + changes[changes.size / 2]) / 2.0
 }

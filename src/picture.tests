@@ -1,9 +1,11 @@
-// Reads an SVG back as a viewer would, so that tests can look at what's drawn and not at the layout.
+// Reads an SVG back as a viewer would, so that tests can look at what's drawn and not at the
+// layout.
 import vectors { vec2 }
-import ./geometry { Line, Point }
+import ./geometry { Line, Point, Rect }
+import ./lettering
 
-// `attributes` includes the inherited ones, and `origin` is the sum of the translations. `parent` is
-// a position in the list of elements, which is in drawing order.
+// `attributes` includes the inherited ones, and `origin` is the sum of the translations. `parent`
+// is a position in the list of elements, which is in drawing order.
 pub data Element {
   name: Text,
   attributes: Map<Text, Text> = Map(),
@@ -32,7 +34,12 @@ fn point_in(text: Str) -> Point {
 
 // Returns where on the page the corners of a path are.
 pub fn Element.corners(self) -> List<Point> {
-  @get("d").replace("Z", "").replace("M", "L").split('L').filter(part => part != "").map(part => @origin + point_in(part))
+  @get("d")
+    .replace("Z", "")
+    .replace("M", "L")
+    .split('L')
+    .filter(part => part != "")
+    .map(part => @origin + point_in(part))
 }
 
 pub fn Element.line(self) -> Line {
@@ -69,14 +76,28 @@ fn Element.set(edit self, attributes: Str) {
     name = written.trim().trim_suffix("=")
     @attributes[name] = value
     if name == "class" { @classes.push(value) }
-    if name == "transform" { @origin += point_in(value.trim_prefix("translate(").cut(')').0) }
+    if name == "transform" {
+      @origin += point_in(value.trim_prefix("translate(").cut(')').0)
+    }
   }
 }
 
 // `month` is from the dot's hover text.
 pub data Dot { month: Text, at: Point, is_hollow: Bool }
 
-pub data Words { heading: Text, details: List<Text>, at: Point }
+pub data Words { heading: Text, details: List<Text>, box: Rect }
+
+// Returns the room that a text takes, from its baseline up to the height of a capital.
+fn Element.box(self) -> Rect {
+  size = vec2(lettering.width(@text, @number("font-size")), 0.75 * @number("font-size"))
+  share = match @get("text-anchor") {
+    "start" => 0.0
+    "middle" => 0.5
+    else => 1.0
+  }
+
+  Rect.sized(@place() - vec2(share * size.x, size.y), size)
+}
 
 // What's drawn in the main plot, or in the inset, in drawing order.
 pub data Drawing {
@@ -100,12 +121,19 @@ pub fn drawing_of(elements: [Element], of_inset: Bool) -> Drawing {
         drawing.dots.push(Dot { month, at: each.place(), is_hollow: not each.has_ink("fill") })
       }
       ("circle", _) if each.has_ink("stroke") => drawing.rings.push(each.place())
-      ("path", "line") if each.has_ink("stroke") and each.number("stroke-width") > 1.0 => drawing.lines.push(each.line())
-      ("path", _) if each.get("stroke-width") == "0.8" and each.get("stroke-dasharray") == "" => drawing.leaders.push(each.line())
+      ("path", "line") if each.has_ink("stroke") and each.number("stroke-width") > 1.0 =>
+        drawing.lines.push(each.line())
+      ("path", _) if each.get("stroke-width") == "0.8" and each.get("stroke-dasharray") == "" =>
+        drawing.leaders.push(each.line())
       ("g", "label") => {
-        texts = elements.filter(text => text.parent == position and text.has_ink("fill") and text.number("font-size") >= 10.0)
+        texts = elements.filter(
+          text => text.parent == position
+            and text.has_ink("fill")
+            and text.number("font-size") >= 10.0
+        )
         details = texts[1..].map(text => text.text)
-        drawing.labels.push(Words { heading: texts[0].text, details, at: texts[0].place() })
+        box = Rect.around(texts.flat_map(text => [text.box().low, text.box().high]))
+        drawing.labels.push(Words { heading: texts[0].text, details, box })
       }
       else => {}
     }

@@ -2,7 +2,7 @@
 import ./geometry { Line, Rect, distance }
 import ./picture { Drawing, Element, drawing_of, elements_of, number_in }
 import ./samples { Move, walk, wander }
-import ./trail { Measure }
+import ./trail { Measure, Reading }
 import ./input
 import ./seasons
 
@@ -87,4 +87,180 @@ test "the axis that runs across is called Applicants, and the upright one Openin
       .filter(each => each.text == "Openings")
       .map(each => each.get("transform").contains("rotate"))
     == [true]
+}
+
+// Returns the line that each pair of joined months should have, in date order.
+fn joins_between(places: [Point], trail: Trail) -> List<Line> {
+  var joins = List<Line>()
+  for index in 0..places.size - 1 {
+    if is_next_month(trail, index) {
+      joins.push(Line { from: places[index], to: places[index + 1] })
+    }
+  }
+
+  joins
+}
+
+fn lies_on(line: Line, join: Line) -> Bool {
+  join.distance_to(line.from) < rounding and join.distance_to(line.to) < rounding
+}
+
+// Returns where two lines cross, unless they're too nearly parallel or touching to be sure.
+fn plain_crossing(a: Line, b: Line) -> Point? {
+  (r, s) = (a.to - a.from, b.to - b.from)
+  if not a.crosses(b) or r.cross(s).abs() < 0.1 * r.length() * s.length() { return none }
+  point = a.from + r * ((b.from - a.from).cross(s) / r.cross(s))
+  if [a.from, a.to, b.from, b.to].any(end => distance(end, point) < 0.5) { none } else { point }
+}
+
+fn expect_traced(lines: [Line], joins: [Line], frame: Rect) {
+  // Nothing is drawn but pieces of the joins, and no piece is drawn over a later one.
+  var reached = 0
+  for line in lines {
+    while reached < joins.size and not lies_on(line, joins[reached]) { reached += 1 }
+    expect reached < joins.size
+    expect frame.grown(rounding).has(line.from) and frame.grown(rounding).has(line.to)
+  }
+
+  for position, join in joins {
+    later = joins[position + 1..]
+    own = lines.filter(line => lies_on(line, join))
+    for step in 0..=10 {
+      at = join.from.mix(join.to, F64(step) / 10.0)
+      expect not frame.grown(-1.0).has(at)
+        or own.any(line => line.distance_to(at) < 2.0 * rounding)
+        or later.any(other => other.distance_to(at) < 8.0 + 2.0 * rounding)
+    }
+
+    // The earlier line stops far enough short for the bridge to be seen.
+    sole = own.filter(line => joins.count(other => lies_on(line, other)) == 1)
+    for point in later.filter_map(other => plain_crossing(join, other)) {
+      expect sole.all(line => line.distance_to(point) > 3.0)
+    }
+  }
+}
+
+test "the line joins each dot to the next month's, and stops short only of a later stretch" (
+  course: Course,
+) {
+  trail = course.trail()
+  elements = drawn(trail)
+  drawing = drawing_of(elements, of_inset: false)
+  expect_traced(
+    drawing.lines,
+    joins_between(drawing.dots.map(dot => dot.at), trail),
+    page_of(elements),
+  )
+}
+
+// Each label has a ring on its month's dot, and is beside that dot or has a leader to it.
+fn expect_labels_point_to_their_months(drawing: Drawing, page: Rect) {
+  dated = drawing.labels.filter(label => not label.heading.starts_with("Loop"))
+  expect drawing.rings.size == dated.size
+  for position, label in dated {
+    dot = drawing.dots.first_where(each => each.month == label.heading) else panic("it has a dot")
+    expect drawing.rings[position] == dot.at
+    expect page.has(label.box.low) and page.has(label.box.high)
+    expect distance(label.box.nearest(dot.at), dot.at) < 14.0
+      or drawing.leaders.any(
+        leader => distance(leader.from, dot.at) < 5.0 and label.box.grown(4.0).has(leader.to)
+      )
+  }
+
+  for position, label in drawing.labels {
+    expect not drawing.labels[..position].any(other => other.box.overlaps(label.box))
+  }
+}
+
+// Returns lines such as "Mar 2000: most openings (tied)".
+fn roles_in(readings: [Reading]) -> List<Text> {
+  var roles: List<Text> = [
+    "{month_text(readings[0].month)}: first month",
+    "{month_text(readings[readings.size - 1].month)}: last month",
+  ]
+
+  for (measure, noun) in [(Measure.openings, "openings"), (:applicants, "applicants")] {
+    for (word, sign) in [("fewest", 1.0), ("most", -1.0)] {
+      ranked = readings.sorted_by(each => sign * each.amount(measure))
+      is_tied = ranked.size > 1 and ranked[1].amount(measure) == ranked[0].amount(measure)
+      roles.push(
+        "{month_text(ranked[0].month)}: {word} {noun}{if is_tied { " (tied)" } else { "" }}"
+      )
+    }
+  }
+
+  roles.sorted()
+}
+
+test "the first, last and extreme months are named with their roles, and no other month is" (
+  course: Course,
+  keeps_season: Bool,
+) {
+  reported = course.trail()
+  plotted = if keeps_season { reported } else { seasons.adjust(reported) else reported }
+  elements = drawn(reported, keeps_season)
+  drawing = drawing_of(elements, of_inset: false)
+  expect_labels_point_to_their_months(drawing, page_of(elements))
+  shown = drawing.labels
+    .filter(label => not label.heading.starts_with("Loop"))
+    .flat_map(label => label.details.map(role => "{label.heading}: {role}"))
+  expect shown.sorted() == roles_in(plotted.readings)
+}
+
+test "the inset shows the months, the line and the bridges that are in its square" (
+  course: Course,
+) {
+  trail = course.trail()
+  inset = chart.lay_out(trail, keeps_season: true).inset else return
+  elements = drawn(trail)
+  border = elements.last_where(each => each.classes.has("inset")) else panic("the inset is drawn")
+  (box, source) = (Rect.around(border.corners()[..4]), Rect.around(border.corners()[4..]))
+  expect distance(source.low, border.origin + inset.source.low) < rounding
+  expect distance(source.high, border.origin + inset.source.high) < rounding
+  expect page_of(elements).has(box.low) and page_of(elements).has(box.high)
+
+  // The main plot's dots are rounded too coarsely to enlarge, so these come from the layout.
+  frame = Rect { ..box, low: vec2(box.low.x, box.high.y - box.size().x) }
+  places = trail.readings.map(each => border.origin + inset.panel.view.place(each))
+  drawing = drawing_of(elements, of_inset: true)
+  for index, place in places {
+    dots = drawing.dots.filter(dot => dot.month == month_text(trail.readings[index].month))
+    expect dots.all(dot => distance(dot.at, place) < rounding and frame.grown(rounding).has(dot.at))
+    expect dots.size == 1 or not frame.grown(-rounding).has(place)
+  }
+
+  expect_traced(drawing.lines, joins_between(places, trail), frame)
+  expect_labels_point_to_their_months(drawing, frame)
+  expect not drawing_of(elements, of_inset: false).labels.any(label => label.box.overlaps(box))
+}
+
+test "each loop is shaded through its own months, and listed with them" (seed: u32) {
+  trail = wander(seed, 90)
+  found = chart.lay_out(trail, keeps_season: true).loops
+  elements = drawn(trail)
+  drawing = drawing_of(elements, of_inset: false)
+  shaded = elements.filter(each => each.classes.has("loop"))
+  notes = elements.filter(each => each.get("font-size") == "13").map(each => each.text).join(" ")
+  expect shaded.size == found.size and notes.count("times as wide") == found.size
+  for position, each in found {
+    dots = drawing.dots[each.first..=each.last]
+    corners = shaded[position].corners()
+    expect corners[1..] == dots.map(dot => dot.at)
+    for before in [each.first - 1, each.last] {
+      join = Line { from: drawing.dots[before].at, to: drawing.dots[before + 1].at }
+      expect join.distance_to(corners[0]) < rounding
+    }
+
+    // On the page y grows downward, so it's a clockwise outline whose area is positive.
+    area =
+      List.filled_by(corners.size, i => corners[i].cross(corners[(i + 1) % corners.size])).sum()
+    name = if found.size == 1 { "Loop" } else { "Loop {position + 1}" }
+    period = "{dots[0].month} to {dots[dots.size - 1].month}"
+    expect notes.contains(
+      "{name}: {period}, {if area > 0.0 { "clockwise" } else { "counterclockwise" }},"
+    )
+    expect drawing.labels.all(
+      label => label.heading != name or label.details.all(detail => detail == period)
+    )
+  }
 }

@@ -1,3 +1,4 @@
+import ./histories { History, Recipe, history }
 import ./samples { Move, through, walk, without }
 
 // This averages 1, so removing it should leave exactly the trend.
@@ -74,5 +75,84 @@ test "zeros stay zero, and nothing else becomes zero" (moves: List<Move>) {
       expect amount.is_finite() and amount >= 0.0
       expect (amount == 0.0) == (trail.readings[index].amount(measure) == 0.0)
     }
+  }
+}
+
+// Returns the largest relative error in any month of a made-up history, in either measure.
+fn error_in(seed: u64, recipe: Recipe) -> F64 {
+  History { truth, reported } = history(seed, recipe)
+  adjusted = adjust(reported) else panic("each calendar month appears three times")
+  var worst = 0.0
+  for index, reading in adjusted.readings {
+    for measure in Measure.all {
+      worst =
+        max(worst, (reading.amount(measure) / truth.readings[index].amount(measure) - 1.0).abs())
+    }
+  }
+
+  worst
+}
+
+type AnyYears = Int where 3 <= it <= 10
+type ManyYears = Int where 5 <= it <= 10
+
+// Some of the jitter is bound to be taken for the season, since a few years can't average it out.
+test "with no crash, a history is adjusted to within twice its jitter" (
+  seed: u64,
+  years: AnyYears,
+  has_jitter: Bool,
+  has_gaps: Bool,
+) {
+  jitter = if has_jitter { 0.03 } else { 0.0 }
+  recipe = Recipe { years, jitter, missing: if has_gaps { 0.1 } else { 0.0 } }
+  expect error_in(seed, recipe) < max(2.0 * jitter, 0.001)
+}
+
+test "from five years on, hardly any of one crash and its recovery is taken for the season" (
+  seed: u64,
+  years: ManyYears,
+  has_jitter: Bool,
+  has_gaps: Bool,
+) {
+  jitter = if has_jitter { 0.03 } else { 0.0 }
+  recipe = Recipe { years, jitter, crashes: 1, missing: if has_gaps { 0.1 } else { 0.0 } }
+  expect error_in(seed, recipe) < 0.04 + jitter
+}
+
+// Rule 6 in NOTES.md excepts a few years, and these rows pin down how far that goes. Each gives the
+// error that half of the histories are within, that nine in ten are, and that all are.
+test "how much of a crash is taken for the season, by how many years there are" {
+  (years, crashes, missing, limits) = each(
+    (3, 1, 0.0, [0.05, 0.12, 0.25]),
+    (3, 1, 0.1, [0.04, 0.09, 0.2]),
+    (3, 1, 0.5, [0.03, 0.05, 0.15]),
+    (4, 1, 0.0, [0.035, 0.07, 0.12]),
+    (4, 1, 0.1, [0.03, 0.05, 0.12]),
+    (5, 1, 0.0, [0.03, 0.035, 0.05]),
+    (5, 2, 0.0, [0.04, 0.08, 0.16]),
+    (8, 2, 0.0, [0.03, 0.035, 0.05]),
+  )
+  recipe = Recipe { years, jitter: 0.03, crashes, missing }
+  errors = List.filled_by(100, seed => error_in(u64(seed), recipe)).sorted_by(error => error)
+  for position, rank in [49, 89, 99] { expect errors[rank] < limits[position] }
+}
+
+test "the worst crashes that a long search found get no worse" {
+  expect error_in(34949, Recipe { years: 3, crashes: 1 }) < 0.58
+  expect error_in(1066, Recipe { years: 4, jitter: 0.03, crashes: 1 }) < 0.17
+  expect error_in(319, Recipe { years: 5, jitter: 0.03, crashes: 2 }) < 0.25
+}
+
+test "however few the years, the change from a month to the same one in a later year is kept" (
+  seed: u64,
+) {
+  reported = history(seed, Recipe { years: 3, jitter: 0.1, crashes: 2, missing: 0.1 }).reported
+  adjusted = adjust(reported) else panic("each calendar month appears three times")
+  for index, reading in reported.readings {
+    first = reported.readings.find_where(each => each.month.month == reading.month.month)
+      else panic("it's there itself")
+    kept = adjusted.readings[index].point().over(adjusted.readings[first].point())
+    change = reading.point().over(reported.readings[first].point())
+    expect (kept.x / change.x).is_near(1.0, 1e-7) and (kept.y / change.y).is_near(1.0, 1e-7)
   }
 }

@@ -29,6 +29,17 @@ fn read_text(options: Options) -> Text {
 }
 
 fn run(options: Options) {
+  // Each stage is given just what the one before it made, so their claims are about the same chart.
+  claim before input.read_trail(text) { read_text returned text }
+  claim before chart.lay_out(reported, keeps_season) {
+    keeps_season == options.raw
+      and any input.read_trail(_) returned read { identical(read, reported) }
+  }
+
+  claim before svg.render(drawn, _) {
+    any chart.lay_out(_, _) returned laid_out { identical(laid_out, drawn) }
+  }
+
   text = read_text(options) catch io.Error(e) { fail Failure { exit_code: 2, message: "{e}" } }
   trail = input.read_trail(text) catch e { fail Failure { exit_code: 1, message: e.message() } }
   image = svg.render(chart.lay_out(trail, keeps_season: options.raw), options.title)

@@ -256,9 +256,8 @@ test "each loop is shaded through its own months, and listed with them" (seed: u
       List.filled_by(corners.size, i => corners[i].cross(corners[(i + 1) % corners.size])).sum()
     name = if found.size == 1 { "Loop" } else { "Loop {position + 1}" }
     period = "{dots[0].month} to {dots[dots.size - 1].month}"
-    expect notes.contains(
-      "{name}: {period}, {if area > 0.0 { "clockwise" } else { "counterclockwise" }},"
-    )
+    turning = if area > 0.0 { "clockwise" } else { "counterclockwise" }
+    expect notes.contains("{name}: {period}, {turning}, about {each.width.round()} times as wide")
     expect drawing.labels.all(
       label => label.heading != name or label.details.all(detail => detail == period)
     )

@@ -41,8 +41,6 @@ pub fn find(segments: [Segment]) -> List<Crossing> {
 
   var crossings = List<Crossing>()
   for position, later in segments {
-    invariant every done in 0..position { has_each(crossings, segments[..done], segments[done]) }
-
     for at, earlier in segments[..position] {
       invariant every done in 0..position { has_each(crossings, segments[..done], segments[done]) }
       invariant has_each(crossings, segments[..at], later)

@@ -182,7 +182,6 @@ fn without_gaps(whole: Stroke, gaps: [(F64, F64)]) -> List<Stroke> {
       }
     }
 
-    invariant start == start or whole.start != whole.start
     invariant every gap in in_order[..position] { not (start < gap.1) }
     invariant every part in parts {
       every gap in in_order { part.end <= gap.0 or gap.1 <= part.start }

@@ -71,9 +71,7 @@ pub fn Rect.moved_into(self, outer: Rect) -> Rect {
 // Returns the part of a line that's inside, as fractions of its length.
 pub fn Rect.clip(self, line: Line) -> (F64, F64)? {
   claim if result is some((entry, exit)) { 0.0 <= entry <= exit <= 1.0 }
-  claim if @has(line.from) and @has(line.to) { result == (0.0, 1.0) }
 
-  if @has(line.from) and @has(line.to) { return (0.0, 1.0) }
   var start = 0.0, end = 1.0
   for axis in 0..2 {
     (low, high) = (@low.component(axis), @high.component(axis))

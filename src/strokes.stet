@@ -121,7 +121,7 @@ pub fn inked(trail: Trail, crossings: [Crossing], view: View) -> List<Stroke> {
     }
 
     line = Line { from: view.place(segment.from), to: view.place(segment.to) }
-    (start, end) = view.frame.clip(line) else continue
+    (start, end) = part_in_view(line, view) else continue
     gaps = bridges[segment.index].map(crossing => gap_under(crossing, line, trail, view))
     prove every gap in gaps {
       every along: F64 {
@@ -140,6 +140,12 @@ pub fn inked(trail: Trail, crossings: [Crossing], view: View) -> List<Stroke> {
   }
 
   strokes
+}
+
+// Clipping gives the same answer, but only by rounding the right way, which a proof can't follow.
+fn part_in_view(line: Line, view: View) -> (F64, F64)? {
+  if view.frame.has(line.from) and view.frame.has(line.to) { return (0.0, 1.0) }
+  view.frame.clip(line)
 }
 
 proof fn cover_line_grows(first: [Stroke], second: [Stroke], crossings: [Crossing], view: View) {

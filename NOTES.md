@@ -2,6 +2,7 @@
 
 ## Open questions about the spec
 - **Should a year of zeros count toward the three?** A month with a zero counts, as the owner asked, but a zero says nothing about the season. So a year of zeros and then two real years is adjusted from just those two, and a fall in the second can be drawn as a boom in the first. Leaving the zeros blank avoids that.
+- **Are three years enough when they include a deep crash?** They're adjusted, as the owner asked, but one such history in ten then has a month that's over 10% from the truth, and the chart doesn't warn of it. Asking for five years would all but end that for a single crash. README.md has the figures.
 
 ## Rules that must always hold
 1. The line only ever joins a month to the very next one, whatever order my rows are in.
@@ -9,7 +10,7 @@
 3. The first, last and extreme months are always labeled, and I can read those labels.
 4. A loop is called out only when it's larger than the ordinary month-to-month noise.
 5. Where the trail crosses itself, the later stretch is on top.
-6. Removing the seasonal swing doesn't remove a real change, except that with only a few years some of one can be taken for the season.
+6. Removing the seasonal swing doesn't remove a real change, except that with only a few years some of one can be taken for the season. For a single crash and its recovery, that means fewer than five years.
 7. The chart says "Seasonally adjusted." exactly when I didn't ask for `--raw` and every calendar month appears at least three times.
 8. When it doesn't say so, every figure is drawn as I reported it.
 

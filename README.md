@@ -19,7 +19,7 @@ Rows and columns may be in any order, and other columns are ignored. A month wit
 
 ## How it decides
 
-- **The season** is each calendar month's median ratio to the trend of the year around it. It's removed only when each of the twelve calendar months appears at least three times. A missing month doesn't count, and a month with a zero does. Otherwise both measures are drawn as reported, and the chart says so. With only a few years, some of a real change can still be taken for the season.
+- **The season** is each calendar month's median ratio to the trend of the year around it. It's removed only when each of the twelve calendar months appears at least three times. A missing month doesn't count, and a month with a zero does. Otherwise both measures are drawn as reported, and the chart says so. With only a few years, some of a real change can still be taken for the season, and the last section says how much.
 - **Noise** is each measure's median change from one month to the next.
 - **A loop** is called out only if it's at least three such changes wide. Its width is four times its area over its perimeter, so a sliver or a scribble doesn't count.
 - **The proportions** make the trail travel as far across as up and down, between 3:4 and 1.9:1.
@@ -28,12 +28,27 @@ Every pair of months is compared, so time grows faster than the data. A few deca
 
 ## What's proved and what's tested
 
-These are proved, for every input:
+These are proved, for every input. The proofs don't rule out a crash of the program.
 
-- The months are in strict date order, and seasonal adjustment doesn't add, lose or move one.
-- The subtitle ends "Seasonally adjusted." exactly when `--raw` is off and every calendar month appears at least three times. Otherwise the layout has the very figures that were read. Passing on `--raw`, leaving out months with a blank, and placing each dot at its figures are only tested.
-- A piece of the line only ever joins a month to the very next one, and the trail has a piece for every such pair. That each piece is then drawn, apart from under a bridge, is only tested.
-- In the layout, the first and last months have a label, and so does a month with the most, and one with the fewest, of each measure as plotted.
-- No loop that's called out has a missing month in it, or a measured width under three. Measuring the width and the noise is only tested.
+- **Reading.** Each month that's read has the month and figures of a row, taken from the right columns, and each row that has both figures is read. Given valid CSV with the three columns and no heading twice, the file is accepted exactly when some row has both figures, no month or figure is invalid, and no month is listed twice. Refusing any other file, and the messages, are only tested.
+- **The order.** The months are in strict date order, and seasonal adjustment doesn't add, lose or move one. The command lays out what it read, passes on `--raw`, and draws that layout.
+- **The subtitle** ends "Seasonally adjusted." exactly when `--raw` is off and every calendar month appears at least three times. Otherwise the layout has the very figures that were read. The adjusted figures are only tested, as below.
+- **The line.** In the layout of the plot and of the inset, each stroke lies between a month and the very next one, and the strokes are in date order. If both such months are in the frame, strokes cover the whole way between them, except within 8 pixels of a crossing at which they're the earlier stretch. Every two pieces that aren't neighbors are checked for a crossing. Whether and where two pieces meet, that a bridge leaves a visible gap, that every month is in the plot's frame, and lines that leave the inset are only tested.
+- **Labels.** In the layout, the first and last months have a label, and so does a month with the most, and one with the fewest, of each measure as plotted. Every label of a month, in the plot or the inset, is headed by that month and points at its place. The roles under the heading, and that labels don't overlap, are only tested.
+- **Loops.** Each loop that's called out is closed by a crossing, has no missing month, and has a measured width of at least three. If no other is inside it, that's the width of its own outline, in the greatest noise of the whole trail, of its own months, and around its start and its end. No unbroken stretch that a crossing closes, and that's three wide both in that noise and in the whole trail's, is missed unless it shares months with a loop that's called out. Noise is taken from just the changes between one month and the very next that aren't zero. Their median, the formula for width, loops inside loops, and repeats are only tested, against plain versions.
 
-The rest is only tested, with examples and generated trails: reading the CSV, the adjusted figures, finding crossings and loops, the bridges, the turns, the arrows and the inset, that labels name the right month and don't overlap, and that the SVG shows what was laid out. Text widths are estimates for Helvetica and Arial.
+The proofs stop at the layout. Tests read the SVG back, on generated trails, and check that each dot is at its figures by the axes, and that the line, the bridges, the labels with their roles, the inset and the loops are drawn where they should be. The proportions, the turns, the arrows and the choice of tangle are only tested too. Text widths are estimates for Helvetica and Arial, and no test uses a real font.
+
+### How close the adjusted figures are
+
+Tests compare them with the truth, on made-up histories that have growth, a season of up to 30%, and jitter of up to 3%, with and without missing months. With no crash, and up to about a tenth of the months missing, every month is within 6% of the truth, or 0.1% if there's no jitter. A crash here is a fall of 20% to 60% that recovers within about two years. This is the error in a history's worst month, for 100 histories with no month missing:
+
+| Years | Crashes | Half are within | Nine in ten are within | Worst in a search of thousands |
+|-|-|-|-|-|
+| 3 | 1 | 5% | 12% | 57% |
+| 4 | 1 | 3.5% | 7% | 16% |
+| 5 | 1 | 3% | 3.5% | 6% |
+| 5 | 2 | 4% | 8% | 25% |
+| 8 | 2 | 3% | 3.5% | 8% |
+
+The change from a month to the same month of another year is kept, however few years there are.

@@ -47,6 +47,13 @@ test "one lasting rise or fall is plotted as it happened, in a history of any le
   }
 }
 
+test "a small board that only ever gains or loses one has no loop" {
+  applicants = "000111100011111000001111000111110000"
+  openings = "000001111000011111000011110001111100"
+  points = List.filled_by(36, i => (F64(applicants[i] - '0' + 20), F64(openings[i] - '0' + 4)))
+  expect lay_out(through(points), keeps_season: each(true, false)).loops.is_empty()
+}
+
 fn expect_readable(chart: Chart, panel: Panel) {
   for position, label in panel.labels {
     expect panel.view.frame.has(label.box.low) and panel.view.frame.has(label.box.high)

@@ -1,3 +1,4 @@
+import random
 import ./samples { Move, knot, through, walk }
 import ./geometry
 
@@ -52,6 +53,34 @@ test "a small board that only ever gains or loses one has no loop" {
   openings = "000001111000011111000011110001111100"
   points = List.filled_by(36, i => (F64(applicants[i] - '0' + 20), F64(openings[i] - '0' + 4)))
   expect lay_out(through(points), keeps_season: each(true, false)).loops.is_empty()
+}
+
+// Returns five years of a figure that's often the same as last month's, but for its season.
+fn flicker(edit rng: random.Rng, step: Int, has_season: Bool) -> List<F64> {
+  season = List.filled_by(12, _ => if has_season { step * rng.below(5) } else { 0 })
+  var is_high = false, extra = 0
+  List.filled_by(60, month => {
+    if rng.chance(0.2) { (is_high, extra) = (not is_high, rng.below(1 + step / 10)) }
+    F64(step * (20 + Int(is_high)) + extra + season[month % 12])
+  })
+}
+
+test "figures that only flicker between two levels have no loop, adjusted or not" (seed: u64) {
+  (step, has_season) = each((1, false), (1, true), (100, false))
+  var rng = random.new(seed)
+  (across, up) = (flicker(edit rng, step, has_season), flicker(edit rng, step, has_season))
+  trail = through(List.filled_by(60, month => (across[month], up[month])))
+  expect lay_out(trail, keeps_season: each(true, false)).loops.is_empty()
+}
+
+test "a small board's real loop is still found once it's adjusted" {
+  // One count at a time changes by one each month, round a square whose side is 10.
+  points = List.filled_by(43, i => {
+    (F64(20 + min(i, 11) - (i - 21).clamp(0, 10)), F64(20 + (i - 11).clamp(0, 10) - max(i - 31, 0)))
+  })
+
+  chart = lay_out(through(points + List.filled(24, points[42])), keeps_season: false)
+  expect chart.season is :removed and chart.loops.size == 1
 }
 
 fn expect_readable(chart: Chart, panel: Panel) {

@@ -22,7 +22,7 @@
 - Blank months before the first full one, or after the last, aren't shown as gaps.
 - `--out` refuses to overwrite the input.
 - Both measures are adjusted or neither is. A zero stays zero. If a calendar month has only two years that aren't zero and they're far apart, the milder one is taken as its season.
-- Noise leaves out months in which the measure didn't change. A loop has to beat the noise of the whole trail, of its own months, and around its start and its end.
+- Noise leaves out months in which the measure didn't change, as reported or as plotted. It's never less than the least by which two reported figures differ. A loop has to beat the noise of the whole trail, of its own months, and around its start and its end.
 - Coming back to exactly the same spot counts as crossing. A trail that nearly closes has no loop.
 - A loop inside another is called out too, and the outer one has to be large without it. A loop that takes over a third of its months from earlier ones is a repeat, unless it's twice as wide.
 - A loop with no room for its label is still shaded, and listed under the plot.

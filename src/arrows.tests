@@ -1,11 +1,13 @@
 import ./crossings
+import ./noise { Noise }
 import ./samples { Move, through, walk, without }
 
 fn arrows_of(trail: Trail) -> List<Arrow> {
   view = View.of(trail)
   found = crossings.find(trail.segments())
   bridges = found.map(crossing => view.place_point(crossing.point))
-  after_turns(trail, view, strokes.inked(trail, found, view), turns.find(trail, view), bridges)
+  corners = turns.find(trail, view, Noise.of(trail, trail))
+  after_turns(trail, view, strokes.inked(trail, found, view), corners, bridges)
 }
 
 fn months_of(trail: Trail) -> List<Int> {

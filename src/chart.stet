@@ -7,6 +7,7 @@ import ./inset { Inset }
 import ./labels { Board, name_their_months }
 import ./landmarks
 import ./loops { Loop }
+import ./noise { Noise }
 import ./panel { Dates, Panel }
 import ./seasons
 import ./strokes
@@ -37,7 +38,10 @@ pub fn lay_out(reported: Trail, keeps_season: Bool) -> Chart {
 
   claim every each in result.loops { each.is_unbroken(result.trail) }
   claim crossings.are_found(result.crossings, result.trail.segments())
-  claim identical(result.loops, loops.find(result.trail, result.crossings))
+  claim identical(
+    result.loops,
+    loops.find(result.trail, result.crossings, Noise.of(result.trail, reported)),
+  )
   claim result.plot.traces(result.trail, result.crossings)
   claim if result.inset is some(shown) { shown.panel.traces(result.trail, result.crossings) }
 
@@ -54,7 +58,8 @@ pub fn lay_out(reported: Trail, keeps_season: Bool) -> Chart {
   (trail, season) = plotted(reported, keeps_season)
   view = View.of(trail)
   found = crossings.find(trail.segments())
-  large = loops.find(trail, found)
+  noise = Noise.of(trail, reported)
+  large = loops.find(trail, found, noise)
   var board = Board.new(view.frame, panel.obstacles(trail, view))
   landmarks.label(edit board, trail, view)
   tangle = tangles.find_worst(trail, found, view)
@@ -64,7 +69,7 @@ pub fn lay_out(reported: Trail, keeps_season: Bool) -> Chart {
   }
 
   callouts.label(edit board, trail, view, large)
-  corners = turns.find(trail, view)
+  corners = turns.find(trail, view, noise)
   date_plot(edit board, trail, view, corners)
   inked = strokes.inked(trail, found, view)
   bridges = found.map(crossing => view.place_point(crossing.point))

@@ -2,7 +2,7 @@
 import time { YearMonth }
 import ./crossings { Crossing }
 import ./geometry { Point, distance }
-import ./noise
+import ./noise { Noise }
 import ./trail { Trail }
 
 // Pure noise often makes loops that are one or two ordinary changes wide, but hardly ever three.
@@ -51,7 +51,7 @@ pub spec fn Loop.is_inside(self, other: Loop) -> Bool {
 
 // Returns the width of the stretch that a crossing closes, if that's unbroken and at least three
 // ordinary changes wide. This is the rule for a loop by itself, and only claims call it.
-pub fn large_width(trail: Trail, crossing: Crossing) -> F64? {
+pub fn large_width(trail: Trail, crossing: Crossing, noise: Noise) -> F64? {
   (first, last) = (crossing.earlier.index + 1, crossing.later.index)
   readings = trail.readings
   if not (first <= last < readings.size - 1) { return none }
@@ -59,10 +59,10 @@ pub fn large_width(trail: Trail, crossing: Crossing) -> F64? {
     return none
   }
 
-  overall = noise.ordinary_change(readings)
-  during = noise.ordinary_change(readings[first..last + 1])
-  at_start = noise.ordinary_change(readings[max(first - 12, 0)..min(first + 7, readings.size)])
-  at_end = noise.ordinary_change(readings[max(last - 6, 0)..min(last + 13, readings.size)])
+  overall = noise.overall()
+  during = noise.between(first, last)
+  at_start = noise.between(first - 12, first + 6)
+  at_end = noise.between(last - 6, last + 12)
   outline = [crossing.point] + readings[first..=last].map(reading => reading.point())
   if signed_width(outline, overall).abs() < 3.0 { return none }
   width =
@@ -71,14 +71,14 @@ pub fn large_width(trail: Trail, crossing: Crossing) -> F64? {
 }
 
 // Returns the loops that are worth calling out, in date order.
-pub fn find(trail: Trail, crossings: [Crossing]) -> List<Loop> {
+pub fn find(trail: Trail, crossings: [Crossing], noise: Noise) -> List<Loop> {
   claim every each in result { each.is_unbroken(trail) }
 
   // A crossing closes each loop, and one with no other inside it has the width that the rule gives.
   claim every each in result {
     any crossing in crossings {
       each.is_closed_by(crossing)
-        and if large_width(trail, crossing) returns width {
+        and if large_width(trail, crossing, noise) returns width {
           width == each.width or result.count(other => other.is_inside(each)) > 1
         }
     }
@@ -86,12 +86,12 @@ pub fn find(trail: Trail, crossings: [Crossing]) -> List<Loop> {
 
   // No large loop is missed, unless it shares months with one that's called out.
   claim every crossing in crossings {
-    if large_width(trail, crossing) returns some(_) {
+    if large_width(trail, crossing, noise) returns some(_) {
       any each in result { each.shares_months_with(crossing) }
     }
   }
 
-  overall = noise.ordinary_change(trail.readings)
+  overall = noise.overall()
   var loops = List<Loop>()
 
   // Jitter can close one loop several times over. The first closing counts, by the shortest way
@@ -101,33 +101,33 @@ pub fn find(trail: Trail, crossings: [Crossing]) -> List<Loop> {
     invariant every each in loops {
       any done in crossings {
         each.is_closed_by(done)
-          and if large_width(trail, done) returns width {
+          and if large_width(trail, done, noise) returns width {
             width == each.width or loops.count(other => other.is_inside(each)) > 1
           }
       }
     }
 
     invariant every done in in_order[..position] {
-      if large_width(trail, done) returns some(_) {
+      if large_width(trail, done, noise) returns some(_) {
         any each in loops { each.shares_months_with(done) }
       }
     }
 
-    if judge(trail, crossing, overall, loops) is some(found) { loops.push(found) }
+    if judge(trail, crossing, noise, overall, loops) is some(found) { loops.push(found) }
   }
 
   loops.sorted_by(each => each.first)
 }
 
 // Returns the loop that a crossing closes, if it's large and isn't one of the `known` ones.
-fn judge(trail: Trail, crossing: Crossing, overall: Point, known: [Loop]) -> Loop? {
-  proved require identical(overall, noise.ordinary_change(trail.readings))
+fn judge(trail: Trail, crossing: Crossing, noise: Noise, overall: Point, known: [Loop]) -> Loop? {
+  proved require identical(overall, noise.overall())
   claim if result is some(found) { found.is_unbroken(trail) and found.is_closed_by(crossing) }
-  claim if large_width(trail, crossing) returns width and result is some(found) {
+  claim if large_width(trail, crossing, noise) returns width and result is some(found) {
     width == found.width or any other in known { other.is_inside(found) }
   }
 
-  claim if large_width(trail, crossing) returns some(_) {
+  claim if large_width(trail, crossing, noise) returns some(_) {
     result is not none or any each in known { each.shares_months_with(crossing) }
   }
 
@@ -152,7 +152,7 @@ fn judge(trail: Trail, crossing: Crossing, overall: Point, known: [Loop]) -> Loo
 
   if signed_width(outline, overall).abs() < least_width { return none }
 
-  signed = signed_width(outline, overall.max(local_noise(trail, first, last)))
+  signed = signed_width(outline, overall.max(local_noise(noise, first, last)))
   width = signed.abs()
   if not (width >= least_width) { return none }
   found = Loop { first, last, closing: crossing.point, width, is_clockwise: signed < 0.0 }
@@ -181,11 +181,10 @@ fn outline_without(trail: Trail, crossing: Crossing, inside: [Loop]) -> List<Poi
 
 // Noise changes as a job board grows, so a loop also has to beat the noise of its own time. That's
 // the greatest of the noise during it, around its start and around its end.
-fn local_noise(trail: Trail, first: Int, last: Int) -> Point {
+fn local_noise(noise: Noise, first: Int, last: Int) -> Point {
   var greatest = Point.zero()
   for (from, to) in [(first, last), (first - 12, first + 6), (last - 6, last + 12)] {
-    nearby = trail.readings[max(from, 0)..min(to + 1, trail.readings.size)]
-    greatest = greatest.max(noise.ordinary_change(nearby))
+    greatest = greatest.max(noise.between(from, to))
   }
 
   greatest

@@ -4,7 +4,9 @@ import ./crossings
 import ./samples { Move, plain_noise, through, wander, without }
 import ./trail { Measure }
 
-fn loops_of(trail: Trail) -> List<Loop> { find(trail, crossings.find(trail.segments())) }
+fn loops_of(trail: Trail) -> List<Loop> {
+  find(trail, crossings.find(trail.segments()), Noise.of(trail, trail))
+}
 
 fn spans_of(trail: Trail) -> List<(Int, Int)> {
   loops_of(trail).map(each => (each.first, each.last))

@@ -2,34 +2,59 @@
 import sorted
 import vectors { vec2 }
 import ./geometry { Point }
-import ./trail { Measure, Reading }
+import ./trail { Measure, Reading, Trail }
 
-// Returns each measure's median change from one month to the next, or 0 if it never changes.
-pub fn ordinary_change(readings: [Reading]) -> Point {
-  vec2(median_change(readings, :applicants), median_change(readings, :openings))
+// Removing the season moves every figure a little, so the plotted ones alone would make a board
+// that seldom changes seem to change by tiny amounts all the time.
+pub type Noise { plotted: List<Reading>, reported: List<Reading>, least: Point }
+
+pub fn Noise.of(plotted: Trail, reported: Trail) -> Noise {
+  least = vec2(finest_step(reported, :applicants), finest_step(reported, :openings))
+  Noise { plotted: plotted.readings, reported: reported.readings, least }
 }
 
-fn median_change(readings: [Reading], measure: Measure) -> F64 {
-  if sorted.quantiles(changes_in(readings, measure), [0.5]) is some([median]) {
-    median
-  } else {
-    0.0
-  }
+// Returns the least by which any two figures differ, which is usually 1 on a small board.
+fn finest_step(trail: Trail, measure: Measure) -> F64 {
+  var amounts = trail.readings.map(reading => reading.amount(measure)).sorted_by(amount => amount)
+  amounts.dedup()
+  List.filled_by(amounts.size - 1, i => amounts[i + 1] - amounts[i]).min() else 0.0
+}
+
+pub fn Noise.overall(self) -> Point { @between(0, @plotted.size - 1) }
+
+// Returns each measure's ordinary change from one month to the next, or 0 if it never changes.
+// `first` and `last` are indexes of readings, and may reach beyond the trail's ends.
+pub fn Noise.between(self, first: Int, last: Int) -> Point {
+  (start, end) = (max(first, 0), min(last + 1, @plotted.size))
+  (plotted, reported) = (@plotted[start..end], @reported[start..end])
+  vec2(
+    median_at_least(@least.x, changes_in(plotted, reported, :applicants)),
+    median_at_least(@least.y, changes_in(plotted, reported, :openings)),
+  )
+}
+
+fn median_at_least(least: F64, changes: [F64]) -> F64 {
+  if sorted.quantiles(changes, [0.5]) is some([median]) { max(median, least) } else { 0.0 }
 }
 
 // Months with no change are left out. Small counts often repeat, and would seem to have no noise.
-fn changes_in(readings: [Reading], measure: Measure) -> List<F64> {
+fn changes_in(plotted: [Reading], reported: [Reading], measure: Measure) -> List<F64> {
+  require plotted.size == reported.size
   claim identical(
     result,
-    range_list(1, readings.size)
-      .filter(i => readings[i - 1].month.months_until(readings[i].month) == 1)
-      .map(i => (readings[i].amount(measure) - readings[i - 1].amount(measure)).abs())
+    range_list(1, plotted.size)
+      .filter(
+        i => plotted[i - 1].month.months_until(plotted[i].month) == 1
+          and reported[i].amount(measure) != reported[i - 1].amount(measure)
+      )
+      .map(i => (plotted[i].amount(measure) - plotted[i - 1].amount(measure)).abs())
       .filter(change => change > 0.0),
   )
 
   var changes = List<F64>()
-  for index in 1..readings.size {
-    (from, to) = (readings[index - 1], readings[index])
+  for index in 1..plotted.size {
+    if reported[index].amount(measure) == reported[index - 1].amount(measure) { continue }
+    (from, to) = (plotted[index - 1], plotted[index])
     change = (to.amount(measure) - from.amount(measure)).abs()
     if from.month.months_until(to.month) == 1 and change > 0.0 { changes.push(change) }
   }

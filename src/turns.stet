@@ -1,6 +1,6 @@
 // Finds the months at which the trail really changes direction.
 import ./geometry { Line, Point }
-import ./noise
+import ./noise { Noise }
 import ./trail { Trail }
 import ./view { View }
 
@@ -14,9 +14,9 @@ pub data Turn { index: Int, depth: F64 }
 
 // Returns the turns, deepest first. This is Douglas and Peucker's way to simplify a line: keep the
 // month that's farthest from the shortcut between two kept months, for as long as it's far enough.
-pub fn find(trail: Trail, view: View) -> List<Turn> {
+pub fn find(trail: Trail, view: View, noise: Noise) -> List<Turn> {
   places = trail.readings.map(reading => view.place(reading))
-  jitter = noise.ordinary_change(trail.readings).over(view.shown.size()).times(view.frame.size())
+  jitter = noise.overall().over(view.shown.size()).times(view.frame.size())
   threshold = max(least_depth, least_noise_multiple * jitter.length())
 
   var turns = List<Turn>(), stretches = trail.runs()

@@ -1,7 +1,9 @@
 import random
 import ./samples { through, without }
 
-fn turns_of(trail: Trail) -> List<Int> { find(trail, View.of(trail)).map(turn => turn.index) }
+fn turns_of(trail: Trail) -> List<Int> {
+  find(trail, View.of(trail), Noise.of(trail, trail)).map(turn => turn.index)
+}
 
 // Goes right for 20 months, up for 20, and back down for 10.
 fn hook() -> Trail {

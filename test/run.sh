@@ -11,3 +11,10 @@ code=0
 "$PROGRAM" missing.csv 2> err || code=$?
 [ "$code" = 2 ]
 grep -q 'no such file or folder' err
+
+# The input isn't overwritten when it's redirected either.
+cp board.csv kept.csv
+code=0
+"$PROGRAM" -o board.csv < board.csv 2> err || code=$?
+cmp board.csv kept.csv
+[ "$code" = 2 ]

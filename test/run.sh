@@ -12,9 +12,21 @@ code=0
 [ "$code" = 2 ]
 grep -q 'no such file or folder' err
 
-# The input isn't overwritten when it's redirected either.
+# The input isn't overwritten, however it's given and whatever the output calls it.
 cp board.csv kept.csv
-code=0
-"$PROGRAM" -o board.csv < board.csv 2> err || code=$?
-cmp board.csv kept.csv
-[ "$code" = 2 ]
+ln board.csv hard.svg
+ln -s board.csv soft.svg
+for input in "" - board.csv hard.svg soft.svg; do
+  for output in board.csv "$PWD/board.csv" hard.svg soft.svg; do
+    code=0
+    "$PROGRAM" $input -o "$output" < board.csv 2> err || code=$?
+    cmp "$output" kept.csv
+    [ "$code" = 2 ]
+    grep -q 'would overwrite the input' err
+  done
+
+  # Any other file is replaced.
+  cp board.csv other.svg
+  "$PROGRAM" $input -o other.svg < board.csv
+  cmp other.svg board.svg
+done

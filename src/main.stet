@@ -18,9 +18,16 @@ Options is cli.Cli { file as "FILE", out as "-o --out", title as "--title TEXT" 
 
 type Failure { exit_code: u8, message: Text }
 
+// With no `source` the input is standard input, which may be redirected from a file.
+fn is_input(path: Path, source: Path?) -> Bool {
+  if source is some(named) { return io.is_same_file(named, path) }
+  :ok(redirected) = system.Stdin.stat_file() else return false
+  io.stat(path) is some(file) and file.is_same_file(redirected)
+}
+
 fn read_text(options: Options) -> Text {
   source = options.file?.path()
-  if (source, options.out?.path()) is (some(from), some(to)) and io.is_same_file(from, to) {
+  if options.out?.path() is some(out) and is_input(out, source) {
     fail Failure { exit_code: 2, message: "--out would overwrite the input" }
   }
 

@@ -61,6 +61,13 @@ test "with only two years that aren't zero, a shock still isn't shared between t
   expect worst_error_in(adjusted.readings[..24], early_slump) < 1e-6
 }
 
+test "a December whose other years are zero isn't drawn as a boom" {
+  figures =
+    List.filled_by(36, i => if i is 11 | 23 { 0.0 } else if 15 <= i <= 18 { 500.0 } else { 1000.0 })
+  adjusted = adjust(through(figures.map(each => (1.0, each)))) else panic("months with zeros count")
+  expect adjusted.last().openings.is_near(1000.0, 0.001)
+}
+
 test "every calendar month has to appear three times" {
   expect adjust(seasonal(each(1, 12, 23, 24, 35), growing)) is none
   expect adjust(without(seasonal(each(24, 36), growing), 3)) is none

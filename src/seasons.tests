@@ -163,3 +163,19 @@ test "however few the years, the change from a month to the same one in a later 
     expect (kept.x / change.x).is_near(1.0, 1e-7) and (kept.y / change.y).is_near(1.0, 1e-7)
   }
 }
+
+test "a figure is left as it is if its month is zero in every other year" (
+  seed: u64,
+  position: u8,
+) {
+  whole = history(seed, Recipe { years: 3, jitter: 0.1, crashes: 1, missing: 0.1 }).reported
+  index = Int(position) % whole.readings.size
+  lone = whole.readings[index]
+  reported = whole.with_amounts((reading, measure) => {
+    is_zeroed = reading.month.month == lone.month.month and reading.month != lone.month
+    if is_zeroed { 0.0 } else { reading.amount(measure) }
+  })
+
+  adjusted = adjust(reported) else panic("months with zeros count")
+  expect (adjusted.readings[index].point() - lone.point()).length() < 0.001
+}

@@ -50,11 +50,7 @@ fn factors(trail: Trail, measure: Measure) -> List<F64> {
 
   var offsets = [0.0; 12]
   for _ in 0..passes { offsets = refined(samples, offsets) }
-
-  seen = Set.of(samples.map(sample => sample.month.month)).keys()
-  if seen.is_empty() { return List.filled(12, 1.0) }
-  mean = seen.sum(month => offsets[month - 1].exp()) / F64(seen.size)
-  offsets.map(offset => offset.exp() / mean)
+  offsets.map(offset => offset.exp())
 }
 
 fn refined(samples: [Sample], offsets: [F64; 12]) -> [F64; 12] {
@@ -66,8 +62,17 @@ fn refined(samples: [Sample], offsets: [F64; 12]) -> [F64; 12] {
     swings[sample.month.month - 1].push(sample.level - trend_at(steady, index))
   }
 
+  // One year can't show a season, so such a month keeps a factor of 1. The others are brought to
+  // average 1 on every pass, or they'd drift away from it together.
+  known = swings.map(years => if years.size < 2 { none } else { some(usual(years)) })
+  multiples = known.filter_map(offset => offset?.exp())
   var next = [0.0; 12]
-  for month, years in swings { next[month] = usual(years) }
+  for month, offset in known {
+    if offset is some(own) {
+      next[month] = own - (multiples.sum() / F64(multiples.size)).ln()
+    }
+  }
+
   next
 }
 
@@ -85,7 +90,6 @@ fn without_spikes(samples: [Sample]) -> List<Sample> {
 // the season, so it's the median, or the milder of just two that are far apart. There are
 // only fewer than three where zeros were left out.
 fn usual(years: [F64]) -> F64 {
-  if years.size < 2 { return 0.0 }
   if years is [a, b] and (a - b).abs() > shock {
     return if a.abs() < b.abs() { a } else { b }
   }

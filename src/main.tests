@@ -158,6 +158,8 @@ test "with each calendar month three times, the season goes and the fall stays" 
     expect dots(image).map(dot => dot.cut_text(" openings").0)
       == dots_as_reported(wanted).map(dot => dot.cut_text(" openings").0)
     expect season_words(image) == adjusted
+    expect has_label(image, "Jan 2019", "most openings (tied)")
+    expect has_label(image, "Apr 2020", "fewest openings (tied)")
   })
 }
 

@@ -34,6 +34,27 @@ test "a season alone leaves an exactly flat line" {
   expect adjusted.first().openings.is_near(400.0, 1e-4)
 }
 
+type Tenths = Int where 7 <= it <= 13
+type Length = Int where 36 <= it <= 60
+type Level = Int where 20 <= it <= 500
+
+// The labels go by exact comparison, so an error in the last digit would crown the wrong month.
+test "months that are level but for the season are tied, on both sides of a lasting change" (
+  season: [Tenths; 12],
+  months: Length,
+  level: Level,
+) {
+  for change in 1..months {
+    figures =
+      List.filled_by(months, i => F64(season[i % 12] * if i < change { 100 } else { level }))
+    adjusted =
+      adjust(through(figures.map(each => (1.0, each)))) else panic("there's enough history")
+    for index, reading in adjusted.readings {
+      expect reading.openings == adjusted.readings[if index < change { 0 } else { change }].openings
+    }
+  }
+}
+
 test "growth is kept, right to both ends" {
   expect worst_error(seasonal(each(36, 41, 120), growing), growing) < 1e-6
 }

@@ -5,7 +5,11 @@ import time { YearMonth }
 import ./trail { Measure, Reading, Trail }
 
 // The trend and the factors each depend on the other, so they're refined in turn until they settle.
+// A few histories only wander further from the truth, so after `passes` the refining goes on just
+// while each step is clearly smaller than the last.
 const passes = 60
+const shrinking = 0.98
+const settled = 1e-13  // This is well past the nine digits that are kept.
 
 // Two years can't settle which of them was the usual one.
 const years_needed = 3
@@ -34,8 +38,9 @@ pub fn adjust(trail: Trail) -> Trail? {
 // would otherwise magnify its rounding errors into a tangle.
 fn without_rounding_error(amount: F64) -> F64 {
   if amount == 0.0 { return amount }
-  unit = 10.0.pow(amount.log10().floor() - 8.0)
-  (amount / unit).round() * unit
+  exponent = (amount.log10().floor() - 8.0).to_int() else panic("the amount is finite")
+  digits = (amount / F64.from_decimal(1, exponent)).round().to_int() else panic("there are nine")
+  F64.from_decimal(digits, exponent)
 }
 
 // `level` is the logarithm of a figure, which turns factors into offsets.
@@ -48,8 +53,16 @@ fn factors(trail: Trail, measure: Measure) -> List<F64> {
     .filter(reading => reading.amount(measure) > 0.0)
     .map(reading => Sample { month: reading.month, level: reading.amount(measure).ln() })
 
-  var offsets = [0.0; 12]
-  for _ in 0..passes { offsets = refined(samples, offsets) }
+  var offsets = [0.0; 12], done = 0, last_step = F64.infinity()
+  loop {
+    previous = offsets
+    offsets = refined(samples, previous)
+    done += 1
+    step = List.filled_by(12, month => (offsets[month] - previous[month]).abs()).sum()
+    if step < settled or (done >= passes and not (step < shrinking * last_step)) { break }
+    last_step = step
+  }
+
   offsets.map(offset => offset.exp())
 }
 

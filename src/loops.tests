@@ -59,6 +59,16 @@ test "a loop within a loop counts, but a loop with a tail doesn't count twice" {
   expect spans_of(through(route(inner + [('W', 7), ('N', 2)]))) == [(9, 23)]
 }
 
+// Returns a year of ordinary months that lead away from a point.
+fn quiet_year(x: F64, y: F64) -> List<(F64, F64)> {
+  List.filled_by(12, i => (x + F64(i), y + F64(i)))
+}
+
+test "a large loop isn't lost for having a small one at its corner" {
+  triangle = [(0.0, 50.0)] + box(5, 5)[2..21] + [(51.0, 0.0)] + quiet_year(0.0, 50.0)
+  expect spans_of(through(triangle)) == [(1, 19), (1, 20)]
+}
+
 test "a noisy cycle is one loop for each lap" {
   var rng = random.new(each(0..10))
   points = List.filled_by(140, i => {  // With the drift, the laps close at 51, 91 and 131.

@@ -69,6 +69,24 @@ test "a large loop isn't lost for having a small one at its corner" {
   expect spans_of(through(triangle)) == [(1, 19), (1, 20)]
 }
 
+type Leg = Int where 25 <= it <= 50
+type Side = Int where 3 <= it <= 6
+
+test "a loop keeps its own width when another is added at its corner" (
+  across: Leg,
+  up: Leg,
+  side: Side,
+) {
+  (a, b) = (F64(across), F64(up))
+  start = (51.0 - a, 50.0)
+  trail = through(
+    [start] + box(side, side)[2..=4 * side] + [(51.0, 50.0 - b)] + quiet_year(start.0, start.1)
+  )
+  [inner, outer] = loops_of(trail) else panic("there are two loops")
+  expect inner.width == F64(side)
+  expect outer.width.is_near(a + b - a.hypot(b), 1e-9)  // This circle just fits in the triangle.
+}
+
 test "a noisy cycle is one loop for each lap" {
   var rng = random.new(each(0..10))
   points = List.filled_by(140, i => {  // With the drift, the laps close at 51, 91 and 131.

@@ -159,6 +159,7 @@ fn judge(trail: Trail, crossing: Crossing, noise: Noise, overall: Point, known: 
   if is_repeat(found, known) { none } else { found }
 }
 
+// Each loop inside is cut off at its crossing, which the outline still passes through.
 fn outline_without(trail: Trail, crossing: Crossing, inside: [Loop]) -> List<Point> {
   spec first = crossing.earlier.index + 1
   spec last = crossing.later.index
@@ -172,6 +173,7 @@ fn outline_without(trail: Trail, crossing: Crossing, inside: [Loop]) -> List<Poi
   var outline: List<Point> = [crossing.point], next = crossing.earlier.index + 1
   for inner in inside.sorted_by(each => each.first) {
     for index in next..inner.first { outline.push(trail.readings[index].point()) }
+    if inner.first >= next { outline.push(inner.closing) }
     next = max(next, inner.last + 1)
   }
 

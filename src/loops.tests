@@ -136,7 +136,7 @@ test "a loop spans more than most months' changes, in both measures" (moves: Lis
 }
 
 // The functions below restate the rules in README.md and NOTES.md, and share no code with `find`.
-data PlainLoop { first: Size, last: Size, width: F64, is_clockwise: Bool }
+data PlainLoop { first: Size, last: Size, closing: Point, width: F64, is_clockwise: Bool }
 
 fn PlainLoop.has(self, index: Int) -> Bool { @first <= index <= @last }
 
@@ -161,9 +161,14 @@ fn plain_loop(trail: Trail, crossing: Crossing, known: [PlainLoop]) -> PlainLoop
   }
 
   var corners: List<Point> = [crossing.point]
+  inside = known.filter(each => first <= each.first and each.last <= last)
   for index in first..=last {
-    if known.any(each => first <= each.first and each.last <= last and each.has(index)) { continue }
-    corners.push(trail.readings[index].point())
+    holders = inside.filter(each => each.has(index))
+    if holders.is_empty() {
+      corners.push(trail.readings[index].point())
+    } else if holders.all(each => each.first == index) {
+      corners.push(holders[0].closing)
+    }
   }
 
   across = noise_to_beat(trail, first, last, :applicants)
@@ -175,7 +180,13 @@ fn plain_loop(trail: Trail, crossing: Crossing, known: [PlainLoop]) -> PlainLoop
     perimeter += ((to.x - from.x) / across).hypot((to.y - from.y) / up)
   }
 
-  PlainLoop { first, last, width: 4.0 * area.abs() / perimeter, is_clockwise: area < 0.0 }
+  PlainLoop {
+    first,
+    last,
+    closing: crossing.point,
+    width: 4.0 * area.abs() / perimeter,
+    is_clockwise: area < 0.0,
+  }
 }
 
 fn plain_loops(trail: Trail) -> List<PlainLoop> {

@@ -87,6 +87,16 @@ test "a loop keeps its own width when another is added at its corner" (
   expect outer.width.is_near(a + b - a.hypot(b), 1e-9)  // This circle just fits in the triangle.
 }
 
+test "a month that's in two earlier loops counts once toward a repeat" {
+  inner = [('E', 12), ('N', 4), ('W', 4), ('S', 5), ('E', 10), ('N', 12), ('W', 17), ('S', 21)]
+
+  // The inner loops have 73 months between them, which is just a third of 219, and over that
+  // of 217.
+  (length, count) = each((63, 3), (62, 2))
+  trail = through(route([('E', length)] + inner + [('W', length), ('N', 11)]))
+  expect loops_of(trail).size == count
+}
+
 test "a noisy cycle is one loop for each lap" {
   var rng = random.new(each(0..10))
   points = List.filled_by(140, i => {  // With the drift, the laps close at 51, 91 and 131.

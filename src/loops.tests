@@ -206,7 +206,7 @@ fn plain_loops(trail: Trail) -> List<PlainLoop> {
     found = plain_loop(trail, crossing, known) else continue
     if not (found.width >= 3.0) { continue }
     var taken = 0
-    for index in found.first..=found.last { taken += known.count(each => each.has(index)) }
+    for index in found.first..=found.last { taken += Int(known.any(each => each.has(index))) }
     is_much_wider = known.all(each => each.last < found.first or found.width >= 2.0 * each.width)
     if is_much_wider or 3 * taken <= found.last - found.first + 1 { known.push(found) }
   }
@@ -224,7 +224,7 @@ fn expect_plain_loops(trail: Trail) -> Int {
 }
 
 test "the loops and their widths match a plain version's" (seed: u32) {
-  _ = expect_plain_loops(wander(seed, 120))
+  _ = expect_plain_loops(wander(seed, each(120, 200)))
 }
 
 test "those trails do have loops to compare" {

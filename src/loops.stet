@@ -199,15 +199,15 @@ fn is_repeat(found: Loop, known: [Loop]) -> Bool {
     any other in known { other.first <= found.last and found.first <= other.last }
   }
 
-  var shared = 0, widest = 0.0
+  var shared = Set<Int>(), widest = 0.0
   for other in known {
-    months = min(other.last, found.last) - max(other.first, found.first) + 1
-    if months <= 0 { continue }
-    shared += months
+    (first, last) = (max(other.first, found.first), min(other.last, found.last))
+    if first > last { continue }
+    for index in first..=last { shared.add(index) }
     widest = max(widest, other.width)
   }
 
-  3 * shared > found.last - found.first + 1 and found.width < 2.0 * widest
+  3 * shared.size > found.last - found.first + 1 and found.width < 2.0 * widest
 }
 
 // Returns four times the area over the perimeter, with each measure counted in units of its noise.

@@ -153,6 +153,14 @@ test "the line joins each dot to the next month's, and stops short only of a lat
   )
 }
 
+test "a line that passes through an earlier month is drawn over that month's dot" {
+  trail = samples.through([(0.0, 1.0), (1.0, 1.0), (2.0, 1.0), (1.0, 2.0), (1.0, 0.0)])
+  elements = drawn(trail)
+  dot = elements.find_where(each => each.text.starts_with("Feb 2000:")) else panic("it has a dot")
+  line = elements.find_last_where(each => each.classes.has("line")) else panic("there's a line")
+  expect dot < line
+}
+
 // Each label has a ring on its month's dot, and is beside that dot or has a leader to it.
 fn expect_labels_point_to_their_months(drawing: Drawing, page: Rect) {
   dated = drawing.labels.filter(label => not label.heading.starts_with("Loop"))

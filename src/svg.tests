@@ -161,6 +161,27 @@ test "a line that passes through an earlier month is drawn over that month's dot
   expect dot < line
 }
 
+// A mark's color is its date by the key, and a line has the color of the month that it leads to. So
+// a dot may only be on top of the line that leaves it, and of earlier ones.
+test "no line, dot or arrow is drawn over a later stretch" (course: Course) {
+  trail = course.trail()
+  start = trail.first().month
+  length = max(start.months_until(trail.last().month), 1)
+  shades = List.filled_by(length + 1, month => marks.shade(F64(month) / F64(length)))
+  elements = drawn(trail)
+  for of_inset in [false, true] {
+    var latest = 0
+    for mark in elements.filter(each => each.classes.has("inset") == of_inset) {
+      kind = mark.classes.last() else continue
+      if kind is not "line" | "month" | "arrow" { continue }
+      color = mark.get(if kind == "arrow" { "fill" } else { "stroke" })
+      month = shades.find(color) else panic("its color is on the key")
+      expect month + Int(kind == "month") >= latest
+      latest = max(latest, month)
+    }
+  }
+}
+
 // Each label has a ring on its month's dot, and is beside that dot or has a leader to it.
 fn expect_labels_point_to_their_months(drawing: Drawing, page: Rect) {
   dated = drawing.labels.filter(label => not label.heading.starts_with("Loop"))

@@ -65,17 +65,22 @@ pub fn draw_inset(trail: Trail, inset: Inset) -> Html {
 fn outline(rect: Rect) -> Text { path_through(rect.edges().map(edge => edge.from)) + "Z" }
 
 pub fn draw_panel(trail: Trail, panel: Panel) -> Html {
-  lines = panel.strokes.map(stroke => draw_stroke(trail, panel.view, stroke))
-  shown = trail.indexes_where(reading => panel.view.frame.has(panel.view.place(reading)))
-  dots = shown.map(index => draw_dot(trail, panel.view, index))
   """
-    <g fill="none" stroke-width="2.2" stroke-linecap="round">
-    {lines}</g>
-    <g stroke-width="1.4">
-    {dots}</g>
-    {panel.arrows.map(arrow => draw_arrow(trail, arrow))}{panel.labels.map(draw_pointer)}{panel.labels.map(draw_words)}
+    <g stroke-width="2.2" stroke-linecap="round">
+    {draw_trail(trail, panel)}</g>
+    {panel.labels.map(draw_pointer)}{panel.labels.map(draw_words)}
 
     """
+}
+
+// Draws a month at a time, so that a later stretch is on top of earlier arrows and dots too.
+fn draw_trail(trail: Trail, panel: Panel) -> List<Html> {
+  view = panel.view
+  lines = panel.strokes.map(stroke => (Int(stroke.segment.index), draw_stroke(trail, view, stroke)))
+  heads = panel.arrows.map(arrow => (Int(arrow.stroke.segment.index), draw_arrow(trail, arrow)))
+  shown = trail.indexes_where(reading => view.frame.has(view.place(reading)))
+  dots = shown.map(index => (index, draw_dot(trail, view, index)))
+  (lines + heads + dots).sorted_by(((index, _)) => index).map(((_, mark)) => mark)
 }
 
 fn draw_stroke(trail: Trail, view: View, stroke: Stroke) -> Html {
@@ -91,7 +96,7 @@ fn draw_dot(trail: Trail, view: View, index: Int) -> Html {
   color = shade_of(trail, reading.month)
   (radius, fill) = if trail.is_beside_gap(index) { (3.6, "white") } else { (1.7, color[..]) }
   """
-    <circle class="month" cx="{pixels(at.x)}" cy="{pixels(at.y)}" r="{radius}" fill="{fill}" stroke="{color}"><title>{tooltip(reading)}</title></circle>
+    <circle class="month" cx="{pixels(at.x)}" cy="{pixels(at.y)}" r="{radius}" fill="{fill}" stroke="{color}" stroke-width="1.4"><title>{tooltip(reading)}</title></circle>
 
     """
 }

@@ -1,4 +1,4 @@
-import ./samples { knot, through }
+import ./samples { knot, through, wander }
 
 // Returns the applicants at the middle of the worst tangle.
 fn worst_of(points: [(F64, F64)]) -> F64? {
@@ -6,6 +6,12 @@ fn worst_of(points: [(F64, F64)]) -> F64? {
   view = View.of(trail)
   square = try find_worst(trail, crossings.find(trail.segments()), view)
   (view.shown.low.x + square.center().x / view.frame.size().x * view.shown.size().x).round()
+}
+
+fn crossings_in_square(trail: Trail) -> Int? {
+  (view, found) = (View.of(trail), crossings.find(trail.segments()))
+  square = try find_worst(trail, found, view)
+  found.count(crossing => square.has(view.place_point(crossing.point)))
 }
 
 test "the worst tangle is the one with the most crossings" {
@@ -23,4 +29,9 @@ test "a stray crossing doesn't widen the square around a tight knot" {
 test "a couple of crossings aren't a tangle" {
   expect worst_of(knot(10.0, 90.0, 2) + knot(90.0, 10.0, 2)) is none
   expect worst_of([(1.0, 1.0)]) is none
+}
+
+test "closing in on a loose tangle doesn't leave just two of its crossings" {
+  count = crossings_in_square(wander(4133343031, 90)) else panic("there's a tangle")
+  expect count >= 3
 }

@@ -35,3 +35,8 @@ test "closing in on a loose tangle doesn't leave just two of its crossings" {
   count = crossings_in_square(wander(4133343031, 90)) else panic("there's a tangle")
   expect count >= 3
 }
+
+test "any tangle's square has at least three crossings in it" (seed: u32) {
+  count = crossings_in_square(wander(seed, each(30, 45, 60, 90))) else return
+  expect count >= 3
+}

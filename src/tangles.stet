@@ -55,7 +55,8 @@ fn busiest_window(places: [Point]) -> Rect? {
   if busiest.value < least_crossings { return none }
   corner = vec2(F64(busiest.key.0), F64(busiest.key.1)) * cell_pixels
   window = Rect.sized(corner, vec2(cell_pixels, cell_pixels) * F64(window_cells))
-  around_core(places.filter(place => window.has(place)))
+  core = around_core(places.filter(place => window.has(place)))
+  if places.count(place => core.has(place)) >= least_crossings { core } else { window }
 }
 
 // Returns a window that's centered on the bulk of these crossings. A few strays would otherwise

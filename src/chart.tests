@@ -139,3 +139,21 @@ test "any inset is faithful" (moves: List<Move>) {
   chart = lay_out(walk(moves + moves.reversed()), keeps_season: true)
   if chart.inset is some(shown) { expect_faithful(chart, shown) }
 }
+
+// A ring that starts at a small knot, so that the only room for the inset is inside it.
+fn ring_with_knot(start: F64) -> Trail {
+  ring = List.filled_by(63, i => {
+    angle = start + 0.1 * F64(i)
+    (100.0 + 50.0 * angle.cos(), 100.0 + 50.0 * angle.sin())
+  })
+
+  through(knot(ring[0].0, ring[0].1, 6) + ring + [ring[0]])
+}
+
+test "a loop with the inset inside it is labeled beside the inset" {
+  chart = lay_out(ring_with_knot(F64(each(0..6))), keeps_season: true)
+  shown = chart.inset else panic("there's a tangle")
+  names = chart.plot.labels.filter(label => label.request.subject is :area)
+  expect (chart.loops.size, names.size) == (1, 1)
+  expect not shown.box.has(names[0].request.anchor)
+}

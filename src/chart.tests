@@ -1,5 +1,5 @@
 import random
-import ./samples { Move, knot, through, walk }
+import ./samples { Move, knot, through, walk, wander }
 import ./geometry
 
 fn words_of(chart: Chart) -> List<Text> {
@@ -107,6 +107,11 @@ fn expect_faithful(chart: Chart, shown: Inset) {
   expect shown.zoom() > 2.0
   expect not panel.obstacles(chart.trail, whole).any(line => shown.box.touches(line))
   expect not chart.plot.labels.any(label => label.box.overlaps(shown.box))
+  for label in chart.plot.labels {
+    expect not shown.box.has(label.request.anchor)
+    expect not (label.leader() is some(leader) and shown.box.touches(leader))
+  }
+
   for reading in chart.trail.readings {
     scaled = close.frame.low + (whole.place(reading) - shown.source.low) * shown.zoom()
     expect geometry.distance(close.place(reading), scaled) < 0.01
@@ -137,6 +142,12 @@ test "the inset goes beside a plot that's full" {
 
 test "any inset is faithful" (moves: List<Move>) {
   chart = lay_out(walk(moves + moves.reversed()), keeps_season: true)
+  if chart.inset is some(shown) { expect_faithful(chart, shown) }
+}
+
+test "an inset among loops is faithful" (seed: u32) {
+  trail = each(wander(seed, 60), ring_with_knot(F64(seed % 628) / 100.0))
+  chart = lay_out(trail, keeps_season: true)
   if chart.inset is some(shown) { expect_faithful(chart, shown) }
 }
 

@@ -21,14 +21,16 @@ pub fn label(edit board: Board, trail: Trail, view: View, found: [Loop]) {
     bounds = Rect.around(outline)
     lines = board.lines.filter(line => bounds.touches(line))
       + board.labels.flat_map(label => label.box.edges())
+      + board.reserved.flat_map(box => box.edges())
 
     // Where loops overlap, a label is clearest in the part that's in only its own.
     anchor = most_open_point(
       outline,
       lines,
+      board.reserved,
       point => outlines.count(other => encloses(other, point)) == 1,
     )
-      else most_open_point(outline, lines, _ => true)
+      else most_open_point(outline, lines, board.reserved, _ => true)
       else continue
     (first, last) = each.months(trail)
     heading = name(position, found.size)
@@ -44,8 +46,13 @@ pub fn name(position: Int, count: Int) -> Text {
   if count == 1 { "Loop" } else { "Loop {position + 1}" }
 }
 
-// Returns the point inside the outline that's farthest from these lines.
-fn most_open_point(outline: [Point], lines: [Line], is_allowed: fn(Point) -> Bool) -> Point? {
+// Returns the point inside the outline that's farthest from these lines, and isn't hidden.
+fn most_open_point(
+  outline: [Point],
+  lines: [Line],
+  hidden: [Rect],
+  is_allowed: fn(Point) -> Bool,
+) -> Point? {
   bounds = Rect.around(outline)
   var best: Point? = none, most_room = 0.0
   for row in 1..samples_per_side {
@@ -55,7 +62,7 @@ fn most_open_point(outline: [Point], lines: [Line], is_allowed: fn(Point) -> Boo
         continue
       }
 
-      if not is_allowed(point) { continue }
+      if hidden.any(box => box.has(point)) or not is_allowed(point) { continue }
       most_room = lines.map(line => line.distance_to(point)).min() else panic("a loop has lines")
       best = point
     }
@@ -82,5 +89,5 @@ test "the most open point of an L is in the L, and not in the middle of its boun
     ((x, y)) => vec2(F64(x), F64(y))
   )
   lines = List.filled_by(6, i => Line { from: outline[i], to: outline[(i + 1) % 6] })
-  expect most_open_point(outline, lines, _ => true) == vec2(20.0, 20.0)
+  expect most_open_point(outline, lines, [], _ => true) == vec2(20.0, 20.0)
 }

@@ -47,12 +47,12 @@ pub type Board {
   frame: Rect,
   pub readonly lines: List<Line>,
   pub readonly labels: List<Label> = [],
-  reserved: List<Rect> = [],
+  pub readonly reserved: List<Rect> = [],
 }
 
 pub fn Board.new(frame: Rect, lines: [Line]) -> Board { Board { frame, lines } }
 
-// Keeps later labels out of a box, and off some more lines.
+// Keeps later labels and their leaders out of a box, and off some more lines.
 pub fn Board.reserve(edit self, box: Rect, lines: [Line]) {
   @reserved.push(box)
   @lines.extend(lines)
@@ -140,6 +140,7 @@ fn Board.cost(self, anchor: Point, box: Rect, limit: F64) -> F64 {
   padded = box.grown(4.0)
   if @labels.any(other => padded.overlaps(other.box)) { return overlap_cost }
   if @reserved.any(other => padded.overlaps(other)) { return overlap_cost }
+  if leader is some(own) and @reserved.any(other => other.touches(own)) { return overlap_cost }
 
   var cost = distance(anchor, box.nearest(anchor))
   for other in @labels {

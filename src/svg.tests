@@ -89,6 +89,18 @@ test "the axis that runs across is called Applicants, and the upright one Openin
     == [true]
 }
 
+// A digit is 0.556 em wide in Helvetica and Arial, and a comma or a point half of that.
+fn expect_whole_ticks(most_applicants: F64) {
+  elements = drawn(samples.through([(0.0, 0.0), (most_applicants, 1.0)]))
+  for tick in elements {
+    if tick.get("font-size") != "12" or tick.get("text-anchor") != "middle" { continue }
+    width = 12.0 * 0.278 * F64(tick.text.size + tick.text.bytes.count(c => c.is_digit()))
+    expect width / 2.0 <= tick.place().x <= page_of(elements).high.x - width / 2.0
+  }
+}
+
+test "100,000,000 at the end of the axis isn't cut off" { expect_whole_ticks(91_020_000.0) }
+
 // Returns the line that each pair of joined months should have, in date order.
 fn joins_between(places: [Point], trail: Trail) -> List<Line> {
   var joins = List<Line>()

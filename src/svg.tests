@@ -101,6 +101,12 @@ fn expect_whole_ticks(most_applicants: F64) {
 
 test "100,000,000 at the end of the axis isn't cut off" { expect_whole_ticks(91_020_000.0) }
 
+type Digits = Int where 1000 <= it <= 9999
+
+test "the numbers along the bottom are on the page, however long they are" (digits: Digits) {
+  expect_whole_ticks(F64.from_decimal(digits, each(-9, -3, 2, 5, 8, 11)))
+}
+
 // Returns the line that each pair of joined months should have, in date order.
 fn joins_between(places: [Point], trail: Trail) -> List<Line> {
   var joins = List<Line>()

@@ -29,7 +29,7 @@ pub fn render(chart: Chart, title: Str) -> Text {
   subtitle = caption.subtitle(chart)
   notes = caption.notes(chart)
 
-  var page = Page { width: left + max(size.x, chart.inset?.box.high.x else 0.0) + page_margin }
+  var page = Page { width: left + right_edge(chart) }
   page.write(title, title_style)
   page.write(subtitle, subtitle_style)
   page.add(draw_key(chart.trail), vec2(page_margin, 10.0), 26.0)
@@ -47,6 +47,17 @@ pub fn render(chart: Chart, title: Str) -> Text {
 
     """
   image.xml()
+}
+
+// Returns where the page ends, from the left of the plot. A long number can outreach the margin.
+fn right_edge(chart: Chart) -> F64 {
+  view = chart.plot.view
+  var edge = max(view.frame.high.x, chart.inset?.box.high.x else 0.0) + page_margin
+  for tick in view.ticks(:applicants) {
+    edge = max(edge, (tick.position + lettering.width(tick.text, tick_font_size) / 2.0).ceil())
+  }
+
+  edge
 }
 
 fn Page.add(edit self, part: Html, offset: Point, height: F64) {

@@ -12,6 +12,11 @@ test "columns are found by name, and rows may be in any order" {
   expect read_trail(text).readings == [reading_at(0, 5.0, 9.0), reading_at(1, 7.5, 0.0)]
 }
 
+test "other columns may share a heading" {
+  text = "month,openings,% change,applicants,% change\n2000-01,9,1.5,5,-2\n"
+  expect read_trail(text).readings == [reading_at(0, 5.0, 9.0)]
+}
+
 test "a blank figure makes its month missing" {
   trail = read_trail("{header}2000-01,1,2\n2000-02,,2\n2000-03,1,\n2000-04,3,4\n")
   expect trail.readings == [reading_at(0, 2.0, 1.0), reading_at(3, 4.0, 3.0)]

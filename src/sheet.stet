@@ -12,8 +12,7 @@ pub spec fn cells(text: Str) -> List<List<List<u8>>> {
 pub spec fn cell(text: Str, row: Int, column: Str) -> [u8] {
   opaque
 
-  header = cells(text).first() else return []
-  position = header.find_where(name => name.trim().lower_ascii() == column) else return []
+  position = header(text).find_where(name => name.trim().lower_ascii() == column) else return []
   ((cells(text).get(row) else []).get(position) else []).trim()
 }
 
@@ -68,20 +67,21 @@ pub spec fn are_read(readings: [Reading], text: Str, end: Int) -> Bool {
     }
 }
 
-spec fn has_column(text: Str, column: Str) -> Bool {
-  any name in cells(text).first() else [] { name.trim().lower_ascii() == column }
+spec fn header(text: Str) -> List<List<u8>> { cells(text).first() else [] }
+
+pub spec fn has_once(text: Str, column: Str) -> Bool {
+  header(text).count(name => name.trim().lower_ascii() == column) == 1
 }
 
-// It's CSV with rows of one length, that has the three columns and no heading twice.
+pub spec fn has_columns(text: Str) -> Bool {
+  has_once(text, "month") and has_once(text, "applicants") and has_once(text, "openings")
+}
+
+// It's CSV with rows of one length, that has each of the three columns once.
 pub spec fn is_well_formed(text: Str) -> Bool {
-  headings = (cells(text).first() else []).map(name => name.trim().lower_ascii())
-  csv.is_table_with_header(csv.without_bom(text, true), ',')
-    and (every i, name in headings {
-      name == "" or every j in 0..i { headings[j] != name }
-    })
-    and has_column(text, "month")
-    and has_column(text, "applicants")
-    and has_column(text, "openings")
+  csv.is_table(csv.without_bom(text, true), ',', Size.largest())
+    and (every row in cells(text) { row.size == header(text).size })
+    and has_columns(text)
 }
 
 // A row is blank, or has a month that no earlier row has, and figures that are blank or in range.

@@ -11,6 +11,7 @@ const largest_amount = 1e15
 pub type Problem =
   | not_csv(csv.ParseError)
   | no_column(name: Text)
+  | repeated_column(name: Text)
   | bad_month(line: Int)
   | bad_amount(line: Int, measure: Measure)
   | repeated_month(line: Int, month: YearMonth, first_line: Int)
@@ -20,6 +21,7 @@ pub fn Problem.message(self) -> Text {
   match self {
     :not_csv(error) => "{error}"
     :no_column(name) => "the header has no column called {name}"
+    :repeated_column(name) => "the header has more than one column called {name}"
     :bad_month(line) => "line {line}: the month must look like 2024-03 or 2024-03-01"
     :bad_amount(line, measure) =>
       "line {line}: {measure.name} must be blank, 0, or a plain number from 0.000001 to 1e15"
@@ -46,37 +48,29 @@ pub fn read_trail(text: Str) -> Trail fails Problem {
   Trail.of(readings) else panic("repeated months were refused")
 }
 
-fn read_header(text: Str) -> csv.Reader {
-  claim if succeeds { sheet.is_past(result, text, 0) }
+// Returns the headings too. The library's named reader would refuse any two that are the same.
+fn read_header(text: Str) -> (csv.Reader, List<Text>) {
+  claim if succeeds {
+    sheet.is_past(result.0, text, 0) and sheet.are_headings(result.1, text)
+  }
+
+  claim if succeeds { sheet.has_columns(text) }
   claim if sheet.is_well_formed(text) { never fails }
 
-  var rows = csv.named_reader(text, ',')
-  prove if sheet.cells(text).size == 0 { rows.names.size == 0 }
-  prove if sheet.cells(text).size > 0 {
-    rows.names.size == sheet.cells(text)[0].size
-      and every i in 0..rows.names.size { rows.names[i] == sheet.cells(text)[0][i] }
-  }
-
-  prove if sheet.is_well_formed(text) { csv.is_table(rows.remaining(), ',', rows.max_cells) }
-  prove if sheet.is_well_formed(text) {
-    every i in 0..rows.names.size {
-      every j in 0..i {
-        rows.names[i].trim().lower_ascii() == ""
-          or rows.names[i].trim().lower_ascii() != rows.names[j].trim().lower_ascii()
-      }
-    }
-  }
-
-  spec before = rows.names
-  rows.rename_columns(name => name.trim().lower_ascii())
-  prove rows.names.size == before.size
-  prove every i in 0..before.size { rows.names[i] == before[i].trim().lower_ascii() }
+  var rows = csv.reader(text, ',')
+  if not rows.next() { fail Problem.no_column("month") }
+  names: List<Text> = rows.row.map(name => name.trim().lower_ascii())
+  prove rows.row.size == sheet.cells(text)[0].size
+    and every i in 0..rows.row.size { rows.row[i] == sheet.cells(text)[0][i] }
+  prove sheet.are_headings(names, text)
   for name in ["month", "openings", "applicants"] {
-    if not rows.names.any(each => each == name) { fail Problem.no_column(name) }
+    count = names.count(each => each == name)
+    prove (count == 1) == sheet.has_once(text, name)
+    if count == 0 { fail Problem.no_column(name) }
+    if count > 1 { fail Problem.repeated_column(name) }
   }
 
-  prove rows.names.size > 0
-  rows
+  (rows, names)
 }
 
 fn read_rows(text: Str) -> List<Reading> {
@@ -88,7 +82,8 @@ fn read_rows(text: Str) -> List<Reading> {
 
   claim if succeeds { trail.has_no_repeated_month(result) }
 
-  var rows = read_header(text)
+  (reader, names) = read_header(text)
+  var rows = reader
   var readings = List<Reading>(), lines = Map<YearMonth, Int>()
   spec var row = 0  // This is how many rows have been read.
   while rows.next() {
@@ -108,18 +103,22 @@ fn read_rows(text: Str) -> List<Reading> {
     prove sheet.is_past(rows, text, row)
     prove rows.row.size == sheet.cells(text)[row].size
       and every i in 0..rows.row.size { rows.row[i] == sheet.cells(text)[row][i] }
+    if rows.row.size != names.size {
+      fail csv.ParseError { line: rows.line, kind: :wrong_cell_count }
+    }
+
     prove rows.row.all(each => each.is_blank()) == sheet.is_blank(text, row)
-    prove cell(rows, "month") == sheet.cell(text, row, "month")
-    prove cell(rows, "applicants") == sheet.cell(text, row, "applicants")
-    prove cell(rows, "openings") == sheet.cell(text, row, "openings")
+    prove cell(rows, names, "month") == sheet.cell(text, row, "month")
+    prove cell(rows, names, "applicants") == sheet.cell(text, row, "applicants")
+    prove cell(rows, names, "openings") == sheet.cell(text, row, "openings")
     if rows.row.all(each => each.is_blank()) { continue }
-    month = parse_month(cell(rows, "month")) else fail Problem.bad_month(rows.line)
+    month = parse_month(cell(rows, names, "month")) else fail Problem.bad_month(rows.line)
     if lines.get(month) is some(first_line) {
       fail Problem.repeated_month(rows.line, month, first_line)
     }
 
     lines[month] = rows.line
-    amounts = (read_amount(rows, :applicants), read_amount(rows, :openings))
+    amounts = (read_amount(rows, names, :applicants), read_amount(rows, names, :openings))
     if amounts is (some(applicants), some(openings)) {
       prove sheet.says(text, row, Reading { month, applicants, openings })
       readings.push(Reading { month, applicants, openings })
@@ -129,8 +128,9 @@ fn read_rows(text: Str) -> List<Reading> {
   readings
 }
 
-fn cell(rows: csv.Reader, column: Str) -> Text {
-  (rows.get(column) else panic("the header was checked")).trim()
+fn cell(rows: csv.Reader, names: [Text], column: Str) -> Text {
+  position = names.find_where(name => name == column) else panic("the header was checked")
+  rows.row[position].trim()
 }
 
 // Spreadsheets tend to turn a month into a date, so any date stands for its month.
@@ -142,13 +142,13 @@ fn parse_month(text: Str) -> YearMonth? {
 }
 
 // Returns none for a blank cell.
-fn read_amount(rows: csv.Reader, measure: Measure) -> F64? {
-  spec written = cell(rows, measure.name)
+fn read_amount(rows: csv.Reader, names: [Text], measure: Measure) -> F64? {
+  spec written = cell(rows, names, measure.name)
   claim succeeds == (written == "" or sheet.figure_in(written) is not none)
   claim if succeeds { (result is none) == (written == "") }
   claim if succeeds and written != "" { identical(result, sheet.figure_in(written)) }
 
-  text = cell(rows, measure.name)
+  text = cell(rows, names, measure.name)
   if text.is_empty() { return none }
   amount = text.to_float() else fail Problem.bad_amount(rows.line, measure)
   if amount == 0.0 { return 0.0 }  // This drops the sign of "-0".

@@ -42,5 +42,8 @@ test "each mistake is explained" {
   expect problem_with("{header}2000-01,,\n2000-02,1,2\n2000-01-15,1,2\n")
     == "line 4: 2000-01 is already on line 2"
   expect read_trail("{header}2000-01,1\n") fails :not_csv(_)
-  expect read_trail("month,openings,applicants, Month\n2000-01,1,2,2000-02\n") fails :not_csv(_)
+  expect problem_with("{header}2000-01,1,200,5\n")
+    == "a row has a different number of cells than the header, on line 2"
+  expect problem_with("month,openings,applicants, Month\n2000-01,1,2,2000-02\n")
+    == "the header has more than one column called month"
 }

@@ -99,13 +99,19 @@ pub spec fn is_valid_row(text: Str, row: Int) -> Bool {
       })
 }
 
-// The reader has the headings, and has yet to read the rows after `row`.
+pub spec fn are_headings(names: [Text], text: Str) -> Bool {
+  names.size == header(text).size
+    and every i in 0..names.size { names[i] == header(text)[i].trim().lower_ascii() }
+}
+
+// The reader has yet to read the rows after `row`.
 pub spec fn is_past(rows: csv.Reader, text: Str, row: Int) -> Bool {
   0 <= row < cells(text).size
     and rows.separator_byte() == ','
-    and rows.has_usable_header()
-    and rows.names.size == cells(text)[0].size
-    and (every i in 0..rows.names.size { rows.names[i] == cells(text)[0][i].trim().lower_ascii() })
+    and rows.names.size == 0
+    and rows.max_cells == Size.largest()
+    and not rows.has_failed()
+    and not rows.is_exact()
     and csv.table_of(rows.remaining(), ',') == cells(text)[row + 1..]
     and if is_well_formed(text) { csv.is_table(rows.remaining(), ',', rows.max_cells) }
 }

@@ -213,3 +213,31 @@ test "a figure is left as it is if its month is zero in every other year" (
   adjusted = adjust(reported) else panic("months with zeros count")
   expect (adjusted.readings[index].point() - lone.point()).length() < 0.001
 }
+
+// In a pattern, - is a missing month, L a large figure, and 0 and 1 are themselves.
+fn sparse(pattern: Str, large: F64) -> Trail {
+  var readings = List<Reading>()
+  for offset, c in pattern.bytes {
+    if c == '-' { continue }
+    readings.push(samples.reading_at(offset, 1.0, if c == 'L' { large } else { F64(c - '0') }))
+  }
+
+  samples.trail_of(readings)
+}
+
+// The figures range from 1 to `large`, so no season can be stronger than that.
+fn expect_no_runaway(pattern: Str, large: F64) {
+  trail = sparse(pattern, large)
+  adjusted = adjust(trail) else panic("each calendar month appears three times")
+  for index, reading in trail.readings {
+    figure = adjusted.readings[index].openings
+    expect reading.openings / large * 0.999 <= figure <= reading.openings * large * 1.001
+  }
+}
+
+test "a patchy history with zeros isn't adjusted out of all proportion" {
+  expect_no_runaway(
+    "01-1L0L-L----011LL----1011LLLL-----0------01-1L0L-L----011LL----1011LLLL",
+    each(10.0, 1e15),
+  )
+}

@@ -1,3 +1,4 @@
+import random
 import ./histories { History, Recipe, history }
 import ./samples { Move, through, walk, without }
 
@@ -240,4 +241,16 @@ test "a patchy history with zeros isn't adjusted out of all proportion" {
     "01-1L0L-L----011LL----1011LLLL-----0------01-1L0L-L----011LL----1011LLLL",
     each(10.0, 1e15),
   )
+}
+
+test "no figure is scaled by more than the whole range of the figures" (seed: u64) {
+  var rng = random.new(seed), pattern = "", counts = [0; 12]
+  (kinds, longest_gap) = (each("1L", "01L", "0001L"), each(6, 30))
+  while counts.any(count => count < 3) {
+    if rng.chance(0.25) { pattern.add("-".repeat(rng.between(1, longest_gap))) }
+    counts[pattern.size % 12] += 1
+    pattern.push(kinds[rng.below(kinds.size)])
+  }
+
+  expect_no_runaway(pattern, each(10.0, 1e15))
 }

@@ -21,7 +21,7 @@
 - A figure is 0, or from 0.000001 to 1e15, with no thousands separators. Anything else is refused.
 - Blank months before the first full one, or after the last, aren't shown as gaps.
 - `--out` refuses to overwrite the input.
-- Both measures are adjusted or neither is. A zero stays zero. If a calendar month has only two years that aren't zero and they're far apart, the milder one is taken as its season. If it has only one, that figure is left as reported.
+- Both measures are adjusted or neither is. A zero stays zero. If a calendar month has only two years that aren't zero and they're far apart, the milder one is taken as its season. If it has only one, that figure is left as reported. No figure is scaled by more than the ratio of its measure's largest figure to its smallest above zero.
 - Noise leaves out months in which the measure didn't change, as reported or as plotted. It's never less than the least by which two reported figures differ. A loop has to beat the noise of the whole trail, of its own months, and around its start and its end.
 - Coming back to exactly the same spot counts as crossing. A trail that nearly closes has no loop.
 - A loop inside another is called out too, and the outer one has to be large without it. A loop that takes over a third of its months from earlier ones is a repeat, unless it's twice as wide.

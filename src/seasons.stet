@@ -49,8 +49,12 @@ data Sample { month: YearMonth, level: F64 }
 // Returns each calendar month's usual multiple of the trend. They average 1.
 fn factors(trail: Trail, measure: Measure) -> List<F64> {
   // A zero is no multiple of anything, so it says nothing about the season, and stays zero.
-  samples = trail.readings
-    .filter(reading => reading.amount(measure) > 0.0)
+  positive = trail.readings.filter(reading => reading.amount(measure) > 0.0)
+
+  // Nor does a figure with no other year to compare, so its month keeps a factor of 1.
+  years = List.filled_by(12, month => positive.count(reading => reading.month.month == month + 1))
+  samples = positive
+    .filter(reading => years[reading.month.month - 1] >= 2)
     .map(reading => Sample { month: reading.month, level: reading.amount(measure).ln() })
 
   var offsets = [0.0; 12], done = 0, last_step = F64.infinity()
@@ -75,14 +79,17 @@ fn refined(samples: [Sample], offsets: [F64; 12]) -> [F64; 12] {
     swings[sample.month.month - 1].push(sample.level - trend_at(steady, index))
   }
 
-  // One year can't show a season, so such a month keeps a factor of 1. The others are brought to
-  // average 1 on every pass, or they'd drift away from it together.
-  known = swings.map(years => if years.size < 2 { none } else { some(usual(years)) })
+  // The factors are brought to average 1 on every pass, or they'd all drift together. In a patchy
+  // history some can also drift from the rest, so none may exceed the whole range of the figures.
+  known = swings.map(years => if years.is_empty() { none } else { some(usual(years)) })
   multiples = known.filter_map(offset => offset?.exp())
+  levels = samples.map(sample => sample.level)
+  (some(lowest), some(highest)) = (levels.min(), levels.max()) else return offsets
+  mean = multiples.sum() / F64(multiples.size)
   var next = [0.0; 12]
   for month, offset in known {
     if offset is some(own) {
-      next[month] = own - (multiples.sum() / F64(multiples.size)).ln()
+      next[month] = (own - mean.ln()).clamp(lowest - highest, highest - lowest)
     }
   }
 

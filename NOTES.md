@@ -1,8 +1,10 @@
 # Notes
 
 ## Open questions about the spec
-- **Should a year of zeros count toward the three?** A month with a zero counts, as the owner asked, but a zero says nothing about the season. So a year of zeros and then two real years is adjusted from just those two, and a fall in the second can be drawn as a boom in the first. Leaving the zeros blank avoids that.
-- **Are three years enough when they include a deep crash?** They're adjusted, as the owner asked, but one such history in ten then has a month that's over 10% from the truth, and the chart doesn't warn of it. Asking for five years would all but end that for a single crash. README.md has the figures.
+- **Should a year of zeros count toward the three?** A month with a zero counts, as the owner asked, but a zero says nothing about the season. So a year of zeros and then two real years is adjusted from just those two, and a fall in the second can be drawn as a boom in the first. Leaving the zeros blank avoids that. A history with nearly half its months missing or zero can go further wrong: in one whose figures jumped between 1 and 10, a 10 was drawn at 100.
+- **Are three years enough when they include a deep crash?** They're adjusted, as the owner asked, but one such history in ten then has a month that's over 10% from the truth, and the chart doesn't warn of it. Asking for five years would all but end that for a single crash. README.md has the figures. Exactly three calendar years with a lasting change in January can be as wrong, and a 37th month ends that.
+- **Should the chart say when a missing month is all that keeps a loop from being called out?** Without Jun 2022, the example's loop goes, as rule 2 asks. But the note then reads "No loop stands out from the month-to-month noise", which gives the wrong reason. It could name the gap instead.
+- **Should the inset always have a date?** In the densest tangles, about one inset in fifty has no room for any, and so has none. One could be forced, but it would cover some of the line.
 
 ## Rules that must always hold
 1. The line only ever joins a month to the very next one, whatever order my rows are in.
@@ -20,13 +22,14 @@
 - A month may be written as any date in it, such as 2024-03-01. A month that's listed twice is refused, even if one row is blank.
 - A figure is 0, or from 0.000001 to 1e15, with no thousands separators. Anything else is refused.
 - Blank months before the first full one, or after the last, aren't shown as gaps.
-- `--out` refuses to overwrite the input.
+- `--out` refuses to overwrite the input, whether it's named or redirected by `<`. It can't tell where a pipe's input comes from.
+- Other columns may share a heading, but each of the three has to appear just once.
 - Both measures are adjusted or neither is. A zero stays zero. If a calendar month has only two years that aren't zero and they're far apart, the milder one is taken as its season. If it has only one, that figure is left as reported. No figure is scaled by more than the ratio of its measure's largest figure to its smallest above zero.
 - Noise leaves out months in which the measure didn't change, as reported or as plotted. It's never less than the least by which two reported figures differ. A loop has to beat the noise of the whole trail, of its own months, and around its start and its end.
-- Coming back to exactly the same spot counts as crossing. A trail that nearly closes has no loop.
+- Coming back to exactly the same spot counts as crossing. Retracing a stretch, or touching the line with the loose end beside a missing month, may not. A trail that nearly closes has no loop.
 - A loop inside another is called out too, and the outer one has to be large without it. A loop that takes over a third of its months from earlier ones is a repeat, unless it's twice as wide.
 - A loop with no room for its label is still shaded, and listed under the plot.
 - Dates other than the first, last and extreme months are left out where there's no room.
-- There's an inset only if three crossings are close together. It goes in an empty part of the plot, or else beside it.
+- There's an inset only if three crossings are close together, and it shows at least three. It goes in an empty part of the plot, or else beside it.
 - The axes fit the data, and needn't start at zero.
 - Hovering over a dot shows its month and its figures as plotted, to four significant digits or the nearest whole number, whichever is finer.

@@ -30,12 +30,12 @@ Every pair of months is compared, so time grows faster than the data. A few deca
 
 These are proved, for every input. The proofs don't rule out a crash of the program.
 
-- **Reading.** Each month that's read has the month and figures of a row, taken from the right columns, and each row that has both figures is read. Given valid CSV with the three columns and no heading twice, the file is accepted exactly when some row has both figures, no month or figure is invalid, and no month is listed twice. Refusing any other file, and the messages, are only tested.
+- **Reading.** Each month that's read has the month and figures of a row, taken from the right columns, and each row that has both figures is read. Given valid CSV with rows of one length and each of the three columns once, the file is accepted exactly when some row has both figures, no month or figure is invalid, and no month is listed twice. Refusing any other file, and the messages, are only tested.
 - **The order.** The months are in strict date order, and seasonal adjustment doesn't add, lose or move one. The command lays out what it read, passes on `--raw`, and draws that layout.
 - **The subtitle** ends "Seasonally adjusted." exactly when `--raw` is off and every calendar month appears at least three times. Otherwise the layout has the very figures that were read. The adjusted figures are only tested, as below.
-- **The line.** In the layout of the plot and of the inset, each stroke lies between a month and the very next one, and the strokes are in date order. If both such months are in the frame, strokes cover the whole way between them, except within 8 pixels of a crossing at which they're the earlier stretch. Every two pieces that aren't neighbors are checked for a crossing. Whether and where two pieces meet, that a bridge leaves a visible gap, that every month is in the plot's frame, and lines that leave the inset are only tested.
-- **Labels.** In the layout, the first and last months have a label, and so does a month with the most, and one with the fewest, of each measure as plotted. Every label of a month, in the plot or the inset, is headed by that month and points at its place. The roles under the heading, and that labels don't overlap, are only tested.
-- **Loops.** Each loop that's called out is closed by a crossing, has no missing month, and has a measured width of at least three. If no other is inside it, that's the width of its own outline, in the greatest noise of the whole trail, of its own months, and around its start and its end. No unbroken stretch that a crossing closes, and that's three wide both in that noise and in the whole trail's, is missed unless it shares months with a loop that's called out. Noise is taken from just the changes between one month and the very next that aren't zero. Their median, the formula for width, loops inside loops, and repeats are only tested, against plain versions.
+- **The line.** In the layout of the plot and of the inset, each stroke lies between a month and the very next one, and the strokes are in date order. If both such months are in the frame, strokes cover the whole way between them, except within 8 pixels of a crossing at which they're the earlier stretch. Every two pieces that aren't neighbors are checked for a crossing. Whether and where two pieces meet, that a bridge leaves a visible gap and is drawn over earlier dots and arrows, that every month is in the plot's frame, and lines that leave the inset are only tested.
+- **Labels.** In the layout, the first and last months have a label, and so does a month with the most, and one with the fewest, of each measure as plotted. Every label of a month, in the plot or the inset, is headed by that month and points at its place. The roles under the heading, that the earliest of tied months is chosen, and that labels don't overlap, are only tested.
+- **Loops.** Each loop that's called out is closed by a crossing, has no missing month, and has a measured width of at least three. If no other is inside it, that's the width of its own outline, in the greatest noise of the whole trail, of its own months, and around its start and its end. No unbroken stretch that a crossing closes, and that's three wide both in that noise and in the whole trail's, is missed unless it shares months with a loop that's called out. Noise is taken from just the changes between one month and the very next that aren't zero, as reported or as plotted. Picking out a period's months, the median and its lower limit, the formula for width, loops inside loops, and repeats are only tested, against plain versions.
 
 The proofs stop at the layout. Tests read the SVG back, on generated trails, and check that each dot is at its figures by the axes, and that the line, the bridges, the labels with their roles, the inset and the loops are drawn where they should be. The proportions, the turns, the arrows and the choice of tangle are only tested too. Text widths are estimates for Helvetica and Arial, and no test uses a real font.
 
@@ -50,5 +50,7 @@ Tests compare them with the truth, on made-up histories that have growth, a seas
 | 5 | 1 | 3% | 3.5% | 6% |
 | 5 | 2 | 4% | 8% | 25% |
 | 8 | 2 | 3% | 3.5% | 8% |
+
+A single lasting rise or fall, with no jitter, growth or missing month, comes out exactly, except after 12, 18 or 24 months of a history that's just 36 long. A fall of 40% there left a month over 10% off for about one season in ten, and 26% at worst.
 
 The change from a month to the same month of another year is kept, however few years there are.

@@ -47,6 +47,10 @@ test "the chart says whether the season was removed" with scenarios {
 
 const adjusted = "Seasonally adjusted."
 const too_short = "Not seasonally adjusted: that needs each calendar month three times."
+
+const too_many_zeros =
+  "Not seasonally adjusted: that needs each calendar month three times without a zero."
+
 const left_raw = "Not seasonally adjusted."
 
 // `offset` counts months from Jan 2019, and a figure that's none is left blank.
@@ -112,6 +116,10 @@ fn dots_as_reported(rows: [Row]) -> List<Text> {
   })
 }
 
+fn openings_in(hover_texts: [Text]) -> List<Text> {
+  hover_texts.map(text => "{text.cut_text(" openings").0}")
+}
+
 fn has_label(image: Str, month: Str, role: Str) -> Bool {
   image.lines().any(line => {
     line.contains(`class="label"`) and line.contains(">{month}<") and line.contains(">{role}<")
@@ -155,11 +163,48 @@ test "with each calendar month three times, the season goes and the fall stays" 
       (with_blank(seasonal_fall(37), 12), with_blank(fall(37), 12)),
     )
     image = saved_chart(rows)
-    expect dots(image).map(dot => dot.cut_text(" openings").0)
-      == dots_as_reported(wanted).map(dot => dot.cut_text(" openings").0)
+    expect openings_in(dots(image)) == openings_in(dots_as_reported(wanted))
     expect season_words(image) == adjusted
     expect has_label(image, "Jan 2019", "most openings (tied)")
     expect has_label(image, "Apr 2020", "fewest openings (tied)")
+  })
+}
+
+// The same rows for a board that began a year earlier, so that it has gained more applicants.
+fn older(rows: [Row]) -> List<Row> {
+  rows.map(row => Row { ..row, applicants: row.applicants.map(n => n + 120) })
+}
+
+fn after_a_year_of_zeros(rows: [Row]) -> List<Row> {
+  older(List.filled_by(12, month => row_at(month - 12, 0)) + rows)
+}
+
+test "a year of zeros doesn't turn a later fall into a boom" with scenarios {
+  with_tool(() => {
+    rows = after_a_year_of_zeros(fall(24))
+    image = saved_chart(rows)
+    expect dots(image) == dots_as_reported(rows)
+    expect season_words(image) == too_many_zeros
+    expect has_label(image, "Jan 2019", "most openings (tied)")
+  })
+}
+
+test "in just three years, one zero leaves both measures as reported" with scenarios {
+  with_tool(() => {
+    var rows = older(seasonal_fall(36))
+    rows[18].applicants = 0
+    image = saved_chart(rows)
+    expect dots(image) == dots_as_reported(rows)
+    expect season_words(image) == too_many_zeros
+  })
+}
+
+test "three years after a year of zeros are adjusted, and the zeros stay" with scenarios {
+  with_tool(() => {
+    image = saved_chart(after_a_year_of_zeros(seasonal_fall(36)))
+    expect openings_in(dots(image))
+      == openings_in(dots_as_reported(after_a_year_of_zeros(fall(36))))
+    expect season_words(image) == adjusted
   })
 }
 

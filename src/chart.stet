@@ -28,6 +28,12 @@ pub data Chart {
   inset: Inset?,
 }
 
+spec fn times_without_zero(trail: Trail, month: Int) -> Int {
+  trail.readings.count(
+    each => each.month.month == month and each.openings > 0.0 and each.applicants > 0.0
+  )
+}
+
 pub fn lay_out(reported: Trail, keeps_season: Bool) -> Chart {
   claim result.trail.has_same_months_as(reported)
   claim landmarks.are_labeled(result.trail, result.plot.labels)
@@ -45,12 +51,10 @@ pub fn lay_out(reported: Trail, keeps_season: Bool) -> Chart {
   claim result.plot.traces(result.trail, result.crossings)
   claim if result.inset is some(shown) { shown.panel.traces(result.trail, result.crossings) }
 
-  // The season is removed just when it's wanted, and each calendar month appears three times.
+  // The season is removed just when it's wanted, and each calendar month counts three times.
   claim (result.season is :kept) == keeps_season
   claim (result.season is :removed)
-    == (not keeps_season and every month in 1..=12 {
-      reported.readings.count(reading => reading.month.month == month) >= 3
-    })
+    == (not keeps_season and every month in 1..=12 { times_without_zero(reported, month) >= 3 })
 
   // No figure is changed unless the chart says so.
   claim if result.season is not :removed { identical(result.trail, reported) }

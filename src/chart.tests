@@ -48,6 +48,21 @@ test "one lasting rise or fall is plotted as it happened, in a history of any le
   }
 }
 
+test "one lasting rise or fall is plotted as it happened, after any stretch of zeros" (
+  zeros: Months,
+  before: Months,
+  after: Months,
+  level: Level,
+) {
+  points = List.filled(zeros, each((0.0, 1000.0), (1000.0, 0.0), (0.0, 0.0)))
+    + List.filled(before, (1000.0, 1000.0))
+    + List.filled(after, (F64(level), F64(level)))
+  for index, reading in lay_out(through(points), keeps_season: false).trail.readings {
+    expect reading.applicants.is_near(points[index].0, 0.001 * points[index].0)
+    expect reading.openings.is_near(points[index].1, 0.001 * points[index].1)
+  }
+}
+
 test "a small board that only ever gains or loses one has no loop" {
   applicants = "000111100011111000001111000111110000"
   openings = "000001111000011111000011110001111100"

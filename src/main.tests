@@ -213,7 +213,7 @@ type Flaw = no_row | blank_openings | blank_applicants | zero_openings | zero_ap
 type Flaws = List<(Offset, Flaw)> where it.size <= 6
 
 // The histories are close to three years long, so that one flaw often decides the matter.
-test "a chart is adjusted just if each calendar month appears three times, or else is as reported" (
+test "a chart is adjusted just if each calendar month counts three times, or else is as reported" (
   flaws: Flaws,
 ) with scenarios {
   with_tool(() => {
@@ -229,16 +229,19 @@ test "a chart is adjusted just if each calendar month appears three times, or el
       }
     }
 
-    var counts = [0; 12]
+    var appearances = [0; 12], counts = [0; 12]
     for row in rows {
-      if row.openings is not none and row.applicants is not none { counts[row.offset % 12] += 1 }
+      (some(openings), some(applicants)) = (row.openings, row.applicants) else continue
+      appearances[row.offset % 12] += 1
+      if openings != 0 and applicants != 0 { counts[row.offset % 12] += 1 }
     }
 
     image = saved_chart(rows)
     if counts.all(count => count >= 3) {
       expect season_words(image) == adjusted
     } else {
-      expect season_words(image) == too_short
+      is_long_enough = appearances.all(count => count >= 3)
+      expect season_words(image) == if is_long_enough { too_many_zeros } else { too_short }
       expect dots(image) == dots_as_reported(rows)
     }
 

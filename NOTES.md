@@ -1,7 +1,6 @@
 # Notes
 
 ## Open questions about the spec
-- **Should a year of zeros count toward the three?** A month with a zero counts, as the owner asked, but a zero says nothing about the season. So a year of zeros and then two real years is adjusted from just those two, and a fall in the second can be drawn as a boom in the first. Leaving the zeros blank avoids that. A history with nearly half its months missing or zero can go further wrong: in one whose figures jumped between 1 and 10, a 10 was drawn at 100.
 - **Are three years enough when they include a deep crash?** They're adjusted, as the owner asked, but one such history in ten then has a month that's over 10% from the truth, and the chart doesn't warn of it. Asking for five years would all but end that for a single crash. README.md has the figures. Exactly three calendar years with a lasting change in January can be as wrong, and a 37th month ends that.
 - **Should the chart say when a missing month is all that keeps a loop from being called out?** Without Jun 2022, the example's loop goes, as rule 2 asks. But the note then reads "No loop stands out from the month-to-month noise", which gives the wrong reason. It could name the gap instead.
 - **Should the inset always have a date?** In the densest tangles, about one inset in fifty has no room for any, and so has none. One could be forced, but it would cover some of the line.
@@ -13,7 +12,7 @@
 4. A loop is called out only when it's larger than the ordinary month-to-month noise.
 5. Where the trail crosses itself, the later stretch is on top.
 6. Removing the seasonal swing doesn't remove a real change, except that with only a few years some of one can be taken for the season. For a single crash and its recovery, that means fewer than five years.
-7. The chart says "Seasonally adjusted." exactly when I didn't ask for `--raw` and every calendar month appears at least three times.
+7. The chart says "Seasonally adjusted." exactly when I didn't ask for `--raw` and every calendar month appears at least three times with both figures above zero.
 8. When it doesn't say so, every figure is drawn as I reported it.
 
 ## Other rules
@@ -24,7 +23,7 @@
 - Blank months before the first full one, or after the last, aren't shown as gaps.
 - `--out` refuses to overwrite the input, whether it's named or redirected by `<`. It can't tell where a pipe's input comes from.
 - Other columns may share a heading, but each of the three has to appear just once.
-- Both measures are adjusted or neither is. A zero stays zero. If a calendar month has only two years that aren't zero and they're far apart, the milder one is taken as its season. If it has only one, that figure is left as reported. No figure is scaled by more than the ratio of its measure's largest figure to its smallest above zero.
+- Both measures are adjusted or neither is. A zero stays zero. Once a history is adjusted, a figure above zero helps to set its own measure's season even if that month's other figure is zero. No figure is scaled by more than the ratio of its measure's largest figure to its smallest above zero.
 - Noise leaves out months in which the measure didn't change, as reported or as plotted. It's never less than the least by which two reported figures differ. A loop has to beat the noise of the whole trail, of its own months, and around its start and its end.
 - Coming back to exactly the same spot counts as crossing. Retracing a stretch, or touching the line with the loose end beside a missing month, may not. A trail that nearly closes has no loop.
 - A loop inside another is called out too, and the outer one has to be large without it. A loop that takes over a third of its months from earlier ones is a repeat, unless it's twice as wide.

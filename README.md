@@ -19,7 +19,7 @@ Rows and columns may be in any order, and other columns are ignored. A month wit
 
 ## How it decides
 
-- **The season** is each calendar month's median ratio to the trend of the year around it. It's removed only when each of the twelve calendar months appears at least three times. A missing month doesn't count, and a month with a zero does. Otherwise both measures are drawn as reported, and the chart says so. With only a few years, some of a real change can still be taken for the season, and the last section says how much.
+- **The season** is each calendar month's median ratio to the trend of the year around it. It's removed only when each of the twelve calendar months counts at least three times. A month counts only if both its figures are above zero, so a board that has a zero every August is never adjusted. Otherwise both measures are drawn as reported, and the subtitle says that it needs each calendar month three times, adding "without a zero" if only zeros stand in the way. With only a few years, some of a real change can still be taken for the season, and the last section says how much.
 - **Noise** is each measure's median change from one month to the next.
 - **A loop** is called out only if it's at least three such changes wide. Its width is four times its area over its perimeter, so a sliver or a scribble doesn't count.
 - **The proportions** make the trail travel as far across as up and down, between 3:4 and 1.9:1.
@@ -32,7 +32,7 @@ These are proved, for every input. The proofs don't rule out a crash of the prog
 
 - **Reading.** Each month that's read has the month and figures of a row, taken from the right columns, and each row that has both figures is read. Given valid CSV with rows of one length and each of the three columns once, the file is accepted exactly when some row has both figures, no month or figure is invalid, and no month is listed twice. Refusing any other file, and the messages, are only tested.
 - **The order.** The months are in strict date order, and seasonal adjustment doesn't add, lose or move one. The command lays out what it read, passes on `--raw`, and draws that layout.
-- **The subtitle** ends "Seasonally adjusted." exactly when `--raw` is off and every calendar month appears at least three times. Otherwise the layout has the very figures that were read. The adjusted figures are only tested, as below.
+- **The subtitle** ends "Seasonally adjusted." exactly when `--raw` is off and every calendar month appears at least three times with both figures above zero. Otherwise the layout has the very figures that were read. The adjusted figures are only tested, as below.
 - **The line.** In the layout of the plot and of the inset, each stroke lies between a month and the very next one, and the strokes are in date order. If both such months are in the frame, strokes cover the whole way between them, except within 8 pixels of a crossing at which they're the earlier stretch. Every two pieces that aren't neighbors are checked for a crossing. Whether and where two pieces meet, that a bridge leaves a visible gap and is drawn over earlier dots and arrows, that every month is in the plot's frame, and lines that leave the inset are only tested.
 - **Labels.** In the layout, the first and last months have a label, and so does a month with the most, and one with the fewest, of each measure as plotted. Every label of a month, in the plot or the inset, is headed by that month and points at its place. The roles under the heading, that the earliest of tied months is chosen, and that labels don't overlap, are only tested.
 - **Loops.** Each loop that's called out is closed by a crossing, has no missing month, and has a measured width of at least three. If no other is inside it, that's the width of its own outline, in the greatest noise of the whole trail, of its own months, and around its start and its end. No unbroken stretch that a crossing closes, and that's three wide both in that noise and in the whole trail's, is missed unless it shares months with a loop that's called out. Noise is taken from just the changes between one month and the very next that aren't zero, as reported or as plotted. Picking out a period's months, the median and its lower limit, the formula for width, loops inside loops, and repeats are only tested, against plain versions.

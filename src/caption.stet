@@ -14,6 +14,7 @@ table season_text(season: Season) -> Str {
   :removed            => "Seasonally adjusted."
   :kept               => "Not seasonally adjusted."
   :too_little_history => "Not seasonally adjusted: that needs each calendar month three times."
+  :too_many_zeros     => "Not seasonally adjusted: that needs each calendar month three times without a zero."
 }
 
 pub fn notes(chart: Chart) -> List<Text> {

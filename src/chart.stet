@@ -16,7 +16,7 @@ import ./trail { Trail }
 import ./turns { Turn }
 import ./view { View }
 
-pub type Season = removed | kept | too_little_history
+pub type Season = removed | kept | too_little_history | too_many_zeros
 
 // `trail` has the figures as they're plotted.
 pub data Chart {
@@ -56,6 +56,12 @@ pub fn lay_out(reported: Trail, keeps_season: Bool) -> Chart {
   claim (result.season is :removed)
     == (not keeps_season and every month in 1..=12 { times_without_zero(reported, month) >= 3 })
 
+  // Zeros are blamed only if the history would be long enough with them.
+  claim (result.season is :too_little_history)
+    == (not keeps_season and any month in 1..=12 {
+      reported.readings.count(reading => reading.month.month == month) < 3
+    })
+
   // No figure is changed unless the chart says so.
   claim if result.season is not :removed { identical(result.trail, reported) }
 
@@ -84,7 +90,8 @@ pub fn lay_out(reported: Trail, keeps_season: Bool) -> Chart {
 
 fn plotted(reported: Trail, keeps_season: Bool) -> (Trail, Season) {
   if keeps_season { return (reported, :kept) }
-  adjusted = seasons.adjust(reported) else return (reported, :too_little_history)
+  if not seasons.is_long_enough(reported) { return (reported, :too_little_history) }
+  adjusted = seasons.adjust(reported) else return (reported, :too_many_zeros)
   (adjusted, :removed)
 }
 

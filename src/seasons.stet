@@ -17,15 +17,33 @@ const years_needed = 3
 // Two years that differ by more than about a fifth aren't showing the same season.
 const shock = 0.2
 
-// Returns none if any calendar month appears too seldom to say what's usual for it.
+// Whether every calendar month appears often enough, if the months with zeros are counted too.
+pub fn is_long_enough(trail: Trail) -> Bool {
+  for month in 1..=12 {
+    if trail.readings.count(reading => reading.month.month == month) < years_needed { return false }
+  }
+
+  true
+}
+
+// Whether every calendar month appears this many times with both of its figures above zero.
+fn has_full_years(trail: Trail, years: Int) -> Bool {
+  for month in 1..=12 {
+    times = trail.readings.count(
+      each => each.month.month == month and each.openings > 0.0 and each.applicants > 0.0
+    )
+    if times < years { return false }
+  }
+
+  true
+}
+
+// Returns none if any calendar month counts too seldom to say what's usual for it.
 pub fn adjust(trail: Trail) -> Trail? {
   // No month is added, lost or moved.
   claim if result is some(adjusted) { adjusted.has_same_months_as(trail) }
 
-  for month in 1..=12 {
-    if trail.readings.count(reading => reading.month.month == month) < years_needed { return none }
-  }
-
+  if not has_full_years(trail, years_needed) { return none }
   applicants = factors(trail, :applicants)
   openings = factors(trail, :openings)
   trail.with_amounts((reading, measure) => {

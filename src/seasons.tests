@@ -90,17 +90,31 @@ fn early_slump(month: Int) -> F64 {
   if month == 14 { 200.0 } else { 1000.0 }
 }
 
-test "with only two years that aren't zero, a shock still isn't shared between them" {
-  trail = seasonal(36, month => if month < 24 { early_slump(month) } else { 0.0 })
-  adjusted = adjust(trail) else panic("months with zeros count")
-  expect worst_error_in(adjusted.readings[..24], early_slump) < 1e-6
+test "a year of zeros doesn't count, and doesn't help a shock to echo in the other years" {
+  expect adjust(seasonal(36, month => if month < 24 { early_slump(month) } else { 0.0 })) is none
+  trail = seasonal(48, month => if month < 36 { early_slump(month) } else { 0.0 })
+  adjusted = adjust(trail) else panic("three years have no zeros")
+  expect worst_error_in(adjusted.readings[..36], early_slump) < 1e-6
 }
 
 test "a December whose other years are zero isn't drawn as a boom" {
   figures =
     List.filled_by(36, i => if i is 11 | 23 { 0.0 } else if 15 <= i <= 18 { 500.0 } else { 1000.0 })
-  adjusted = adjust(through(figures.map(each => (1.0, each)))) else panic("months with zeros count")
-  expect adjusted.last().openings.is_near(1000.0, 0.001)
+  expect adjust(through(figures.map(each => (1.0, each)))) is none
+}
+
+test "a calendar month that's always zero stops the adjustment, however many years there are" {
+  closed = each((0.0, 5.0), (5.0, 0.0), (0.0, 0.0))
+  expect adjust(through(List.filled_by(120, i => if i % 12 == 7 { closed } else { (5.0, 5.0) })))
+    is none
+}
+
+test "a month doesn't count for one measure if the other is zero" {
+  var points = List.filled(48, (5.0, 5.0))
+  points[3] = (0.0, 5.0)
+  expect adjust(through(points)) is not none
+  points[15] = (5.0, 0.0)
+  expect adjust(through(points)) is none
 }
 
 test "every calendar month has to appear three times" {
@@ -199,20 +213,15 @@ test "however few the years, the change from a month to the same one in a later 
   }
 }
 
-test "a figure is left as it is if its month is zero in every other year" (
-  seed: u64,
-  position: u8,
-) {
+test "nothing is adjusted if a month is zero in every other year" (seed: u64, position: u8) {
   whole = history(seed, Recipe { years: 3, jitter: 0.1, crashes: 1, missing: 0.1 }).reported
-  index = Int(position) % whole.readings.size
-  lone = whole.readings[index]
+  lone = whole.readings[Int(position) % whole.readings.size]
   reported = whole.with_amounts((reading, measure) => {
     is_zeroed = reading.month.month == lone.month.month and reading.month != lone.month
     if is_zeroed { 0.0 } else { reading.amount(measure) }
   })
 
-  adjusted = adjust(reported) else panic("months with zeros count")
-  expect (adjusted.readings[index].point() - lone.point()).length() < 0.001
+  expect adjust(reported) is none
 }
 
 // In a pattern, - is a missing month, L a large figure, and 0 and 1 are themselves.
@@ -229,7 +238,7 @@ fn sparse(pattern: Str, large: F64) -> Trail {
 // The figures range from 1 to `large`, so no season can be stronger than that.
 fn expect_no_runaway(pattern: Str, large: F64) {
   trail = sparse(pattern, large)
-  adjusted = adjust(trail) else panic("each calendar month appears three times")
+  adjusted = adjust(trail) else panic("each calendar month counts three times")
   for index, reading in trail.readings {
     figure = adjusted.readings[index].openings
     expect reading.openings / large * 0.999 <= figure <= reading.openings * large * 1.001
@@ -237,10 +246,10 @@ fn expect_no_runaway(pattern: Str, large: F64) {
 }
 
 test "a patchy history with zeros isn't adjusted out of all proportion" {
-  expect_no_runaway(
-    "01-1L0L-L----011LL----1011LLLL-----0------01-1L0L-L----011LL----1011LLLL",
-    each(10.0, 1e15),
-  )
+  pattern = "01-1L0L-L----011LL----1011LLLL-----0------01-1L0L-L----011LL----1011LLLL"
+  large = each(10.0, 1e15)
+  expect adjust(sparse(pattern, large)) is none
+  expect_no_runaway(pattern + "1L".repeat(12), large)
 }
 
 test "no figure is scaled by more than the whole range of the figures" (seed: u64) {
@@ -248,8 +257,9 @@ test "no figure is scaled by more than the whole range of the figures" (seed: u6
   (kinds, longest_gap) = (each("1L", "01L", "0001L"), each(6, 30))
   while counts.any(count => count < 3) {
     if rng.chance(0.25) { pattern.add("-".repeat(rng.between(1, longest_gap))) }
-    counts[pattern.size % 12] += 1
-    pattern.push(kinds[rng.below(kinds.size)])
+    kind = kinds[rng.below(kinds.size)]
+    if kind != '0' { counts[pattern.size % 12] += 1 }
+    pattern.push(kind)
   }
 
   expect_no_runaway(pattern, each(10.0, 1e15))

@@ -14,9 +14,6 @@ const settled = 1e-13  // This is well past the nine digits that are kept.
 // Two years can't settle which of them was the usual one.
 const years_needed = 3
 
-// Two years that differ by more than about a fifth aren't showing the same season.
-const shock = 0.2
-
 // Whether every calendar month appears often enough, if the months with zeros are counted too.
 pub fn is_long_enough(trail: Trail) -> Bool {
   for month in 1..=12 {
@@ -67,12 +64,8 @@ data Sample { month: YearMonth, level: F64 }
 // Returns each calendar month's usual multiple of the trend. They average 1.
 fn factors(trail: Trail, measure: Measure) -> List<F64> {
   // A zero is no multiple of anything, so it says nothing about the season, and stays zero.
-  positive = trail.readings.filter(reading => reading.amount(measure) > 0.0)
-
-  // Nor does a figure with no other year to compare, so its month keeps a factor of 1.
-  years = List.filled_by(12, month => positive.count(reading => reading.month.month == month + 1))
-  samples = positive
-    .filter(reading => years[reading.month.month - 1] >= 2)
+  samples = trail.readings
+    .filter(reading => reading.amount(measure) > 0.0)
     .map(reading => Sample { month: reading.month, level: reading.amount(measure).ln() })
 
   var offsets = [0.0; 12], done = 0, last_step = F64.infinity()
@@ -99,16 +92,13 @@ fn refined(samples: [Sample], offsets: [F64; 12]) -> [F64; 12] {
 
   // The factors are brought to average 1 on every pass, or they'd all drift together. In a patchy
   // history some can also drift from the rest, so none may exceed the whole range of the figures.
-  known = swings.map(years => if years.is_empty() { none } else { some(usual(years)) })
-  multiples = known.filter_map(offset => offset?.exp())
+  usuals = swings.map(usual)
   levels = samples.map(sample => sample.level)
-  (some(lowest), some(highest)) = (levels.min(), levels.max()) else return offsets
-  mean = multiples.sum() / F64(multiples.size)
+  (some(lowest), some(highest)) = (levels.min(), levels.max()) else panic("there are samples")
+  mean = usuals.map(offset => offset.exp()).sum() / 12.0
   var next = [0.0; 12]
-  for month, offset in known {
-    if offset is some(own) {
-      next[month] = (own - mean.ln()).clamp(lowest - highest, highest - lowest)
-    }
+  for month, offset in usuals {
+    next[month] = (offset - mean.ln()).clamp(lowest - highest, highest - lowest)
   }
 
   next
@@ -125,14 +115,9 @@ fn without_spikes(samples: [Sample]) -> List<Sample> {
 }
 
 // Returns the swing that's usual among these years'. A shock in one of them mustn't be mistaken for
-// the season, so it's the median, or the milder of just two that are far apart. There are
-// only fewer than three where zeros were left out.
+// the season, so it's the median.
 fn usual(years: [F64]) -> F64 {
-  if years is [a, b] and (a - b).abs() > shock {
-    return if a.abs() < b.abs() { a } else { b }
-  }
-
-  (sorted.quantiles(years, [0.5]) else panic("the levels are finite"))[0]
+  (sorted.quantiles(years, [0.5]) else panic("each month has finite levels"))[0]
 }
 
 // Fits a line to the year around a sample. In a full year that's the usual centered 12-month

@@ -52,6 +52,7 @@ const too_many_zeros =
   "Not seasonally adjusted: that needs each calendar month three times without a zero."
 
 const left_raw = "Not seasonally adjusted."
+const rough = "The seasonal adjustment is rough, as it rests on fewer than five full years."
 
 // `offset` counts months from Jan 2019, and a figure that's none is left blank.
 data Row { offset: Int, openings: Int?, applicants: Int? }
@@ -103,6 +104,9 @@ fn season_words(image: Str) -> Text {
   subtitle = texts(image, `font-size="14" font-weight="400"`, "</text>").join(" ")
   subtitle.cut_text(". ").1 else panic("the subtitle has two sentences")
 }
+
+// Returns the notes under the plot, run together.
+fn notes(image: Str) -> Text { texts(image, `font-size="13"`, "</text>").join(" ") }
 
 // Returns each dot's month and figures. The inset comes last, and only repeats some of them.
 fn dots(image: Str) -> List<Text> {
@@ -186,6 +190,7 @@ test "a year of zeros doesn't turn a later fall into a boom" with scenarios {
     expect dots(image) == dots_as_reported(rows)
     expect season_words(image) == too_many_zeros
     expect has_label(image, "Jan 2019", "most openings (tied)")
+    expect not image.contains("rough")
   })
 }
 
@@ -196,6 +201,7 @@ test "in just three years, one zero leaves both measures as reported" with scena
     image = saved_chart(rows)
     expect dots(image) == dots_as_reported(rows)
     expect season_words(image) == too_many_zeros
+    expect not image.contains("rough")
   })
 }
 
@@ -205,6 +211,52 @@ test "three years after a year of zeros are adjusted, and the zeros stay" with s
     expect openings_in(dots(image))
       == openings_in(dots_as_reported(after_a_year_of_zeros(fall(36))))
     expect season_words(image) == adjusted
+    expect notes(image) == rough
+  })
+}
+
+test "a fall after the first of just three years comes with a warning" with scenarios {
+  with_tool(() => {
+    var rows = older(seasonal_fall(36))
+    (rows[12].openings, rows[13].openings, rows[14].openings) = (720, 600, 600)
+    image = saved_chart(rows)
+    expect season_words(image) == adjusted
+    expect notes(image) == rough
+  })
+}
+
+// `figures` has openings and applicants for each month from January of `year` on.
+fn rows_from(year: Int, figures: Str) -> List<Row> {
+  pairs = figures.words().list()
+  List.filled_by(pairs.size, index => {
+    (openings, applicants) = pairs[index].cut(',')
+    Row {
+      offset: 12 * (year - 2019) + index,
+      openings: openings.to_int(),
+      applicants: applicants?.to_int(),
+    }
+  })
+}
+
+const wide_circle = """
+  1681,10830 1407,11187 1420,11539 1440,11883 1465,12214 1497,12531
+  1534,12830 1576,13109 1622,13364 1673,13594 1728,13796 1428,13968
+  2214,14110 1906,14221 1969,14298 2031,14343 2094,14356 2155,14335
+  2215,14283 2272,14201 2327,14089 2378,13949 2424,13784 1973,13595
+  3004,13386 2535,13159 2560,12918 2580,12664 2593,12402 2599,12135
+  2599,11865 2593,11598 2580,11336 2560,11082 2535,10841 2003,10614
+  2960,10405 2424,10216 2378,10051 2327,9911 2272,9799 2215,9717
+  2155,9665 2094,9644 2031,9657 1969,9702 1906,9779 1476,9890
+  2142,10032 1728,10204 1673,10406 1622,10636 1576,10891 1534,11170
+  1497,11469 1465,11786 1440,12117 1420,12461 1407,12813 1121,13170
+  """
+
+test "five full years need no warning" with scenarios {
+  with_tool(() => {
+    image = saved_chart(rows_from(2019, wide_circle))
+    expect season_words(image) == adjusted and dots(image).size == 60
+    expect notes(image).starts_with("Loop: May 2019 to Aug 2023, ")
+    expect not image.contains("rough")
   })
 }
 

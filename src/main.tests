@@ -264,35 +264,43 @@ type Offset = Int where 0 <= it < 48
 type Flaw = no_row | blank_openings | blank_applicants | zero_openings | zero_applicants
 type Flaws = List<(Offset, Flaw)> where it.size <= 6
 
+fn with_flaws(take rows: List<Row>, flaws: Flaws) -> List<Row> {
+  for (offset, flaw) in flaws {
+    index = rows.find_where(row => row.offset == offset) else continue
+    match flaw {
+      :no_row => _ = rows.remove(index)
+      :blank_openings => rows[index].openings = none
+      :blank_applicants => rows[index].applicants = none
+      :zero_openings => rows[index].openings = 0
+      :zero_applicants => rows[index].applicants = 0
+    }
+  }
+
+  rows
+}
+
+// Returns how often the rarest calendar month has both of its figures at `least` or more.
+fn full_years(rows: [Row], least: Int) -> Int {
+  var counts = [0; 12]
+  for row in rows {
+    (some(openings), some(applicants)) = (row.openings, row.applicants) else continue
+    if openings >= least and applicants >= least { counts[row.offset % 12] += 1 }
+  }
+
+  counts.min() else panic("there are twelve")
+}
+
 // The histories are close to three years long, so that one flaw often decides the matter.
 test "a chart is adjusted just if each calendar month counts three times, or else is as reported" (
   flaws: Flaws,
 ) with scenarios {
   with_tool(() => {
-    var rows = seasonal_fall(each(35, 36, 42, 48))
-    for (offset, flaw) in flaws {
-      index = rows.find_where(row => row.offset == offset) else continue
-      match flaw {
-        :no_row => _ = rows.remove(index)
-        :blank_openings => rows[index].openings = none
-        :blank_applicants => rows[index].applicants = none
-        :zero_openings => rows[index].openings = 0
-        :zero_applicants => rows[index].applicants = 0
-      }
-    }
-
-    var appearances = [0; 12], counts = [0; 12]
-    for row in rows {
-      (some(openings), some(applicants)) = (row.openings, row.applicants) else continue
-      appearances[row.offset % 12] += 1
-      if openings != 0 and applicants != 0 { counts[row.offset % 12] += 1 }
-    }
-
+    rows = with_flaws(seasonal_fall(each(35, 36, 42, 48)), flaws)
     image = saved_chart(rows)
-    if counts.all(count => count >= 3) {
+    if full_years(rows, least: 1) >= 3 {
       expect season_words(image) == adjusted
     } else {
-      is_long_enough = appearances.all(count => count >= 3)
+      is_long_enough = full_years(rows, least: 0) >= 3
       expect season_words(image) == if is_long_enough { too_many_zeros } else { too_short }
       expect dots(image) == dots_as_reported(rows)
     }
@@ -300,6 +308,18 @@ test "a chart is adjusted just if each calendar month counts three times, or els
     raw = saved_chart(rows, "--raw")
     expect season_words(raw) == left_raw
     expect dots(raw) == dots_as_reported(rows)
+  })
+}
+
+test "the last note is a warning just if the chart is adjusted from under five full years" (
+  flaws: Flaws,
+) with scenarios {
+  with_tool(() => {
+    rows = with_flaws(seasonal_fall(each(36, 59, 60, 72)), flaws)
+    image = saved_chart(rows)
+    is_rough = 3 <= full_years(rows, least: 1) < 5
+    expect notes(image).ends_with(rough) == is_rough and image.contains("rough") == is_rough
+    expect not saved_chart(rows, "--raw").contains("rough")
   })
 }
 

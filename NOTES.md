@@ -1,7 +1,6 @@
 # Notes
 
 ## Open questions about the spec
-- **Are three years enough when they include a deep crash?** They're adjusted, as the owner asked, but one such history in ten then has a month that's over 10% from the truth, and the chart doesn't warn of it. Asking for five years would all but end that for a single crash. README.md has the figures. Exactly three calendar years with a lasting change in January can be as wrong, and a 37th month ends that.
 - **Should the chart say when a missing month is all that keeps a loop from being called out?** Without Jun 2022, the example's loop goes, as rule 2 asks. But the note then reads "No loop stands out from the month-to-month noise", which gives the wrong reason. It could name the gap instead.
 - **Should the inset always have a date?** In the densest tangles, about one inset in fifty has no room for any, and so has none. One could be forced, but it would cover some of the line.
 
@@ -14,6 +13,7 @@
 6. Removing the seasonal swing doesn't remove a real change, except that with only a few years some of one can be taken for the season. For a single crash and its recovery, that means fewer than five years.
 7. The chart says "Seasonally adjusted." exactly when I didn't ask for `--raw` and every calendar month appears at least three times with both figures above zero.
 8. When it doesn't say so, every figure is drawn as I reported it.
+9. An adjusted chart says that it's rough exactly when some calendar month appears fewer than five times with both figures above zero.
 
 ## Other rules
 - Openings go up the side, and applicants along the bottom.

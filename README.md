@@ -19,7 +19,7 @@ Rows and columns may be in any order, and other columns are ignored. A month wit
 
 ## How it decides
 
-- **The season** is each calendar month's median ratio to the trend of the year around it. It's removed only when each of the twelve calendar months counts at least three times. A month counts only if both its figures are above zero, so a board that has a zero every August is never adjusted. Otherwise both measures are drawn as reported, and the subtitle says that it needs each calendar month three times, adding "without a zero" if only zeros stand in the way. With only a few years, some of a real change can still be taken for the season, and the last section says how much.
+- **The season** is each calendar month's median ratio to the trend of the year around it. It's removed only when each of the twelve calendar months counts at least three times. A month counts only if both its figures are above zero, so a board that has a zero every August is never adjusted. Otherwise both measures are drawn as reported, and the subtitle says that it needs each calendar month three times, adding "without a zero" if only zeros stand in the way. With only a few years, some of a real change can still be taken for the season, and the last section says how much. So if a chart is adjusted and some calendar month counts fewer than five times, the last note under the plot says that the adjustment is rough.
 - **Noise** is each measure's median change from one month to the next.
 - **A loop** is called out only if it's at least three such changes wide. Its width is four times its area over its perimeter, so a sliver or a scribble doesn't count.
 - **The proportions** make the trail travel as far across as up and down, between 3:4 and 1.9:1.

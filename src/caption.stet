@@ -4,20 +4,28 @@ import ./chart { Chart, Season }
 import ./trail { Trail, month_text, period_text }
 
 pub fn subtitle(chart: Chart) -> Text {
-  claim result.ends_with("Seasonally adjusted.") == (chart.season is :removed)
+  claim result.ends_with("Seasonally adjusted.") == (chart.season is :removed(_))
 
   period = period_text(chart.trail.first().month, chart.trail.last().month)
   "Each dot is a month, {period}. {season_text(chart.season)}"
 }
 
 table season_text(season: Season) -> Str {
-  :removed            => "Seasonally adjusted."
+  :removed(_)         => "Seasonally adjusted."
   :kept               => "Not seasonally adjusted."
   :too_little_history => "Not seasonally adjusted: that needs each calendar month three times."
   :too_many_zeros     => "Not seasonally adjusted: that needs each calendar month three times without a zero."
 }
 
+const rough_note = "The seasonal adjustment is rough, as it rests on fewer than five full years."
+
 pub fn notes(chart: Chart) -> List<Text> {
+  claim if chart.season is :removed(true) {
+    result.last() == rough_note
+  } else {
+    not result.has(rough_note)
+  }
+
   var lines = List<Text>()
   for position, each in chart.loops {
     (first, last) = each.months(chart.trail)
@@ -47,6 +55,7 @@ pub fn notes(chart: Chart) -> List<Text> {
   }
 
   if gap_note(chart.trail) is some(note) { lines.push(note) }
+  if chart.season is :removed(true) { lines.push(rough_note) }
   lines
 }
 

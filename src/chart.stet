@@ -16,7 +16,7 @@ import ./trail { Trail }
 import ./turns { Turn }
 import ./view { View }
 
-pub type Season = removed | kept | too_little_history | too_many_zeros
+pub type Season = removed(is_rough: Bool) | kept | too_little_history | too_many_zeros
 
 // `trail` has the figures as they're plotted.
 pub data Chart {
@@ -53,8 +53,12 @@ pub fn lay_out(reported: Trail, keeps_season: Bool) -> Chart {
 
   // The season is removed just when it's wanted, and each calendar month counts three times.
   claim (result.season is :kept) == keeps_season
-  claim (result.season is :removed)
+  claim (result.season is :removed(_))
     == (not keeps_season and every month in 1..=12 { times_without_zero(reported, month) >= 3 })
+
+  claim if result.season is :removed(is_rough) {
+    is_rough == any month in 1..=12 { times_without_zero(reported, month) < 5 }
+  }
 
   // Zeros are blamed only if the history would be long enough with them.
   claim (result.season is :too_little_history)
@@ -63,7 +67,7 @@ pub fn lay_out(reported: Trail, keeps_season: Bool) -> Chart {
     })
 
   // No figure is changed unless the chart says so.
-  claim if result.season is not :removed { identical(result.trail, reported) }
+  claim if result.season is not :removed(_) { identical(result.trail, reported) }
 
   (trail, season) = plotted(reported, keeps_season)
   view = View.of(trail)
@@ -92,7 +96,7 @@ fn plotted(reported: Trail, keeps_season: Bool) -> (Trail, Season) {
   if keeps_season { return (reported, :kept) }
   if not seasons.is_long_enough(reported) { return (reported, :too_little_history) }
   adjusted = seasons.adjust(reported) else return (reported, :too_many_zeros)
-  (adjusted, :removed)
+  (adjusted, :removed(is_rough: seasons.is_rough(reported)))
 }
 
 fn date_plot(edit board: Board, trail: Trail, view: View, corners: [Turn]) {

@@ -95,7 +95,7 @@ test "a small board's real loop is still found once it's adjusted" {
   })
 
   chart = lay_out(through(points + List.filled(24, points[42])), keeps_season: false)
-  expect chart.season is :removed and chart.loops.size == 1
+  expect chart.season is :removed(_) and chart.loops.size == 1
 }
 
 fn expect_readable(chart: Chart, panel: Panel) {

@@ -14,6 +14,9 @@ const settled = 1e-13  // This is well past the nine digits that are kept.
 // Two years can't settle which of them was the usual one.
 const years_needed = 3
 
+// With fewer, much of a single crash can be taken for the season.
+const years_to_be_sure = 5
+
 // Whether every calendar month appears often enough, if the months with zeros are counted too.
 pub fn is_long_enough(trail: Trail) -> Bool {
   for month in 1..=12 {
@@ -22,6 +25,8 @@ pub fn is_long_enough(trail: Trail) -> Bool {
 
   true
 }
+
+pub fn is_rough(trail: Trail) -> Bool { not has_full_years(trail, years_to_be_sure) }
 
 // Whether every calendar month appears this many times with both of its figures above zero.
 fn has_full_years(trail: Trail, years: Int) -> Bool {

@@ -260,6 +260,21 @@ test "five full years need no warning" with scenarios {
   })
 }
 
+test "the noise isn't blamed for a loop that a missing month breaks" with scenarios {
+  with_tool(() => {
+    image = saved_chart(rows_from(2019, wide_circle).filter(row => row.offset != 29))
+    expect season_words(image) == adjusted
+    expect notes(image)
+      == [
+        "The trail crosses itself once, with later months bridging over earlier ones.",
+        "No unbroken loop stands out from the month-to-month noise.",
+        "The line breaks at hollow dots, where months are missing: Jun 2021.",
+        "No loop is called out across a break.",
+        rough,
+      ].join(" ")
+  })
+}
+
 type Offset = Int where 0 <= it < 48
 type Flaw = no_row | blank_openings | blank_applicants | zero_openings | zero_applicants
 type Flaws = List<(Offset, Flaw)> where it.size <= 6

@@ -57,6 +57,11 @@ fn page_of(elements: [Element]) -> Rect {
   Rect.sized(vec2(0.0, 0.0), vec2(elements[0].number("width"), elements[0].number("height")))
 }
 
+// Returns the notes under the plot, run together.
+fn notes_in(elements: [Element]) -> Text {
+  elements.filter(each => each.get("font-size") == "13").map(each => each.text).join(" ")
+}
+
 test "each month has one dot, at its figures by the axes, and hollow just beside a gap" (
   course: Course,
   keeps_season: Bool,
@@ -287,7 +292,7 @@ test "each loop is shaded through its own months, and listed with them" (seed: u
   elements = drawn(trail)
   drawing = drawing_of(elements, of_inset: false)
   shaded = elements.filter(each => each.classes.has("loop"))
-  notes = elements.filter(each => each.get("font-size") == "13").map(each => each.text).join(" ")
+  notes = notes_in(elements)
   expect shaded.size == found.size and notes.count("times as wide") == found.size
   for position, each in found {
     dots = drawing.dots[each.first..=each.last]
@@ -309,4 +314,19 @@ test "each loop is shaded through its own months, and listed with them" (seed: u
       label => label.heading != name or label.details.all(detail => detail == period)
     )
   }
+}
+
+test "the notes say that a break can hide a loop just if the line has one" (course: Course) {
+  trail = course.trail()
+  elements = drawn(trail)
+  notes = notes_in(elements)
+  has_break = trail.first().month.months_until(trail.last().month) >= trail.readings.size
+  has_verdict =
+    notes.contains("crosses itself") and not elements.any(each => each.classes.has("loop"))
+  expect notes.ends_with(". No loop is called out across a break.") == has_break
+  expect notes.contains("break") == has_break
+  expect notes.contains("No unbroken loop stands out from the month-to-month noise.")
+    == (has_verdict and has_break)
+  expect notes.contains("No loop stands out from the month-to-month noise.")
+    == (has_verdict and not has_break)
 }

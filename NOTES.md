@@ -1,7 +1,6 @@
 # Notes
 
 ## Open questions about the spec
-- **Should the chart say when a missing month is all that keeps a loop from being called out?** Without Jun 2022, the example's loop goes, as rule 2 asks. But the note then reads "No loop stands out from the month-to-month noise", which gives the wrong reason. It could name the gap instead.
 - **Should the inset always have a date?** In the densest tangles, about one inset in fifty has no room for any, and so has none. One could be forced, but it would cover some of the line.
 
 ## Rules that must always hold

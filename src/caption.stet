@@ -43,8 +43,9 @@ pub fn notes(chart: Chart) -> List<Text> {
       "{chart.crossings.size.with_commas()} times"
     }
 
+    subject = if chart.trail.gaps().is_empty() { "loop" } else { "unbroken loop" }
     verdict = if chart.loops.is_empty() {
-      " No loop stands out from the month-to-month noise."
+      " No {subject} stands out from the month-to-month noise."
     } else {
       ""
     }
@@ -63,4 +64,5 @@ fn gap_note(trail: Trail) -> Text? {
   gaps = trail.gaps().map(((first, last)) => period_text(first, last))
   if gaps.is_empty() { return none }
   "The line breaks at hollow dots, where months are missing: {gaps.join(", ")}."
+    + " No loop is called out across a break."
 }

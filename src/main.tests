@@ -275,6 +275,49 @@ test "the noise isn't blamed for a loop that a missing month breaks" with scenar
   })
 }
 
+const crowded_tangle = """
+  5219,37677 5221,33484 5499,31821 5427,29707 5283,30289 4989,30460
+  4859,29545 4951,29053 5229,31310 5064,28802 4679,25980 3853,22669
+  5240,38477 5260,33733 5434,31707 5342,30541 5201,30093 5001,30411
+  4869,30083 4983,29756 5063,30418 5064,29094 4560,26640 3864,22695
+  5173,37144 5258,32965 5434,31576 5477,29953 5206,30149 4963,30491
+  4842,29894 4921,29321 5141,30945 5144,29311 4577,26634 3862,22118
+  5249,36725 5271,33137 5476,31875 5301,30453 5229,29668 5012,30620
+  4848,29880 4920,29213 5147,30345 5010,29140 4601,26716 3874,22565
+  """
+
+// Returns the dates that are written in the inset.
+fn inset_dates(image: Str) -> List<Text> {
+  texts(
+    image.cut_text(`class="inset"`).1 else panic("there's an inset"),
+    `class="label"`,
+    "</text>",
+  )
+}
+
+test "a crowded inset dates its earliest dot" with scenarios {
+  with_tool(() => {
+    image = saved_chart(rows_from(2015, crowded_tangle))
+    expect inset_dates(image) == ["Jun 2015"] and not image.contains("The inset shows")
+    expect season_words(image) == adjusted and notes(image).ends_with(rough)
+  })
+}
+
+const dotless_tangle = """
+  101,660 98,637 99,630 98,618 100,585 92,635
+  98,617 91,604 93,626 86,603 84,562 74,479
+  101,763 86,696 97,687 95,679 95,650 93,677
+  84,645 96,630 101,656 92,604 86,563 79,500
+  """
+
+test "an inset with no dot is dated by a note" with scenarios {
+  with_tool(() => {
+    image = saved_chart(rows_from(2015, dotless_tangle))
+    expect inset_dates(image).is_empty()
+    expect image.contains(">The inset shows lines from May 2015 to Oct 2016.</text>")
+  })
+}
+
 type Offset = Int where 0 <= it < 48
 type Flaw = no_row | blank_openings | blank_applicants | zero_openings | zero_applicants
 type Flaws = List<(Offset, Flaw)> where it.size <= 6

@@ -71,6 +71,18 @@ pub fn wander(seed: u32, months: Int) -> Trail {
   trail_of(readings)
 }
 
+// Returns pure noise. In a short one the worst tangle often has no dot, and in a long one it often
+// has no room for a date. A few months are missing.
+pub fn scatter(seed: u32, months: Int) -> Trail {
+  var rng = random.new(seed), readings = List<Reading>()
+  for offset in 0..months {
+    if offset > 0 and rng.below(30) == 0 { continue }
+    readings.push(reading_at(offset, 100.0 + rng.normal(), 100.0 + rng.normal()))
+  }
+
+  trail_of(readings)
+}
+
 // Returns the median change from one of these months to the next, the slow and obvious way.
 pub fn plain_noise(readings: [Reading], measure: Measure) -> F64 {
   var changes = List<F64>()

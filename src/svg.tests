@@ -1,7 +1,7 @@
 // These tests go from CSV to SVG, and judge the picture by the figures alone.
 import ./geometry { Line, Rect, distance }
 import ./picture { Drawing, Element, drawing_of, elements_of, number_in }
-import ./samples { Move, walk, wander }
+import ./samples { Move, scatter, walk, wander }
 import ./trail { Measure, Reading }
 import ./input
 import ./seasons
@@ -184,13 +184,17 @@ test "a line that passes through an earlier month is drawn over that month's dot
   expect dot < line
 }
 
+// Returns the key's color for each month from the first to the last, missing or not.
+fn shades_of(trail: Trail) -> List<Text> {
+  length = max(trail.first().month.months_until(trail.last().month), 1)
+  List.filled_by(length + 1, month => marks.shade(F64(month) / F64(length)))
+}
+
 // A mark's color is its date by the key, and a line has the color of the month that it leads to. So
 // a dot may only be on top of the line that leaves it, and of earlier ones.
 test "no line, dot or arrow is drawn over a later stretch" (course: Course) {
   trail = course.trail()
-  start = trail.first().month
-  length = max(start.months_until(trail.last().month), 1)
-  shades = List.filled_by(length + 1, month => marks.shade(F64(month) / F64(length)))
+  shades = shades_of(trail)
   elements = drawn(trail)
   for of_inset in [false, true] {
     var latest = 0
@@ -284,6 +288,46 @@ test "the inset shows the months, the line and the bridges that are in its squar
   expect_traced(drawing.lines, joins_between(places, trail), frame)
   expect_labels_point_to_their_months(drawing, frame)
   expect not drawing_of(elements, of_inset: false).labels.any(label => label.box.overlaps(box))
+}
+
+// Whether any of the inset's line shows in this box. Solid white hides what was drawn before it.
+fn shows_line(elements: [Element], box: Rect) -> Bool {
+  var shows = false
+  for each in elements.filter(each => each.classes.has("inset") and each.name == "path") {
+    if each.classes.has("line") {
+      shows = shows or box.touches(each.line())
+    } else if each.get("fill") == "white" and each.get("fill-opacity") == "" {
+      white = Rect.around(each.corners())
+      if white.has(box.low) and white.has(box.high) { shows = false }
+    }
+  }
+
+  shows
+}
+
+test "every inset has a date that can be read, or has no dot and a note on its lines" (seed: u32) {
+  trail = scatter(seed, each(14, 30, 60))
+  elements = drawn(trail)
+  (drawing, notes) = (drawing_of(elements, of_inset: true), notes_in(elements))
+  lines = elements.filter(each => each.classes.has("inset") and each.classes.has("line"))
+  if not elements.any(each => each.classes.has("inset")) {
+    expect not notes.contains("inset")
+  } else if drawing.dots.is_empty() {
+    // A line has the color of the month that it leads to.
+    shades = shades_of(trail)
+    ends = lines.map(line => shades.find(line.get("stroke")) else panic("it's on the key")).sorted()
+    (from, to) = (samples.month_at(ends[0] - 1), samples.month_at(ends[ends.size - 1]))
+    expect notes.contains("The inset shows lines from {month_text(from)} to {month_text(to)}.")
+  } else {
+    expect drawing.labels.size > 0 and not notes.contains("inset")
+    expect_labels_point_to_their_months(drawing, page_of(elements))
+    for label in drawing.labels {
+      expect not shows_line(elements, label.box)
+      if drawing.lines.any(line => label.box.touches(line)) {
+        expect drawing.labels.map(each => each.heading) == [drawing.dots[0].month]
+      }
+    }
+  }
 }
 
 test "each loop is shaded through its own months, and listed with them" (seed: u32) {

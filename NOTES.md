@@ -1,7 +1,7 @@
 # Notes
 
 ## Open questions about the spec
-- **Should the inset always have a date?** In the densest tangles, about one inset in fifty has no room for any, and so has none. One could be forced, but it would cover some of the line.
+None.
 
 ## Rules that must always hold
 1. The line only ever joins a month to the very next one, whatever order my rows are in.
@@ -13,6 +13,7 @@
 7. The chart says "Seasonally adjusted." exactly when I didn't ask for `--raw` and every calendar month appears at least three times with both figures above zero.
 8. When it doesn't say so, every figure is drawn as I reported it.
 9. An adjusted chart says that it's rough exactly when some calendar month appears fewer than five times with both figures above zero.
+10. Every inset is dated, by a label or by its note.
 
 ## Other rules
 - Openings go up the side, and applicants along the bottom.
@@ -27,7 +28,8 @@
 - Coming back to exactly the same spot counts as crossing. Retracing a stretch, or touching the line with the loose end beside a missing month, may not. A trail that nearly closes has no loop.
 - A loop inside another is called out too, and the outer one has to be large without it. A loop that takes over a third of its months from earlier ones is a repeat, unless it's twice as wide.
 - A loop with no room for its label is still shaded, and listed under the plot.
-- Dates other than the first, last and extreme months are left out where there's no room.
+- Dates other than the first, last and extreme months are left out where there's no room, except for the one that a crowded inset needs. That one is on solid white, and may hide other dots as well as some line.
 - There's an inset only if three crossings are close together, and it shows at least three. It goes in an empty part of the plot, or else beside it.
+- The note on an inset with no dot goes by the lines that are drawn in it, so it leaves out one that only clips a corner and is wholly under a bridge there. It comes before the note on missing months.
 - The axes fit the data, and needn't start at zero.
 - Hovering over a dot shows its month and its figures as plotted, to four significant digits or the nearest whole number, whichever is finer.

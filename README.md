@@ -22,6 +22,7 @@ Rows and columns may be in any order, and other columns are ignored. A month wit
 - **The season** is each calendar month's median ratio to the trend of the year around it. It's removed only when each of the twelve calendar months counts at least three times. A month counts only if both its figures are above zero, so a board that has a zero every August is never adjusted. Otherwise both measures are drawn as reported, and the subtitle says that it needs each calendar month three times, adding "without a zero" if only zeros stand in the way. With only a few years, some of a real change can still be taken for the season, and the last section says how much. So if a chart is adjusted and some calendar month counts fewer than five times, the last note under the plot says that the adjustment is rough.
 - **Noise** is each measure's median change from one month to the next.
 - **A loop** is called out only if it's at least three such changes wide. Its width is four times its area over its perimeter, so a sliver or a scribble doesn't count. If the line has a break, the note on missing months adds "No loop is called out across a break." And if the trail then crosses itself with no loop, the chart says only that no *unbroken* loop stands out from the noise.
+- **The inset** is always dated. If it's too crowded for any date, its earliest dot gets one anyway, on a white patch that covers some of the line. If it has no dot, a note under the plot says "The inset shows lines from May 2015 to Oct 2016", which runs from the start of the earliest line in view to the end of the latest.
 - **The proportions** make the trail travel as far across as up and down, between 3:4 and 1.9:1.
 
 Every pair of months is compared, so time grows faster than the data. A few decades take well under a second. 250 years of pure noise took 6 seconds, and 10,000 years of a random walk about a minute.

@@ -1,6 +1,7 @@
 // The words above and below the plot.
 import ./callouts
 import ./chart { Chart, Season }
+import ./inset { Inset }
 import ./trail { Trail, month_text, period_text }
 
 pub fn subtitle(chart: Chart) -> Text {
@@ -55,9 +56,17 @@ pub fn notes(chart: Chart) -> List<Text> {
     )
   }
 
+  if chart.inset is some(shown) and shown.panel.labels.is_empty() { lines.push(inset_note(shown)) }
   if gap_note(chart.trail) is some(note) { lines.push(note) }
   if chart.season is :removed(true) { lines.push(rough_note) }
   lines
+}
+
+fn inset_note(shown: Inset) -> Text {
+  strokes = shown.panel.strokes
+  (some(earliest), some(latest)) =
+    (strokes.first(), strokes.last()) else panic("a tangle has lines")
+  "The inset shows lines from {period_text(earliest.segment.from.month, latest.segment.to.month)}."
 }
 
 fn gap_note(trail: Trail) -> Text? {

@@ -3,7 +3,7 @@ import vectors { vec2 }
 import ./arrows
 import ./crossings { Crossing }
 import ./geometry { Line, Rect, distance }
-import ./labels { Board, name_their_months }
+import ./labels { Board, Request, name_their_months }
 import ./panel { Dates, Panel }
 import ./strokes
 import ./trail { Trail }
@@ -49,8 +49,13 @@ pub fn enlarge(
   view = whole.zoomed(source, Rect { ..box, low: box.low + vec2(0.0, heading_height) })
   inked = strokes.inked(trail, crossings, view)
   var board = Board.new(view.frame, panel.obstacles(trail, view))
-  dates = Dates { indexes: worth_dating(trail, view), limit: 9, spacing: 24.0 }
+  shown = trail.indexes_where(reading => view.frame.has(view.place(reading)))
+  dates = Dates { indexes: worth_dating(shown, trail, view), limit: 9, spacing: 24.0 }
   panel.add_dates(edit board, trail, view, dates)
+  if board.labels.is_empty() and shown.first() is some(earliest) {
+    board.insist(Request { ..panel.date_of(trail, view, earliest), has_backing: true })
+  }
+
   heads = arrows.wherever_they_fit(view, inked)
   Inset { source, box, panel: Panel { view, strokes: inked, arrows: heads, labels: board.labels } }
 }
@@ -91,8 +96,7 @@ fn beside(source: Rect, frame: Rect) -> Rect {
 }
 
 // The first and last months in view come first. The rest go from the outside in.
-fn worth_dating(trail: Trail, view: View) -> List<Int> {
-  shown = trail.indexes_where(reading => view.frame.has(view.place(reading)))
+fn worth_dating(shown: [Int], trail: Trail, view: View) -> List<Int> {
   middle = view.frame.center()
   outermost = shown.sorted_by(index => -distance(view.place(trail.readings[index]), middle))
   shown.first_items(1) + shown.last_items(1) + outermost.first_items(40)

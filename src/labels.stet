@@ -29,7 +29,14 @@ const acceptable_cost = 110.0
 // `index` is a month's position in the trail. The label of an area may cover its anchor.
 pub type Subject = landmark(index: Int) | date(index: Int) | area
 
-pub data Request { subject: Subject, anchor: Point, heading: Text, details: List<Text> = [] }
+// A label with a backing hides whatever is under it, so it can be read on top of the line.
+pub data Request {
+  subject: Subject,
+  anchor: Point,
+  heading: Text,
+  details: List<Text> = [],
+  has_backing: Bool = false,
+}
 
 pub data Label { request: Request, box: Rect }
 

@@ -16,6 +16,7 @@ import ./view { View }
 pub const ink = "#1f2430"
 pub const muted_ink = "#5b6270"
 const loop_ink = "#9a5b00"
+const date_ring = 3.8  // This is a radius, in pixels.
 
 pub fn pixels(length: F64) -> Text { length.round_to(2).to_fixed(2).without_trailing_zeros() }
 
@@ -68,7 +69,7 @@ pub fn draw_panel(trail: Trail, panel: Panel) -> Html {
   """
     <g stroke-width="2.2" stroke-linecap="round">
     {draw_trail(trail, panel)}</g>
-    {panel.labels.map(draw_pointer)}{panel.labels.map(draw_words)}
+    {panel.labels.map(draw_backing)}{panel.labels.map(draw_pointer)}{panel.labels.map(draw_words)}
 
     """
 }
@@ -109,12 +110,25 @@ fn draw_arrow(trail: Trail, arrow: Arrow) -> Html {
   "<path class=\"arrow\" d=\"{path}Z\" fill=\"{shade_of(trail, arrow.stroke.segment.to.month)}\"/>\n"
 }
 
+// Clears the line from under a label's words, and from beside its ring and its leader.
+fn draw_backing(label: Label) -> Html {
+  if not label.request.has_backing { return "" }
+  at = label.request.anchor
+  edge = label.box.nearest(at)
+  start = at + (edge - at).normalize_or_zero() * date_ring
+  """
+    <path d="{outline(label.box.grown(2.0))}" fill="white"/>
+    <g fill="none" stroke="white" stroke-width="3.4"><circle cx="{pixels(at.x)}" cy="{pixels(at.y)}" r="{date_ring}"/><path d="{path_through([start, edge])}"/></g>
+
+    """
+}
+
 // A ring marks the month that a label is about, and a leader joins the two if they're apart.
 fn draw_pointer(label: Label) -> Html {
   at = label.request.anchor
   (radius, width) = match label.request.subject {
     :landmark(_) => (4.8, 1.6)
-    :date(_) => (3.8, 1.0)
+    :date(_) => (date_ring, 1.0)
     :area => (0.0, 0.0)
   }
 
@@ -136,7 +150,7 @@ fn draw_pointer(label: Label) -> Html {
 }
 
 fn draw_words(label: Label) -> Html {
-  Request { subject, anchor, heading, details } = label.request
+  Request { subject, anchor, heading, details, .. } = label.request
   box = label.box
 
   // The box is only an estimate, so the words keep to the side of it that's nearest their month.

@@ -35,12 +35,16 @@ pub fn add_dates(edit board: Board, trail: Trail, view: View, dates: Dates) {
   var added = 0
   for index in dates.indexes {
     if added == dates.limit { break }
-    anchor = view.place(trail.readings[index])
-    if board.labels.any(label => distance(label.request.anchor, anchor) < dates.spacing) {
+    date = date_of(trail, view, index)
+    if board.labels.any(label => distance(label.request.anchor, date.anchor) < dates.spacing) {
       continue
     }
 
-    heading = month_text(trail.readings[index].month)
-    if board.offer(Request { subject: :date(index), anchor, heading }) { added += 1 }
+    if board.offer(date) { added += 1 }
   }
+}
+
+pub fn date_of(trail: Trail, view: View, index: Int) -> Request {
+  reading = trail.readings[index]
+  Request { subject: :date(index), anchor: view.place(reading), heading: month_text(reading.month) }
 }

@@ -27,6 +27,10 @@ pub fn notes(chart: Chart) -> List<Text> {
     not result.has(rough_note)
   }
 
+  claim if chart.inset is some(shown) and shown.panel.labels.is_empty() {
+    result.has(inset_note(shown))
+  }
+
   var lines = List<Text>()
   for position, each in chart.loops {
     (first, last) = each.months(chart.trail)

@@ -9,7 +9,7 @@ import ./landmarks
 import ./loops { Loop }
 import ./noise { Noise }
 import ./panel { Dates, Panel }
-import ./seasons
+import ./seasons { times_listed, times_without_zero }
 import ./strokes
 import ./tangles
 import ./trail { Trail }
@@ -28,18 +28,16 @@ pub data Chart {
   inset: Inset?,
 }
 
-spec fn times_without_zero(trail: Trail, month: Int) -> Int {
-  trail.readings.count(
-    each => each.month.month == month and each.openings > 0.0 and each.applicants > 0.0
-  )
-}
-
 pub fn lay_out(reported: Trail, keeps_season: Bool) -> Chart {
   claim result.trail.has_same_months_as(reported)
   claim landmarks.are_labeled(result.trail, result.plot.labels)
   claim name_their_months(result.plot.labels, result.trail, result.plot.view)
   claim if result.inset is some(shown) {
     name_their_months(shown.panel.labels, result.trail, shown.panel.view)
+  }
+
+  claim if result.inset is some(shown) {
+    inset.date_the_dots(shown.panel.labels, result.trail, shown.panel.view)
   }
 
   claim every each in result.loops { each.is_unbroken(result.trail) }
@@ -62,9 +60,7 @@ pub fn lay_out(reported: Trail, keeps_season: Bool) -> Chart {
 
   // Zeros are blamed only if the history would be long enough with them.
   claim (result.season is :too_little_history)
-    == (not keeps_season and any month in 1..=12 {
-      reported.readings.count(reading => reading.month.month == month) < 3
-    })
+    == (not keeps_season and any month in 1..=12 { times_listed(reported, month) < 3 })
 
   // No figure is changed unless the chart says so.
   claim if result.season is not :removed(_) { identical(result.trail, reported) }

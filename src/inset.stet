@@ -3,10 +3,10 @@ import vectors { vec2 }
 import ./arrows
 import ./crossings { Crossing }
 import ./geometry { Line, Rect, distance }
-import ./labels { Board, Request, name_their_months }
+import ./labels { Board, Label, Request, name_their_months }
 import ./panel { Dates, Panel }
 import ./strokes
-import ./trail { Trail }
+import ./trail { Reading, Trail }
 import ./view { View }
 
 // These are in pixels.
@@ -20,6 +20,21 @@ const search_step = 10.0
 pub data Inset { source: Rect, box: Rect, panel: Panel }
 
 pub fn Inset.zoom(self) -> F64 { @panel.view.frame.size().x / @source.size().x }
+
+// There's a date just if there's a dot, and a date that has a backing is the earliest dot's.
+pub spec fn date_the_dots(labels: [Label], trail: Trail, view: View) -> Bool {
+  labels.is_empty() == (every reading in trail.readings { not is_in_view(reading, view) })
+    and every label in labels {
+      label.request.subject is :date(index)
+        and 0 <= index < trail.readings.size
+        and is_in_view(trail.readings[index], view)
+        and if label.request.has_backing {
+          every earlier in 0..index { not is_in_view(trail.readings[earlier], view) }
+        }
+    }
+}
+
+spec fn is_in_view(reading: Reading, view: View) -> Bool { view.frame.has(view.place(reading)) }
 
 // Returns the lines from the source's corners to the box's that pass outside both.
 pub fn Inset.connectors(self) -> List<Line> {
@@ -44,20 +59,17 @@ pub fn enlarge(
 ) -> Inset {
   claim result.panel.traces(trail, crossings)
   claim name_their_months(result.panel.labels, trail, result.panel.view)
+  claim date_the_dots(result.panel.labels, trail, result.panel.view)
 
   box = find_room(source, whole.frame, plot) else beside(source, whole.frame)
   view = whole.zoomed(source, Rect { ..box, low: box.low + vec2(0.0, heading_height) })
   inked = strokes.inked(trail, crossings, view)
-  var board = Board.new(view.frame, panel.obstacles(trail, view))
-  shown = trail.indexes_where(reading => view.frame.has(view.place(reading)))
-  dates = Dates { indexes: worth_dating(shown, trail, view), limit: 9, spacing: 24.0 }
-  panel.add_dates(edit board, trail, view, dates)
-  if board.labels.is_empty() and shown.first() is some(earliest) {
-    board.insist(Request { ..panel.date_of(trail, view, earliest), has_backing: true })
-  }
-
   heads = arrows.wherever_they_fit(view, inked)
-  Inset { source, box, panel: Panel { view, strokes: inked, arrows: heads, labels: board.labels } }
+  Inset {
+    source,
+    box,
+    panel: Panel { view, strokes: inked, arrows: heads, labels: date(trail, view) },
+  }
 }
 
 // Returns the largest free box, preferring one that's in a corner and then one near the source.
@@ -95,8 +107,38 @@ fn beside(source: Rect, frame: Rect) -> Rect {
   Rect.sized(vec2(frame.high.x + 24.0, top), size)
 }
 
+// Dates the dots that have room. If none has, the earliest is dated anyway.
+fn date(trail: Trail, view: View) -> List<Label> {
+  claim name_their_months(result, trail, view)
+  claim date_the_dots(result, trail, view)
+
+  var board = Board.new(view.frame, panel.obstacles(trail, view))
+  shown = dots_in_view(trail, view)
+  dates = Dates { indexes: worth_dating(shown, trail, view), limit: 9, spacing: 24.0 }
+  panel.add_dates(edit board, trail, view, dates)
+  if board.labels.is_empty() and shown.first() is some(earliest) {
+    board.insist(Request { ..panel.date_of(trail, view, earliest), has_backing: true })
+  }
+
+  board.labels
+}
+
+fn dots_in_view(trail: Trail, view: View) -> List<Int> {
+  claim every index in result {
+    0 <= index < trail.readings.size and is_in_view(trail.readings[index], view)
+  }
+
+  claim every index in 0..(result.first() else trail.readings.size) {
+    not is_in_view(trail.readings[index], view)
+  }
+
+  trail.indexes_where(reading => view.frame.has(view.place(reading)))
+}
+
 // The first and last months in view come first. The rest go from the outside in.
 fn worth_dating(shown: [Int], trail: Trail, view: View) -> List<Int> {
+  claim every index in result { shown.has(index) }
+
   middle = view.frame.center()
   outermost = shown.sorted_by(index => -distance(view.place(trail.readings[index]), middle))
   shown.first_items(1) + shown.last_items(1) + outermost.first_items(40)

@@ -32,6 +32,13 @@ pub fn add_dates(edit board: Board, trail: Trail, view: View, dates: Dates) {
     name_their_months(board.labels, trail, view)
   }
 
+  // Only the months that were asked for get a date, and none has a backing.
+  claim every label in board.labels[(old board.labels).size..] {
+    label.request.subject is :date(index)
+      and dates.indexes.has(index)
+      and not label.request.has_backing
+  }
+
   var added = 0
   for index in dates.indexes {
     if added == dates.limit { break }

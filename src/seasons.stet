@@ -17,8 +17,23 @@ const years_needed = 3
 // With fewer, much of a single crash can be taken for the season.
 const years_to_be_sure = 5
 
+pub spec fn times_listed(trail: Trail, month: Int) -> Int {
+  trail.readings.count(reading => reading.month.month == month)
+}
+
+pub spec fn times_without_zero(trail: Trail, month: Int) -> Int {
+  trail.readings.count(
+    each => each.month.month == month and each.openings > 0.0 and each.applicants > 0.0
+  )
+}
+
 // Whether every calendar month appears often enough, if the months with zeros are counted too.
 pub fn is_long_enough(trail: Trail) -> Bool {
+  claim result == every month in 1..=12 { times_listed(trail, month) >= 3 }
+  claim if not result {
+    any month in 1..=12 { times_without_zero(trail, month) < 3 }
+  }
+
   for month in 1..=12 {
     if trail.readings.count(reading => reading.month.month == month) < years_needed { return false }
   }
@@ -30,6 +45,8 @@ pub fn is_rough(trail: Trail) -> Bool { not has_full_years(trail, years_to_be_su
 
 // Whether every calendar month appears this many times with both of its figures above zero.
 fn has_full_years(trail: Trail, years: Int) -> Bool {
+  claim result == every month in 1..=12 { times_without_zero(trail, month) >= years }
+
   for month in 1..=12 {
     times = trail.readings.count(
       each => each.month.month == month and each.openings > 0.0 and each.applicants > 0.0
@@ -42,6 +59,8 @@ fn has_full_years(trail: Trail, years: Int) -> Bool {
 
 // Returns none if any calendar month counts too seldom to say what's usual for it.
 pub fn adjust(trail: Trail) -> Trail? {
+  claim (result is not none) == every month in 1..=12 { times_without_zero(trail, month) >= 3 }
+
   // No month is added, lost or moved.
   claim if result is some(adjusted) { adjusted.has_same_months_as(trail) }
 

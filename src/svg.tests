@@ -112,6 +112,21 @@ test "the numbers along the bottom are on the page, however long they are" (digi
   expect_whole_ticks(F64.from_decimal(digits, each(-9, -3, 2, 5, 8, 11)))
 }
 
+test "the longest subtitle is whole and on the page, even the narrowest" {
+  // A trail that goes mostly across gets the tallest plot, and small figures need little margin.
+  elements = drawn(
+    samples.through(List.filled_by(36, i => (F64(i % 2), F64(i) / 10.0))),
+    keeps_season: false,
+  )
+  lines =
+    elements.filter(each => each.get("font-size") == "14" and each.get("font-weight") == "400")
+  expect page_of(elements).high.x < 800.0
+  expect lines.map(line => line.text).join(" ").ends_with("three times without a zero.")
+  for line in lines {
+    expect line.place().x + lettering.width(line.text, 14.0) < page_of(elements).high.x
+  }
+}
+
 // Returns the line that each pair of joined months should have, in date order.
 fn joins_between(places: [Point], trail: Trail) -> List<Line> {
   var joins = List<Line>()

@@ -17,7 +17,7 @@ months() {
 
 months 600 0 | "$PROGRAM" > noise.svg
 grep -q 'No loop stands out' noise.svg
-grep -q 'class="inset"' noise.svg
+sed -n '/class="inset"/,$p' noise.svg | grep -q 'class="label"'
 
 months 12000 1000 | "$PROGRAM" > cycle.svg
 grep -q '>Loop 100: ' cycle.svg

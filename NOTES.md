@@ -1,7 +1,7 @@
 # Notes
 
 ## Open questions about the spec
-None.
+- **Should a very patchy history also be called rough?** The warning goes only by how often each calendar month counts, as the owner asked. With about four months in five missing, and figures that jump between 1 and 10, a month can be drawn at 100. If each calendar month counts five times all the same, the chart doesn't warn of it.
 
 ## Rules that must always hold
 1. The line only ever joins a month to the very next one, whatever order my rows are in.

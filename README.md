@@ -56,4 +56,6 @@ Tests compare them with the truth, on made-up histories that have growth, a seas
 
 A single lasting rise or fall, with no jitter, growth or missing month, comes out exactly, except after 12, 18 or 24 months of a history that's just 36 long. A fall of 40% there left a month over 10% off for about one season in ten, and 26% at worst.
 
+A history with most of its months missing can be much further off, however often each calendar month counts. In ones whose figures jumped between 1 and 10, a 10 was drawn at up to 100.
+
 The change from a month to the same month of another year is kept, however few years there are.

@@ -1,7 +1,8 @@
 // The words above and below the plot.
 import ./callouts
-import ./chart { Chart, Season }
+import ./chart { Chart }
 import ./inset { Inset }
+import ./series { Season }
 import ./trail { Trail, month_text, period_text }
 
 pub fn subtitle(chart: Chart) -> Text {

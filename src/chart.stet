@@ -9,14 +9,12 @@ import ./landmarks
 import ./loops { Loop }
 import ./noise { Noise }
 import ./panel { Dates, Panel }
-import ./seasons { times_listed, times_without_zero }
+import ./series { Season, Series }
 import ./strokes
 import ./tangles
 import ./trail { Trail }
 import ./turns { Turn }
 import ./view { View }
-
-pub type Season = removed(is_rough: Bool) | kept | too_little_history | too_many_zeros
 
 // `trail` has the figures as they're plotted.
 pub data Chart {
@@ -28,8 +26,8 @@ pub data Chart {
   inset: Inset?,
 }
 
-pub fn lay_out(reported: Trail, keeps_season: Bool) -> Chart {
-  claim result.trail.has_same_months_as(reported)
+pub fn lay_out(series: Series) -> Chart {
+  claim identical(result.trail, series.plotted) and result.season == series.season
   claim landmarks.are_labeled(result.trail, result.plot.labels)
   claim name_their_months(result.plot.labels, result.trail, result.plot.view)
   claim if result.inset is some(shown) {
@@ -44,31 +42,15 @@ pub fn lay_out(reported: Trail, keeps_season: Bool) -> Chart {
   claim crossings.are_found(result.crossings, result.trail.segments())
   claim identical(
     result.loops,
-    loops.find(result.trail, result.crossings, Noise.of(result.trail, reported)),
+    loops.find(result.trail, result.crossings, Noise.of(result.trail, series.reported)),
   )
   claim result.plot.traces(result.trail, result.crossings)
   claim if result.inset is some(shown) { shown.panel.traces(result.trail, result.crossings) }
 
-  // The season is removed just when it's wanted, and each calendar month counts three times.
-  claim (result.season is :kept) == keeps_season
-  claim (result.season is :removed(_))
-    == (not keeps_season and every month in 1..=12 { times_without_zero(reported, month) >= 3 })
-
-  claim if result.season is :removed(is_rough) {
-    is_rough == any month in 1..=12 { times_without_zero(reported, month) < 5 }
-  }
-
-  // Zeros are blamed only if the history would be long enough with them.
-  claim (result.season is :too_little_history)
-    == (not keeps_season and any month in 1..=12 { times_listed(reported, month) < 3 })
-
-  // No figure is changed unless the chart says so.
-  claim if result.season is not :removed(_) { identical(result.trail, reported) }
-
-  (trail, season) = plotted(reported, keeps_season)
+  (trail, season) = (series.plotted, series.season)
   view = View.of(trail)
   found = crossings.find(trail.segments())
-  noise = Noise.of(trail, reported)
+  noise = Noise.of(trail, series.reported)
   large = loops.find(trail, found, noise)
   var board = Board.new(view.frame, panel.obstacles(trail, view))
   landmarks.label(edit board, trail, view)
@@ -86,13 +68,6 @@ pub fn lay_out(reported: Trail, keeps_season: Bool) -> Chart {
   heads = arrows.after_turns(trail, view, inked, corners, bridges)
   plot = Panel { view, strokes: inked, arrows: heads, labels: board.labels }
   Chart { trail, season, crossings: found, loops: large, plot, inset: closeup }
-}
-
-fn plotted(reported: Trail, keeps_season: Bool) -> (Trail, Season) {
-  if keeps_season { return (reported, :kept) }
-  if not seasons.is_long_enough(reported) { return (reported, :too_little_history) }
-  adjusted = seasons.adjust(reported) else return (reported, :too_many_zeros)
-  (adjusted, :removed(is_rough: seasons.is_rough(reported)))
 }
 
 fn date_plot(edit board: Board, trail: Trail, view: View, corners: [Turn]) {

@@ -2,13 +2,15 @@ import random
 import ./samples { Move, knot, through, walk, wander }
 import ./geometry
 
+fn chart_of(trail: Trail, keeps_season: Bool) -> Chart { lay_out(Series.of(trail, keeps_season)) }
+
 fn words_of(chart: Chart) -> List<Text> {
   chart.plot.labels.map(label => "{label.request.heading}: {label.request.details.join(", ")}")
 }
 
 test "the first, last and extreme months are labeled with their roles" {
   trail = through([(5.0, 5.0), (9.0, 1.0), (4.0, 8.0), (1.0, 7.0), (2.0, 8.0)])
-  expect words_of(lay_out(trail, keeps_season: true)) == [
+  expect words_of(chart_of(trail, keeps_season: true)) == [
     "Jan 2000: first month",
     "May 2000: last month",
     "Mar 2000: most openings (tied)",
@@ -19,17 +21,17 @@ test "the first, last and extreme months are labeled with their roles" {
 
 test "a turn gets a date, and so does a January that's far from other labels" {
   trail = through(List.filled_by(41, i => (F64(i + min(i, 20) * 4), F64(i + max(i - 20, 0) * 4))))
-  expect words_of(lay_out(trail, keeps_season: true))[2..]
+  expect words_of(chart_of(trail, keeps_season: true))[2..]
     == ["Sep 2001: ", "Jan 2001: ", "Jan 2002: ", "Jan 2003: "]
 }
 
 test "a short trail has a date on every month" {
   trail = through([(0.0, 0.0), (1.0, 3.0), (2.0, 1.0), (3.0, 4.0), (4.0, 2.0)])
-  expect lay_out(trail, keeps_season: true).plot.labels.size == 5
+  expect chart_of(trail, keeps_season: true).plot.labels.size == 5
 }
 
 test "a single month has every role" {
-  [label] = lay_out(through([(0.0, 3.0)]), keeps_season: false).plot.labels else panic("one label")
+  [label] = chart_of(through([(0.0, 3.0)]), keeps_season: false).plot.labels else panic("one label")
   expect label.request.details.size == 6
 }
 
@@ -42,7 +44,7 @@ test "one lasting rise or fall is plotted as it happened, in a history of any le
   level: Level,
 ) {
   points = List.filled(before, (1000.0, F64(level))) + List.filled(after, (F64(level), 1000.0))
-  for index, reading in lay_out(through(points), keeps_season: false).trail.readings {
+  for index, reading in chart_of(through(points), keeps_season: false).trail.readings {
     expect (reading.applicants / points[index].0).is_near(1.0, 0.001)
     expect (reading.openings / points[index].1).is_near(1.0, 0.001)
   }
@@ -57,7 +59,7 @@ test "one lasting rise or fall is plotted as it happened, after any stretch of z
   points = List.filled(zeros, each((0.0, 1000.0), (1000.0, 0.0), (0.0, 0.0)))
     + List.filled(before, (1000.0, 1000.0))
     + List.filled(after, (F64(level), F64(level)))
-  for index, reading in lay_out(through(points), keeps_season: false).trail.readings {
+  for index, reading in chart_of(through(points), keeps_season: false).trail.readings {
     expect reading.applicants.is_near(points[index].0, 0.001 * points[index].0)
     expect reading.openings.is_near(points[index].1, 0.001 * points[index].1)
   }
@@ -67,7 +69,7 @@ test "a small board that only ever gains or loses one has no loop" {
   applicants = "000111100011111000001111000111110000"
   openings = "000001111000011111000011110001111100"
   points = List.filled_by(36, i => (F64(applicants[i] - '0' + 20), F64(openings[i] - '0' + 4)))
-  expect lay_out(through(points), keeps_season: each(true, false)).loops.is_empty()
+  expect chart_of(through(points), keeps_season: each(true, false)).loops.is_empty()
 }
 
 // Returns five years of a figure that's often the same as last month's, but for its season.
@@ -85,7 +87,7 @@ test "figures that only flicker between two levels have no loop, adjusted or not
   var rng = random.new(seed)
   (across, up) = (flicker(edit rng, step, has_season), flicker(edit rng, step, has_season))
   trail = through(List.filled_by(60, month => (across[month], up[month])))
-  expect lay_out(trail, keeps_season: each(true, false)).loops.is_empty()
+  expect chart_of(trail, keeps_season: each(true, false)).loops.is_empty()
 }
 
 test "a small board's real loop is still found once it's adjusted" {
@@ -94,7 +96,7 @@ test "a small board's real loop is still found once it's adjusted" {
     (F64(20 + min(i, 11) - (i - 21).clamp(0, 10)), F64(20 + (i - 11).clamp(0, 10) - max(i - 31, 0)))
   })
 
-  chart = lay_out(through(points + List.filled(24, points[42])), keeps_season: false)
+  chart = chart_of(through(points + List.filled(24, points[42])), keeps_season: false)
   expect chart.season is :removed(_) and chart.loops.size == 1
 }
 
@@ -111,7 +113,7 @@ fn expect_readable(chart: Chart, panel: Panel) {
 }
 
 test "labels name their own months, and never overlap" (moves: List<Move>, keeps_season: Bool) {
-  chart = lay_out(walk(moves), keeps_season)
+  chart = chart_of(walk(moves), keeps_season)
   expect_readable(chart, chart.plot)
   if chart.inset is some(shown) { expect_readable(chart, shown.panel) }
 }
@@ -139,7 +141,7 @@ fn expect_faithful(chart: Chart, shown: Inset) {
 }
 
 test "the inset goes in an empty corner, with dates and arrows of its own" {
-  chart = lay_out(through(knot(10.0, 90.0, 6) + [(90.0, 10.0)]), keeps_season: true)
+  chart = chart_of(through(knot(10.0, 90.0, 6) + [(90.0, 10.0)]), keeps_season: true)
   shown = chart.inset else panic("there's a tangle")
   expect_faithful(chart, shown)
   expect chart.plot.view.frame.has(shown.box.low) and chart.plot.view.frame.has(shown.box.high)
@@ -149,20 +151,20 @@ test "the inset goes in an empty corner, with dates and arrows of its own" {
 
 test "the inset goes beside a plot that's full" {
   hatching = List.filled_by(12, i => (F64(20 + 7 * i), F64(80 * (i % 2))))
-  chart = lay_out(through(knot(10.0, 90.0, 6) + [(0.0, 0.0)] + hatching), keeps_season: true)
+  chart = chart_of(through(knot(10.0, 90.0, 6) + [(0.0, 0.0)] + hatching), keeps_season: true)
   shown = chart.inset else panic("there's a tangle")
   expect_faithful(chart, shown)
   expect shown.box.low.x > chart.plot.view.frame.high.x
 }
 
 test "any inset is faithful" (moves: List<Move>) {
-  chart = lay_out(walk(moves + moves.reversed()), keeps_season: true)
+  chart = chart_of(walk(moves + moves.reversed()), keeps_season: true)
   if chart.inset is some(shown) { expect_faithful(chart, shown) }
 }
 
 test "an inset among loops is faithful" (seed: u32) {
   trail = each(wander(seed, 60), ring_with_knot(F64(seed % 628) / 100.0))
-  chart = lay_out(trail, keeps_season: true)
+  chart = chart_of(trail, keeps_season: true)
   if chart.inset is some(shown) { expect_faithful(chart, shown) }
 }
 
@@ -177,7 +179,7 @@ fn ring_with_knot(start: F64) -> Trail {
 }
 
 test "a loop with the inset inside it is labeled beside the inset" {
-  chart = lay_out(ring_with_knot(F64(each(0..6))), keeps_season: true)
+  chart = chart_of(ring_with_knot(F64(each(0..6))), keeps_season: true)
   shown = chart.inset else panic("there's a tangle")
   names = chart.plot.labels.filter(label => label.request.subject is :area)
   expect (chart.loops.size, names.size) == (1, 1)

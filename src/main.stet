@@ -4,6 +4,7 @@ import io
 import system
 import ./chart
 import ./input
+import ./series { Series }
 import ./svg
 
 // Draws monthly job openings against applicants as an SVG, with the months joined in order.
@@ -38,18 +39,22 @@ fn read_text(options: Options) -> Text {
 fn run(options: Options) {
   // Each stage is given just what the one before it made, so their claims are about the same chart.
   claim before input.read_trail(text) { read_text returned text }
-  claim before chart.lay_out(reported, keeps_season) {
+  claim before Series.of(reported, keeps_season) {
     keeps_season == options.raw
       and any input.read_trail(_) returned read { identical(read, reported) }
   }
 
+  claim before chart.lay_out(shown) {
+    any Series.of(_, _) returned made { identical(made, shown) }
+  }
+
   claim before svg.render(drawn, _) {
-    any chart.lay_out(_, _) returned laid_out { identical(laid_out, drawn) }
+    any chart.lay_out(_) returned laid_out { identical(laid_out, drawn) }
   }
 
   text = read_text(options) catch io.Error(e) { fail Failure { exit_code: 2, message: "{e}" } }
   trail = input.read_trail(text) catch e { fail Failure { exit_code: 1, message: e.message() } }
-  image = svg.render(chart.lay_out(trail, keeps_season: options.raw), options.title)
+  image = svg.render(chart.lay_out(Series.of(trail, keeps_season: options.raw)), options.title)
   io.save_or_print(options.out?.path(), add => add(image)) catch e {
     fail Failure { exit_code: 3, message: "can't write the chart: {e}" }
   }

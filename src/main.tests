@@ -435,7 +435,7 @@ test "damaged input is drawn or refused" (position: u16, new_byte: u8?) {
   index = Int(position) % damaged.size
   if new_byte is some(byte) { damaged[index] = byte } else { damaged.truncate(index) }
   trail = input.read_trail(damaged.utf8_lossy()) catch _ { return }
-  image = svg.render(chart.lay_out(trail, keeps_season: false), "")
+  image = svg.render(chart.lay_out(Series.of(trail, keeps_season: false)), "")
   expect not image.contains("NaN") and not image.contains("Infinity")
 }
 
@@ -457,7 +457,7 @@ test "figures of any allowed size are drawn" (rows: List<(Amount, Amount)>, keep
   }
 
   trail = input.read_trail(text) catch :no_months { return }
-  image = svg.render(chart.lay_out(trail, keeps_season), "")
+  image = svg.render(chart.lay_out(Series.of(trail, keeps_season)), "")
   expect not image.contains("NaN") and not image.contains("Infinity")
   expect image.contains(">first month<") and image.contains(">last month<")
 }

@@ -2,6 +2,7 @@
 import ./geometry { Line, Rect, distance }
 import ./picture { Drawing, Element, drawing_of, elements_of, number_in }
 import ./samples { Move, scatter, walk, wander }
+import ./series { Series }
 import ./trail { Measure, Reading }
 import ./input
 import ./seasons
@@ -28,7 +29,7 @@ fn drawn(trail: Trail, keeps_season: Bool = true) -> List<Element> {
     panic("the rows are valid")
   }
 
-  elements_of(render(chart.lay_out(read, keeps_season), "Title"))
+  elements_of(render(chart.lay_out(Series.of(read, keeps_season)), "Title"))
 }
 
 fn is_next_month(trail: Trail, index: Int) -> Bool {
@@ -282,7 +283,7 @@ test "the inset shows the months, the line and the bridges that are in its squar
   course: Course,
 ) {
   trail = course.trail()
-  inset = chart.lay_out(trail, keeps_season: true).inset else return
+  inset = chart.lay_out(Series.of(trail, keeps_season: true)).inset else return
   elements = drawn(trail)
   border = elements.last_where(each => each.classes.has("inset")) else panic("the inset is drawn")
   (box, source) = (Rect.around(border.corners()[..4]), Rect.around(border.corners()[4..]))
@@ -347,7 +348,7 @@ test "every inset has a date that can be read, or has no dot and a note on its l
 
 test "each loop is shaded through its own months, and listed with them" (seed: u32) {
   trail = wander(seed, 90)
-  found = chart.lay_out(trail, keeps_season: true).loops
+  found = chart.lay_out(Series.of(trail, keeps_season: true)).loops
   elements = drawn(trail)
   drawing = drawing_of(elements, of_inset: false)
   shaded = elements.filter(each => each.classes.has("loop"))

@@ -1,0 +1,42 @@
+// The months that are shown, and their figures.
+import ./seasons { times_listed, times_without_zero }
+import ./trail { Trail }
+
+pub type Season = removed(is_rough: Bool) | kept | too_little_history | too_many_zeros
+
+pub type Series {
+  pub readonly reported: Trail,
+  pub readonly plotted: Trail,
+  pub readonly season: Season,
+}
+  claim @plotted.has_same_months_as(@reported)
+
+  // No figure is changed unless the season says so.
+  claim if @season is not :removed(_) { identical(@plotted, @reported) }
+
+pub fn Series.of(reported: Trail, keeps_season: Bool) -> Series {
+  claim identical(result.reported, reported)
+
+  // The season is removed just when it's wanted, and each calendar month counts three times.
+  claim (result.season is :kept) == keeps_season
+  claim (result.season is :removed(_))
+    == (not keeps_season and every month in 1..=12 { times_without_zero(reported, month) >= 3 })
+
+  claim if result.season is :removed(is_rough) {
+    is_rough == any month in 1..=12 { times_without_zero(reported, month) < 5 }
+  }
+
+  // Zeros are blamed only if the history would be long enough with them.
+  claim (result.season is :too_little_history)
+    == (not keeps_season and any month in 1..=12 { times_listed(reported, month) < 3 })
+
+  (plotted, season) = without_season(reported, keeps_season)
+  Series { reported, plotted, season }
+}
+
+fn without_season(reported: Trail, keeps_season: Bool) -> (Trail, Season) {
+  if keeps_season { return (reported, :kept) }
+  if not seasons.is_long_enough(reported) { return (reported, :too_little_history) }
+  adjusted = seasons.adjust(reported) else return (reported, :too_many_zeros)
+  (adjusted, :removed(is_rough: seasons.is_rough(reported)))
+}

@@ -1,8 +1,9 @@
-// trail [FILE] [-o FILE] [--title TEXT] [--raw]
+// trail [FILE] [-o FILE] [--title TEXT] [--raw] [--table]
 import cli
 import io
 import system
 import ./chart
+import ./csv_table
 import ./input
 import ./series { Series }
 import ./svg
@@ -10,12 +11,15 @@ import ./svg
 // Draws monthly job openings against applicants as an SVG, with the months joined in order.
 data Options {
   file: cli.FileOrDash?,  // CSV with the columns month, openings and applicants (default: stdin)
-  out: cli.FileOrDash?,  // where to save the SVG (default: stdout)
+  out: cli.FileOrDash?,  // where to save the SVG or the table (default: stdout)
   title: Text = "Jobs and applicants",  // the chart's heading
   raw: Bool,  // keep the seasonal swing, as for figures that are already adjusted
+  as_table: Bool,  // write the plotted figures as CSV, in place of the SVG
 }
 
-Options is cli.Cli { file as "FILE", out as "-o --out", title as "--title TEXT" }
+Options is cli.Cli {
+  file as "FILE", out as "-o --out", title as "--title TEXT", as_table as "--table"
+}
 
 type Failure { exit_code: u8, message: Text }
 
@@ -48,15 +52,25 @@ fn run(options: Options) {
     any Series.of(_, _) returned made { identical(made, shown) }
   }
 
+  claim before csv_table.render(shown) {
+    any Series.of(_, _) returned made { identical(made, shown) }
+  }
+
   claim before svg.render(drawn, _) {
     any chart.lay_out(_) returned laid_out { identical(laid_out, drawn) }
   }
 
   text = read_text(options) catch io.Error(e) { fail Failure { exit_code: 2, message: "{e}" } }
   trail = input.read_trail(text) catch e { fail Failure { exit_code: 1, message: e.message() } }
-  image = svg.render(chart.lay_out(Series.of(trail, keeps_season: options.raw)), options.title)
-  io.save_or_print(options.out?.path(), add => add(image)) catch e {
-    fail Failure { exit_code: 3, message: "can't write the chart: {e}" }
+  shown = Series.of(trail, keeps_season: options.raw)
+  (noun, output) = if options.as_table {
+    ("table", csv_table.render(shown))
+  } else {
+    ("chart", svg.render(chart.lay_out(shown), options.title))
+  }
+
+  io.save_or_print(options.out?.path(), add => add(output)) catch e {
+    fail Failure { exit_code: 3, message: "can't write the {noun}: {e}" }
   }
 }
 

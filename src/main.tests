@@ -381,6 +381,35 @@ test "the last note is a warning just if the chart is adjusted from under five f
   })
 }
 
+test "the table goes where the chart would" with scenarios {
+  with_tool(() => {
+    printed = run_command("in --table").stdout
+    expect printed.lines()[1..4] == ["2024-01,10,9,0.9,no", "2024-02,20,8,0.4,no", "2024-03,,,,"]
+    expect run_command("in --table -o out.csv") == CommandResult { exit_code: 0 }
+    expect read_file("out.csv") == printed
+    expect run_command("in --table -o in") == refusal(2, "--out would overwrite the input")
+    expect run_command("in --table -o no/out.csv").stderr.contains("can't write the table")
+  })
+}
+
+// Returns the hover text that each month with figures in a table should have.
+fn dots_in_table(text: Str) -> List<Text> {
+  text.lines()[1..].filter_map(line => {
+    [date, openings, applicants, _, _] = line.split(',').list() else panic("it has five cells")
+    if openings == "" { return none }
+    month = month_text(YearMonth.parse(date) else panic("it's a month"))
+    "{month}: {openings.with_commas()} openings, {applicants.with_commas()} applicants"
+  })
+}
+
+test "the table has the chart's months and figures" (flaws: Flaws) with scenarios {
+  with_tool(() => {
+    options = each("", "--raw")
+    image = saved_chart(with_flaws(seasonal_fall(48), flaws), options)
+    expect dots_in_table(run_command("{options} board.csv --table").stdout) == dots(image)
+  })
+}
+
 test "a crossing cuts the earlier line in two" with scenarios {
   with_tool(() => {
     rows = "month,openings,applicants\n2024-01,0,0\n2024-02,4,4\n2024-03,4,0\n2024-04,0,4\n"

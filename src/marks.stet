@@ -10,7 +10,7 @@ import ./labels { Label, Request, detail_size, heading_size, line_height }
 import ./loops { Loop }
 import ./panel { Panel }
 import ./strokes { Stroke }
-import ./trail { Reading, Trail, month_text }
+import ./trail { Reading, Trail, amount_text, month_text }
 import ./view { View }
 
 pub const ink = "#1f2430"
@@ -182,14 +182,7 @@ fn draw_words(label: Label) -> Html {
 }
 
 fn tooltip(reading: Reading) -> Text {
-  figures = "{amount_text(reading.openings)} openings, {amount_text(reading.applicants)} applicants"
-  "{month_text(reading.month)}: {figures}"
+  openings = amount_text(reading.openings).with_commas()
+  applicants = amount_text(reading.applicants).with_commas()
+  "{month_text(reading.month)}: {openings} openings, {applicants} applicants"
 }
-
-// Keeps four significant digits, and all of those before the point.
-fn amount_text(amount: F64) -> Text {
-  places = (3.0 - amount.log10().floor()).to_int_clamped(0, 100)
-  amount.to_fixed(places).without_trailing_zeros().with_commas()
-}
-
-expect [0.0, 0.012345, 7.2, 12345.6].map(amount_text) == ["0", "0.01235", "7.2", "12,346"]

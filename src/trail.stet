@@ -152,3 +152,9 @@ pub fn month_text(month: YearMonth) -> Text {
 pub fn period_text(first: YearMonth, last: YearMonth) -> Text {
   if first == last { month_text(first) } else { "{month_text(first)} to {month_text(last)}" }
 }
+
+// Keeps four significant digits, and all of those before the point.
+pub fn amount_text(amount: F64) -> Text {
+  places = (3.0 - amount.log10().floor()).to_int_clamped(0, 100)
+  amount.to_fixed(places).without_trailing_zeros()
+}

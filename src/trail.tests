@@ -27,3 +27,4 @@ test "the order of the readings doesn't matter" (moves: List<Move>, seed: u8) {
 }
 
 expect month_text(month_at(14)) == "Mar 2001"
+expect [0.0, 0.012345, 7.2, 12345.6].map(amount_text) == ["0", "0.01235", "7.2", "12346"]

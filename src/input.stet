@@ -134,7 +134,7 @@ fn cell(rows: csv.Reader, names: [Text], column: Str) -> Text {
 }
 
 // Spreadsheets tend to turn a month into a date, so any date stands for its month.
-fn parse_month(text: Str) -> YearMonth? {
+pub fn parse_month(text: Str) -> YearMonth? {
   claim result == sheet.month_in(text)
 
   if time.Date.read(text) is some(date) { return YearMonth { year: date.year, month: date.month } }

@@ -1,12 +1,26 @@
-// trail [FILE] [-o FILE] [--title TEXT] [--raw] [--table]
+// trail [FILE] [-o FILE] [--title TEXT] [--raw] [--from MONTH] [--to MONTH] [--table]
 import cli
 import io
 import system
+import time { YearMonth }
 import ./chart
 import ./csv_table
 import ./input
 import ./series { Series }
 import ./svg
+import ./trail { Period }
+
+// An option's month is written as one in the file is.
+data Month { value: YearMonth }
+
+Month is Shown {
+  fn text(self) -> Text { "{@value}" }
+}
+
+Month is FromText {
+  misfit = "must look like 2024-03 or 2024-03-01"
+  fn read(text: Str) -> Month? { Month { value: try input.parse_month(text.trim()) } }
+}
 
 // Draws monthly job openings against applicants as an SVG, with the months joined in order.
 data Options {
@@ -14,12 +28,23 @@ data Options {
   out: cli.FileOrDash?,  // where to save the SVG or the table (default: stdout)
   title: Text = "Jobs and applicants",  // the chart's heading
   raw: Bool,  // keep the seasonal swing, as for figures that are already adjusted
+  from: Month?,  // the first month to show, such as 2025-01
+  to: Month?,  // the last month to show
   as_table: Bool,  // write the plotted figures as CSV, in place of the SVG
 }
+  where not (from is some(first) and to is some(last) and first.value > last.value),
+    "--from is after --to"
 
 Options is cli.Cli {
-  file as "FILE", out as "-o --out", title as "--title TEXT", as_table as "--table"
+  file as "FILE",
+  out as "-o --out",
+  title as "--title TEXT",
+  from as "--from MONTH",
+  to as "--to MONTH",
+  as_table as "--table"
 }
+
+fn Options.period(self) -> Period { Period { from: @from?.value, to: @to?.value } }
 
 type Failure { exit_code: u8, message: Text }
 
@@ -48,12 +73,16 @@ fn run(options: Options) {
       and any input.read_trail(_) returned read { identical(read, reported) }
   }
 
+  claim before Series.within(whole, period) {
+    period == options.period() and any Series.of(_, _) returned made { identical(made, whole) }
+  }
+
   claim before chart.lay_out(shown) {
-    any Series.of(_, _) returned made { identical(made, shown) }
+    any Series.within(_, _) returned some(part) { identical(part, shown) }
   }
 
   claim before csv_table.render(shown) {
-    any Series.of(_, _) returned made { identical(made, shown) }
+    any Series.within(_, _) returned some(part) { identical(part, shown) }
   }
 
   claim before svg.render(drawn, _) {
@@ -62,7 +91,11 @@ fn run(options: Options) {
 
   text = read_text(options) catch io.Error(e) { fail Failure { exit_code: 2, message: "{e}" } }
   trail = input.read_trail(text) catch e { fail Failure { exit_code: 1, message: e.message() } }
-  shown = Series.of(trail, keeps_season: options.raw)
+  shown = Series.of(trail, keeps_season: options.raw).within(options.period()) else fail Failure {
+    exit_code: 1,
+    message: "no month in that period has both openings and applicants",
+  }
+
   (noun, output) = if options.as_table {
     ("table", csv_table.render(shown))
   } else {

@@ -1,6 +1,6 @@
 // The months that are shown, and their figures.
 import ./seasons { times_listed, times_without_zero }
-import ./trail { Trail }
+import ./trail { Period, Trail }
 
 pub type Season = removed(is_rough: Bool) | kept | too_little_history | too_many_zeros
 
@@ -39,4 +39,25 @@ fn without_season(reported: Trail, keeps_season: Bool) -> (Trail, Season) {
   if not seasons.is_long_enough(reported) { return (reported, :too_little_history) }
   adjusted = seasons.adjust(reported) else return (reported, :too_many_zeros)
   (adjusted, :removed(is_rough: seasons.is_rough(reported)))
+}
+
+// Returns none if no month is in the period. The season still comes from the whole history.
+pub fn Series.within(self, period: Period) -> Series? {
+  claim (result is not none) == @plotted.readings.any(reading => period.has(reading.month))
+
+  // A period only leaves months out. It changes no figure, nor what's said of the season.
+  claim if result is some(part) {
+    identical(part.plotted.readings, @plotted.readings.filter(each => period.has(each.month)))
+      and identical(
+        part.reported.readings,
+        @reported.readings.filter(each => period.has(each.month)),
+      )
+      and part.season == @season
+  }
+
+  Series {
+    reported: try @reported.within(period),
+    plotted: try @plotted.within(period),
+    season: @season,
+  }
 }

@@ -45,6 +45,26 @@ pub fn Trail.of(readings: [Reading]) -> Trail? {
   Trail { readings: sorted }
 }
 
+// Both ends are included, and one that's none sets no limit.
+pub data Period { from: YearMonth? = none, to: YearMonth? = none }
+
+pub fn Period.has(self, month: YearMonth) -> Bool {
+  claim result
+    == not ((@from is some(from) and from.months_until(month) < 0)
+      or (@to is some(to) and to.months_until(month) > 0))
+
+  (@from else month) <= month <= (@to else month)
+}
+
+// Returns none if the trail has no month in the period.
+pub fn Trail.within(self, period: Period) -> Trail? {
+  spec wanted = @readings.filter(reading => period.has(reading.month))
+  claim if result is some(part) { identical(part.readings, wanted) } else { wanted.size == 0 }
+
+  readings = @readings.filter(reading => period.has(reading.month))
+  if readings.is_empty() { none } else { Trail { readings } }
+}
+
 pub fn Trail.first(self) -> Reading { @readings[0] }
 
 pub fn Trail.last(self) -> Reading { @readings[@readings.size - 1] }

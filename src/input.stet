@@ -1,7 +1,9 @@
-// Reads a trail from CSV with the columns month, openings and applicants.
+// Reads a market's history from CSV with the columns month, openings and applicants.
 import csv
 import time { YearMonth }
+import ./market { Column, key_of }
 import ./sheet
+import ./totals { Part, Shortfall }
 import ./trail { Measure, Reading, Trail }
 
 // These are far beyond any real count or rate, and keep the arithmetic from overflowing.
@@ -14,8 +16,8 @@ pub type Problem =
   | repeated_column(name: Text)
   | bad_month(line: Int)
   | bad_amount(line: Int, measure: Measure)
-  | repeated_month(line: Int, month: YearMonth, first_line: Int)
-  | no_months
+  | repeated_month(line: Int, month: YearMonth, first_line: Int, part: Text)
+  | too_large(month: YearMonth, measure: Measure)
 
 pub fn Problem.message(self) -> Text {
   match self {
@@ -25,37 +27,52 @@ pub fn Problem.message(self) -> Text {
     :bad_month(line) => "line {line}: the month must look like 2024-03 or 2024-03-01"
     :bad_amount(line, measure) =>
       "line {line}: {measure.name} must be blank, 0, or a plain number from 0.000001 to 1e15"
-    :repeated_month(line, month, first_line) =>
-      "line {line}: {month} is already on line {first_line}"
-    :no_months => "no month has both openings and applicants"
+    :repeated_month(line, month, first_line, part) => {
+      whose = if part.is_empty() { "" } else { " for {part}" }
+      "line {line}: {month} is already on line {first_line}{whose}"
+    }
+    :too_large(month, measure) => "the total of {measure.name} for {month} is above 1e15"
   }
 }
 
-// A row with a blank figure is a missing month, just as if the row weren't there.
-pub fn read_trail(text: Str) -> Trail fails Problem {
-  spec end = sheet.cells(text).size
-  claim if succeeds { sheet.are_read(result.readings, text, end) }
+// `trail` has the totals, and is none if no month has one.
+pub data History { trail: Trail?, shortfalls: List<Shortfall> }
 
-  // A file is refused only for a mistake in it, and no row's mistake is let through.
-  claim if sheet.is_well_formed(text) {
-    succeeds
-      == ((every row in 1..end { sheet.is_valid_row(text, row) })
-        and any row in 1..end { sheet.has_figures(text, row) })
+// A row's values in the market's columns, which say what part it's in. With no such columns, the
+// whole file is one part.
+pub type Key = List<Text>
+
+// A row with a blank figure is a missing month, just as if the row weren't there.
+pub fn read_history(text: Str, market: [Column]) -> History fails Problem {
+  spec end = sheet.cells(text).size
+
+  // With one part, the months are the very rows of the file.
+  claim if succeeds and market.size == 0 {
+    if result.trail is some(trail) {
+      sheet.are_read(trail.readings, text, end)
+    } else {
+      every row in 1..end { not sheet.has_figures(text, row) }
+    }
   }
 
-  readings = read_rows(text) catch csv.ParseError(error) { fail Problem.not_csv(error) }
-  if readings.is_empty() { fail Problem.no_months }
-  Trail.of(readings) else panic("repeated months were refused")
+  // A file is refused only for a mistake in it, and no row's mistake is let through.
+  claim if sheet.is_well_formed(text) and market.size == 0 {
+    succeeds == every row in 1..end { sheet.is_valid_row(text, market, row) }
+  }
+
+  parts = read_parts(text, market) catch csv.ParseError(error) { fail Problem.not_csv(error) }
+  added = totals.add_up(parts.values()) catch e { fail Problem.too_large(e.month, e.measure) }
+  History { trail: Trail.of(added.readings), shortfalls: added.shortfalls }
 }
 
 // Returns the headings too. The library's named reader would refuse any two that are the same.
-fn read_header(text: Str) -> (csv.Reader, List<Text>) {
+fn read_header(text: Str, market: [Column]) -> (csv.Reader, List<Text>) {
   claim if succeeds {
     sheet.is_past(result.0, text, 0) and sheet.are_headings(result.1, text)
   }
 
-  claim if succeeds { sheet.has_columns(text) }
-  claim if sheet.is_well_formed(text) { never fails }
+  claim if succeeds { sheet.has_columns(text) and sheet.has_market(text, market) }
+  claim if sheet.is_well_formed(text) and sheet.has_market(text, market) { never fails }
 
   var rows = csv.reader(text, ',')
   if not rows.next() { fail Problem.no_column("month") }
@@ -63,41 +80,40 @@ fn read_header(text: Str) -> (csv.Reader, List<Text>) {
   prove rows.row.size == sheet.cells(text)[0].size
     and every i in 0..rows.row.size { rows.row[i] == sheet.cells(text)[0][i] }
   prove sheet.are_headings(names, text)
-  for name in ["month", "openings", "applicants"] {
-    count = names.count(each => each == name)
-    prove (count == 1) == sheet.has_once(text, name)
-    if count == 0 { fail Problem.no_column(name) }
-    if count > 1 { fail Problem.repeated_column(name) }
-  }
-
+  for name in ["month", "openings", "applicants"] { check_column(names, name, name) }
+  for column in market { check_column(names, column.key(), column.name) }
   (rows, names)
 }
 
-fn read_rows(text: Str) -> List<Reading> {
+fn check_column(names: [Text], key: Str, spelling: Str) {
+  count = names.count(each => each == key)
+  if count == 0 { fail Problem.no_column(spelling) }
+  if count > 1 { fail Problem.repeated_column(spelling) }
+}
+
+fn read_parts(text: Str, market: [Column]) -> Map<Key, Part> {
   spec end = sheet.cells(text).size
-  claim if succeeds { sheet.are_read(result, text, end) }
-  claim if sheet.is_well_formed(text) {
-    succeeds == every row in 1..end { sheet.is_valid_row(text, row) }
+  claim if succeeds { sheet.are_parts(result, text, market, end) }
+  claim if sheet.is_well_formed(text) and sheet.has_market(text, market) {
+    succeeds == every row in 1..end { sheet.is_valid_row(text, market, row) }
   }
 
-  claim if succeeds { trail.has_no_repeated_month(result) }
-
-  (reader, names) = read_header(text)
+  (reader, names) = read_header(text, market)
+  headings = copy reader.row
   var rows = reader
-  var readings = List<Reading>(), lines = Map<YearMonth, Int>()
+  var parts = Map<Key, Part>(), lines = Map<(Key, YearMonth), Int>()
   spec var row = 0  // This is how many rows have been read.
   while rows.next() {
     invariant sheet.is_past(rows, text, row)
-    invariant sheet.are_read(readings, text, row + 1)
-    invariant every done in 1..row + 1 { sheet.is_valid_row(text, done) }
-    invariant every month: YearMonth {
-      lines.has(month) == any done in 1..row + 1 {
-        not sheet.is_blank(text, done) and sheet.month_in(sheet.cell(text, done, "month")) == month
+    invariant sheet.are_parts(parts, text, market, row + 1)
+    invariant every done in 1..row + 1 { sheet.is_valid_row(text, market, done) }
+    invariant every key: Key {
+      every month: YearMonth {
+        lines.has((key, month)) == any done in 1..row + 1 {
+          sheet.is_in_part(text, market, done, key) and sheet.month_of(text, done) == month
+        }
       }
     }
-
-    invariant every reading in readings { lines.has(reading.month) }
-    invariant trail.has_no_repeated_month(readings)
 
     spec row += 1
     prove sheet.is_past(rows, text, row)
@@ -112,20 +128,37 @@ fn read_rows(text: Str) -> List<Reading> {
     prove cell(rows, names, "applicants") == sheet.cell(text, row, "applicants")
     prove cell(rows, names, "openings") == sheet.cell(text, row, "openings")
     if rows.row.all(each => each.is_blank()) { continue }
-    month = parse_month(cell(rows, names, "month")) else fail Problem.bad_month(rows.line)
-    if lines.get(month) is some(first_line) {
-      fail Problem.repeated_month(rows.line, month, first_line)
+    key: Key = market.map(column => cell(rows, names, column.key()).lower_ascii())
+    if not parts.has(key) {
+      parts[key] = Part { name: part_name(headings, rows.row, market) }
     }
 
-    lines[month] = rows.line
+    month = parse_month(cell(rows, names, "month")) else fail Problem.bad_month(rows.line)
+    if lines.get((key, month)) is some(first_line) {
+      fail Problem.repeated_month(rows.line, month, first_line, parts[key].name)
+    }
+
+    lines[(key, month)] = rows.line
     amounts = (read_amount(rows, names, :applicants), read_amount(rows, names, :openings))
     if amounts is (some(applicants), some(openings)) {
       prove sheet.says(text, row, Reading { month, applicants, openings })
-      readings.push(Reading { month, applicants, openings })
+      parts[key].readings[month] = Reading { month, applicants, openings }
     }
   }
 
-  readings
+  parts
+}
+
+// Returns words such as `sector "Care", region "South"`, in the file's own order and spelling.
+fn part_name(headings: [Text], row: [Text], market: [Column]) -> Text {
+  var words = List<Text>()
+  for position, heading in headings {
+    if market.any(column => column.key() == key_of(heading)) {
+      words.push("{heading.trim()} \"{row[position].trim()}\"")
+    }
+  }
+
+  words.join(", ")
 }
 
 fn cell(rows: csv.Reader, names: [Text], column: Str) -> Text {

@@ -2,8 +2,10 @@ import ./samples { Move, reading_at, walk }
 
 const header = "month,openings,applicants\n"
 
+fn read_trail(text: Str) -> Trail { read_history(text, []).trail else panic("it has a month") }
+
 fn problem_with(text: Str) -> Text {
-  _ = read_trail(text) catch problem { return problem.message() }
+  _ = read_history(text, []) catch problem { return problem.message() }
   "accepted"
 }
 
@@ -36,7 +38,7 @@ test "a figure that isn't a count is refused" {
 test "each mistake is explained" {
   expect problem_with("month,openings\n") == "the header has no column called applicants"
   expect problem_with("") == "the header has no column called month"
-  expect problem_with(header) == "no month has both openings and applicants"
+  expect read_history(header, []).trail is none
   expect problem_with("{header}2000-13,1,2\n")
     == "line 2: the month must look like 2024-03 or 2024-03-01"
   expect problem_with("{header}2000-01,,\n2000-02,1,2\n2000-01-15,1,2\n")

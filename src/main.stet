@@ -1,4 +1,5 @@
-// trail [FILE] [-o FILE] [--title TEXT] [--raw] [--from MONTH] [--to MONTH] [--table]
+// trail [FILE] [-o FILE] [--title TEXT] [--raw] [--sum COLUMN]...
+//   [--from MONTH] [--to MONTH] [--table]
 import cli
 import io
 import system
@@ -6,6 +7,7 @@ import time { YearMonth }
 import ./chart
 import ./csv_table
 import ./input
+import ./market { Choice }
 import ./series { Series }
 import ./svg
 import ./trail { Period }
@@ -28,12 +30,15 @@ data Options {
   out: cli.FileOrDash?,  // where to save the SVG or the table (default: stdout)
   title: Text = "Jobs and applicants",  // the chart's heading
   raw: Bool,  // keep the seasonal swing, as for figures that are already adjusted
-  from: Month?,  // the first month to show, such as 2025-01
-  to: Month?,  // the last month to show
+  choices: List<Choice>,
+  from: Month?,    // the first month to show, such as 2025-01
+  to: Month?,      // the last month to show
   as_table: Bool,  // write the plotted figures as CSV, in place of the SVG
 }
   where not (from is some(first) and to is some(last) and first.value > last.value),
-    "--from is after --to"
+    "--from is after --to",
+    not market.columns_of(choices).any(column => column.is_reserved()),
+    "rows can't be chosen or summed by month, openings or applicants"
 
 Options is cli.Cli {
   file as "FILE",
@@ -67,10 +72,13 @@ fn read_text(options: Options) -> Text {
 
 fn run(options: Options) {
   // Each stage is given just what the one before it made, so their claims are about the same chart.
-  claim before input.read_trail(text) { read_text returned text }
+  claim before input.read_history(text, columns) {
+    columns == market.columns_of(options.choices) and read_text returned text
+  }
+
   claim before Series.of(reported, keeps_season) {
     keeps_season == options.raw
-      and any input.read_trail(_) returned read { identical(read, reported) }
+      and any input.read_history(_, _) returned read { identical(read.trail, some(reported)) }
   }
 
   claim before Series.within(whole, period) {
@@ -90,7 +98,16 @@ fn run(options: Options) {
   }
 
   text = read_text(options) catch io.Error(e) { fail Failure { exit_code: 2, message: "{e}" } }
-  trail = input.read_trail(text) catch e { fail Failure { exit_code: 1, message: e.message() } }
+  columns = market.columns_of(options.choices)
+  history = input.read_history(text, columns) catch e {
+    fail Failure { exit_code: 1, message: e.message() }
+  }
+
+  trail = history.trail else {
+    whose = if columns.is_empty() { "" } else { " for the whole market" }
+    fail Failure { exit_code: 1, message: "no month has both openings and applicants{whose}" }
+  }
+
   shown = Series.of(trail, keeps_season: options.raw).within(options.period()) else fail Failure {
     exit_code: 1,
     message: "no month in that period has both openings and applicants",

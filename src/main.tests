@@ -491,6 +491,70 @@ test "a bad month in an option, or a period that runs backward, is refused" with
   })
 }
 
+// Runs the tool on an export with these rows.
+fn run_on(rows: Str, options: Str) -> CommandResult {
+  write_file("export.csv", "{rows}\n")
+  run_command("export.csv {options}")
+}
+
+test "the season is removed from the totals, and not from each part" with scenarios {
+  with_tool(() => {
+    // The South never changes. From Apr 2021, the total's openings are two fifths lower.
+    var text = "month,region,openings,applicants"
+    for row in rows_from(2019, steady_year.repeat(5)) {
+      (some(usual), some(applicants)) = (row.openings, row.applicants) else panic("it has figures")
+      openings = if row.offset < 27 { usual } else { usual * 3 / 5 }
+      text.add("\n{row.month()},North,{openings - 100},{applicants - 1500}")
+      text.add("\n{row.month()},South,100,1500")
+    }
+
+    expect run_on(text, "--sum region --from 2020-12 --to 2021-05 --table") == CommandResult {
+      stdout: table_of([
+        "2020-12,1000,6000,6,yes",
+        "2021-01,1000,6000,6,yes",
+        "2021-02,1000,6000,6,yes",
+        "2021-03,1000,6000,6,yes",
+        "2021-04,600,6000,10,yes",
+        "2021-05,600,6000,10,yes",
+      ]),
+    }
+  })
+}
+
+const two_regions = """
+  month,region,openings,applicants
+  2024-01,North,1,2
+  2024-01,South,3,4
+  2024-02,North,5,6
+  2024-02,South,7,8
+  """
+
+test "a part that's listed twice in a month is refused, even blank or outside the period"
+    with scenarios {
+  with_tool(() => {
+    again = each("2024-01-15,north,1,2", "2024-01, NORTH,,")
+    expect run_on("{two_regions}\n{again}", "--sum region --from 2024-02 --table")
+      == refusal(1, `line 6: 2024-01 is already on line 2 for region "North"`)
+  })
+}
+
+test "a column that can't be summed, or a total that's too large, is refused" with scenarios {
+  with_tool(() => {
+    expect run_on(two_regions, "--sum Town") == refusal(1, "the header has no column called Town")
+    expect run_on("month,area,openings,applicants, Area", "--sum area")
+      == refusal(1, "the header has more than one column called area")
+    expect run_on(
+      "{two_regions}\n2024-03,North,1,1e15\n2024-03,South,1,1",
+      "--sum region --to 2024-02",
+    ) == refusal(1, "the total of applicants for 2024-03 is above 1e15")
+    for column in ["month", "' Openings '", "APPLICANTS"] {
+      result = run_on(two_regions, "--sum {column}")
+      expect (result.exit_code, result.stdout) == (2, "")
+      expect result.stderr.contains("can't be chosen or summed by month, openings or applicants")
+    }
+  })
+}
+
 test "a crossing cuts the earlier line in two" with scenarios {
   with_tool(() => {
     rows = "month,openings,applicants\n2024-01,0,0\n2024-02,4,4\n2024-03,4,0\n2024-04,0,4\n"
@@ -533,6 +597,8 @@ test "a title can't add markup" with scenarios {
 test "each failure has its exit code, and leaves the files alone" with scenarios {
   with_tool(() => {
     expect run_command("-o in", input: "a\n") == refusal(1, "the header has no column called month")
+    expect run_command("-o in", input: "month,openings,applicants\n")
+      == refusal(1, "no month has both openings and applicants")
     expect run_command("x") == refusal(2, "\"x\": no such file or folder")
     expect run_command("in -o ./in") == refusal(2, "--out would overwrite the input")
     expect run_command("in -o no/out.svg").exit_code == 3
@@ -544,7 +610,8 @@ test "damaged input is drawn or refused" (position: u16, new_byte: u8?) {
   var damaged = copy months.bytes
   index = Int(position) % damaged.size
   if new_byte is some(byte) { damaged[index] = byte } else { damaged.truncate(index) }
-  trail = input.read_trail(damaged.utf8_lossy()) catch _ { return }
+  history = input.read_history(damaged.utf8_lossy(), []) catch _ { return }
+  trail = history.trail else return
   image = svg.render(chart.lay_out(Series.of(trail, keeps_season: false)), "")
   expect not image.contains("NaN") and not image.contains("Infinity")
 }
@@ -566,7 +633,7 @@ test "figures of any allowed size are drawn" (rows: List<(Amount, Amount)>, keep
     text.add("{samples.month_at(index)},{openings.text},{applicants.text}\n")
   }
 
-  trail = input.read_trail(text) catch :no_months { return }
+  trail = input.read_history(text, []).trail else return
   image = svg.render(chart.lay_out(Series.of(trail, keeps_season)), "")
   expect not image.contains("NaN") and not image.contains("Infinity")
   expect image.contains(">first month<") and image.contains(">last month<")

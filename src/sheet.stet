@@ -1,6 +1,9 @@
 // What a CSV file says, for the claims of input.stet. None of this is ever run.
 import csv
 import time { YearMonth }
+import ./input { Key }
+import ./market { Column }
+import ./totals { Part }
 import ./trail { Reading }
 
 // The file's cells, as the csv library defines them. Row 0 is the header.
@@ -67,6 +70,47 @@ pub spec fn are_read(readings: [Reading], text: Str, end: Int) -> Bool {
     }
 }
 
+pub spec fn month_of(text: Str, row: Int) -> YearMonth? { month_in(cell(text, row, "month")) }
+
+// The case of a value doesn't matter either.
+pub spec fn value(text: Str, row: Int, column: Column) -> [u8] {
+  cell(text, row, column.key()).lower_ascii()
+}
+
+pub spec fn is_kept(text: Str, _market: [Column], row: Int) -> Bool { not is_blank(text, row) }
+
+pub spec fn is_in_part(text: Str, market: [Column], row: Int, key: Key) -> Bool {
+  is_kept(text, market, row)
+    and key.size == market.size
+    and every i in 0..market.size { key[i] == value(text, row, market[i]) }
+}
+
+pub spec fn share_a_part(text: Str, market: [Column], row: Int, other: Int) -> Bool {
+  every column in market { value(text, row, column) == value(text, other, column) }
+}
+
+// Each part has just the figures of its own rows before `end`, and each of those rows has a part.
+pub spec fn are_parts(parts: Map<Key, Part>, text: Str, market: [Column], end: Int) -> Bool {
+  (every key, part in parts {
+    (any row in 1..end { is_in_part(text, market, row, key) })
+      and every month, reading in part.readings {
+        reading.month == month and any row in 1..end {
+          is_in_part(text, market, row, key) and has_figures(text, row) and says(text, row, reading)
+        }
+      }
+  })
+    and every row in 1..end {
+      if is_kept(text, market, row) {
+        any key, part in parts {
+          is_in_part(text, market, row, key)
+            and if has_figures(text, row) {
+              any _, reading in part.readings { says(text, row, reading) }
+            }
+        }
+      }
+    }
+}
+
 spec fn header(text: Str) -> List<List<u8>> { cells(text).first() else [] }
 
 pub spec fn has_once(text: Str, column: Str) -> Bool {
@@ -77,6 +121,10 @@ pub spec fn has_columns(text: Str) -> Bool {
   has_once(text, "month") and has_once(text, "applicants") and has_once(text, "openings")
 }
 
+pub spec fn has_market(text: Str, market: [Column]) -> Bool {
+  every column in market { has_once(text, column.key()) }
+}
+
 // It's CSV with rows of one length, that has each of the three columns once.
 pub spec fn is_well_formed(text: Str) -> Bool {
   csv.is_table(csv.without_bom(text, true), ',', Size.largest())
@@ -84,18 +132,20 @@ pub spec fn is_well_formed(text: Str) -> Bool {
     and has_columns(text)
 }
 
-// A row is blank, or has a month that no earlier row has, and figures that are blank or in range.
-pub spec fn is_valid_row(text: Str, row: Int) -> Bool {
+// A row is left out, or has a month that's new to its part, and figures that are blank or in range.
+pub spec fn is_valid_row(text: Str, market: [Column], row: Int) -> Bool {
   opaque
 
-  month = month_in(cell(text, row, "month"))
+  month = month_of(text, row)
   (applicants, openings) = (cell(text, row, "applicants"), cell(text, row, "openings"))
-  is_blank(text, row)
+  not is_kept(text, market, row)
     or (month is not none
       and (applicants == "" or figure_in(applicants) is not none)
       and (openings == "" or figure_in(openings) is not none)
       and every earlier in 1..row {
-        is_blank(text, earlier) or month_in(cell(text, earlier, "month")) != month
+        if is_kept(text, market, earlier) and share_a_part(text, market, row, earlier) {
+          month_of(text, earlier) != month
+        }
       })
 }
 

@@ -25,11 +25,13 @@ fn Course.trail(self) -> Trail {
 // The rows are written latest first.
 fn drawn(trail: Trail, keeps_season: Bool = true) -> List<Element> {
   rows = trail.readings.reversed().map(each => "{each.month},{each.openings},{each.applicants}\n")
-  read = input.read_trail("month,openings,applicants\n" + rows.join("")) catch _ {
+  read = input.read_history("month,openings,applicants\n" + rows.join(""), []) catch _ {
     panic("the rows are valid")
   }
 
-  elements_of(render(chart.lay_out(Series.of(read, keeps_season)), "Title"))
+  elements_of(
+    render(chart.lay_out(Series.of(read.trail else panic("there are rows"), keeps_season)), "Title")
+  )
 }
 
 fn is_next_month(trail: Trail, index: Int) -> Bool {

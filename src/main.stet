@@ -10,6 +10,7 @@ import ./input
 import ./market { Choice }
 import ./series { Series }
 import ./svg
+import ./totals { Shortfall }
 import ./trail { Period }
 
 // An option's month is written as one in the file is.
@@ -70,6 +71,13 @@ fn read_text(options: Options) -> Text {
   io.reader_or_stdin(source).read_all().utf8_lossy()
 }
 
+fn report_shortfalls(shortfalls: [Shortfall], period: Period) {
+  for Shortfall { month, part } in shortfalls {
+    if not period.has(month) { continue }
+    Log.line("trail: {month} has no total, as {system.unquoted_line(part)} lacks a figure")
+  }
+}
+
 fn run(options: Options) {
   // Each stage is given just what the one before it made, so their claims are about the same chart.
   claim before input.read_history(text, columns) {
@@ -103,6 +111,8 @@ fn run(options: Options) {
     fail Failure { exit_code: 1, message: e.message() }
   }
 
+  // These come first, since they may be why there's no month to show.
+  report_shortfalls(history.shortfalls, options.period())
   trail = history.trail else {
     whose = if columns.is_empty() { "" } else { " for the whole market" }
     fail Failure { exit_code: 1, message: "no month has both openings and applicants{whose}" }

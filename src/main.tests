@@ -555,6 +555,49 @@ test "a column that can't be summed, or a total that's too large, is refused" wi
   })
 }
 
+fn shortfall(month: Str, part: Str) -> Text {
+  "trail: {month} has no total, as {part} lacks a figure\n"
+}
+
+test "each month of the period that only some parts have is reported, with one that lacks it"
+    with scenarios {
+  with_tool(() => {
+    rows = """
+      month,Region,openings,applicants
+      2023-12,North,1,1
+      2024-01,North,1,2
+      2024-01,South,3,4
+      2024-02,North,5,
+      2024-02,South,7,8
+      2024-03,North,,
+      2024-04,North,1,1
+      2024-04,South,1,1
+      2024-05,North,1,1
+      """
+    listed = table_of(["2024-01,4,6,1.5,no", "2024-02,,,,", "2024-03,,,,", "2024-04,2,2,1,no"])
+    (north, south) = (`Region "North"`, `Region "South"`)
+    expect run_on(rows, "--sum region --table") == CommandResult {
+      stdout: listed,
+      stderr: shortfall("2023-12", south)
+        + shortfall("2024-02", north)
+        + shortfall("2024-05", south),
+    }
+
+    expect run_on(rows, "--sum region --from 2024-01 --to 2024-04 --table")
+      == CommandResult { stdout: listed, stderr: shortfall("2024-02", north) }
+  })
+}
+
+test "a part with no figures at all is named, on one line, before the run fails" with scenarios {
+  with_tool(() => {
+    result = run_on("{two_regions}\n,,,\n2024-01,\"Far\nWest\",,", "--sum region --to 2024-01")
+    expect (result.exit_code, result.stdout) == (1, "")
+    expect result.stderr
+      == shortfall("2024-01", `region "Far\x0aWest"`)
+        + "trail: no month has both openings and applicants for the whole market\n"
+  })
+}
+
 test "a crossing cuts the earlier line in two" with scenarios {
   with_tool(() => {
     rows = "month,openings,applicants\n2024-01,0,0\n2024-02,4,4\n2024-03,4,0\n2024-04,0,4\n"

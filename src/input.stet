@@ -14,6 +14,7 @@ pub type Problem =
   | not_csv(csv.ParseError)
   | no_column(name: Text)
   | repeated_column(name: Text)
+  | no_value(column: Text, value: Text)
   | bad_month(line: Int)
   | bad_amount(line: Int, measure: Measure)
   | repeated_month(line: Int, month: YearMonth, first_line: Int, part: Text)
@@ -24,6 +25,7 @@ pub fn Problem.message(self) -> Text {
     :not_csv(error) => "{error}"
     :no_column(name) => "the header has no column called {name}"
     :repeated_column(name) => "the header has more than one column called {name}"
+    :no_value(column, value) => "no row has the {column} \"{value}\""
     :bad_month(line) => "line {line}: the month must look like 2024-03 or 2024-03-01"
     :bad_amount(line, measure) =>
       "line {line}: {measure.name} must be blank, 0, or a plain number from 0.000001 to 1e15"
@@ -95,14 +97,17 @@ fn read_parts(text: Str, market: [Column]) -> Map<Key, Part> {
   spec end = sheet.cells(text).size
   claim if succeeds { sheet.are_parts(result, text, market, end) }
   claim if sheet.is_well_formed(text) and sheet.has_market(text, market) {
-    succeeds == every row in 1..end { sheet.is_valid_row(text, market, row) }
+    succeeds
+      == (sheet.has_values(text, market)
+        and every row in 1..end { sheet.is_valid_row(text, market, row) })
   }
 
   (reader, names) = read_header(text, market)
   headings = copy reader.row
   var rows = reader
   var parts = Map<Key, Part>(), lines = Map<(Key, YearMonth), Int>()
-  spec var row = 0  // This is how many rows have been read.
+  var seen = Set<Key>()  // This has the rows that are left out too.
+  spec var row = 0       // This is how many rows have been read.
   while rows.next() {
     invariant sheet.is_past(rows, text, row)
     invariant sheet.are_parts(parts, text, market, row + 1)
@@ -129,6 +134,8 @@ fn read_parts(text: Str, market: [Column]) -> Map<Key, Part> {
     prove cell(rows, names, "openings") == sheet.cell(text, row, "openings")
     if rows.row.all(each => each.is_blank()) { continue }
     key: Key = market.map(column => cell(rows, names, column.key()).lower_ascii())
+    seen.add(key)
+    if not is_kept(key, market) { continue }
     if not parts.has(key) {
       parts[key] = Part { name: part_name(headings, rows.row, market) }
     }
@@ -146,7 +153,25 @@ fn read_parts(text: Str, market: [Column]) -> Map<Key, Part> {
     }
   }
 
+  check_values(seen, market)
   parts
+}
+
+fn is_kept(key: Key, market: [Column]) -> Bool {
+  for index, column in market {
+    if not column.keeps(key[index]) { return false }
+  }
+
+  true
+}
+
+// A mistyped value would otherwise just be left out of the totals.
+fn check_values(seen: Set<Key>, market: [Column]) {
+  for index, column in market {
+    for wanted, spelling in column.values {
+      if not seen.any(key => key[index] == wanted) { fail Problem.no_value(column.name, spelling) }
+    }
+  }
 }
 
 // Returns words such as `sector "Care", region "South"`, in the file's own order and spelling.

@@ -1,5 +1,5 @@
-// trail [FILE] [-o FILE] [--title TEXT] [--raw] [--sum COLUMN]...
-//   [--from MONTH] [--to MONTH] [--table]
+// trail [FILE] [-o FILE] [--title TEXT] [--raw] [--only COLUMN=VALUE]...
+//   [--sum COLUMN]... [--from MONTH] [--to MONTH] [--table]
 import cli
 import io
 import system

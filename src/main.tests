@@ -598,6 +598,97 @@ test "a part with no figures at all is named, on one line, before the run fails"
   })
 }
 
+test "rows are chosen whatever their case and spaces, and the others aren't checked"
+    with scenarios {
+  with_tool(() => {
+    rows = """
+      month,Sector,region,openings,applicants
+      2024-02,Nursing,South,50,410
+      2024-01,Nursing,North,800,5000
+      2024-01,Retail,North,n/a,9000
+      2024-03,Nursing,North,0,7000
+      2024-01, NURSING ,south,450,3040
+      2024-02,Nursing,North,250,590
+      soon,Retail,South,5,5
+      2024-03,Nursing,South,0,925
+      """
+    choice = each("sector=nursing", "' SECTOR = Nursing '")
+    expect run_on(rows, "--only {choice} --sum region --table") == CommandResult {
+      stdout: table_of([
+        "2024-01,1250,8040,6.432,no", "2024-02,300,1000,3.333,no", "2024-03,0,7925,,no",
+      ]),
+    }
+  })
+}
+
+const late_nursing = """
+  month,sector,region,openings,applicants
+  2024-01,Care,North,10,100
+  2024-02,Care,North,20,100
+  2024-02,Nursing,North,5,60
+  2024-02,Nursing,South,999,999
+  2024-03,Care,North,30,100
+  2024-04,Care,North,40,100
+  2024-04,Nursing,North,7,
+  2024-05,Care,North,50,100
+  2024-05,Nursing,North,0,0
+  2024-06,Care,North,60.5,100
+  2024-06,Nursing,North,9.5,100
+  2024-06,Retail,North,999,999
+  2024-07,Care,North,70,100
+  """
+
+test "a column's chosen values are added up, and one that's chosen twice counts once"
+    with scenarios {
+  with_tool(() => {
+    options = "--only sector=care --only region=North --only sector=nursing --only sector=CARE"
+    lacking = ["2024-01", "2024-03", "2024-04", "2024-07"]
+    expect run_on(late_nursing, "{options} --table") == CommandResult {
+      stdout: table_of([
+        "2024-02,25,160,6.4,no",
+        "2024-03,,,,",
+        "2024-04,,,,",
+        "2024-05,50,100,2,no",
+        "2024-06,70,200,2.857,no",
+      ]),
+      stderr: lacking.map(month => shortfall(month, `sector "Nursing", region "North"`)).join(""),
+    }
+  })
+}
+
+test "a value may be blank, or have an equals sign" with scenarios {
+  with_tool(() => {
+    rows = "month,pay,openings,applicants\n2024-01,>=20,1,2\n2024-01, ,3,6\n2024-01,low,5,5"
+    expect run_on(rows, "--only pay=>=20 --table").stdout == table_of(["2024-01,1,2,2,no"])
+    expect run_on(rows, "--only pay= --table").stdout == table_of(["2024-01,3,6,2,no"])
+  })
+}
+
+test "a choice that can't be met is refused, and nothing is written" with scenarios {
+  with_tool(() => {
+    (options, message) = each(
+      ("--only sector=Care --only sector=Nursng --sum region", `no row has the sector "Nursng"`),
+      ("--only sector=North", `no row has the sector "North"`),
+      ("--only town=Leeds", "the header has no column called town"),
+      ("--only sector=Nursing", `line 5: 2024-02 is already on line 4 for sector "Nursing"`),
+      (
+        "--only sector=Retail --only region=South",
+        "no month has both openings and applicants for the whole market",
+      ),
+    )
+    expect run_on(late_nursing, "{options} --table") == refusal(1, message)
+    expect run_on(late_nursing, "{options} -o out.svg") == refusal(1, message)
+    expect read_file("out.svg") is none
+  })
+}
+
+test "--only needs an equals sign, and a column that isn't plotted" with scenarios {
+  with_tool(() => {
+    result = run_on(late_nursing, "--only {each("sector", "Month=2024-01", "openings=5")}")
+    expect (result.exit_code, result.stdout) == (2, "")
+  })
+}
+
 test "a crossing cuts the earlier line in two" with scenarios {
   with_tool(() => {
     rows = "month,openings,applicants\n2024-01,0,0\n2024-02,4,4\n2024-03,4,0\n2024-04,0,4\n"

@@ -77,7 +77,22 @@ pub spec fn value(text: Str, row: Int, column: Column) -> [u8] {
   cell(text, row, column.key()).lower_ascii()
 }
 
-pub spec fn is_kept(text: Str, _market: [Column], row: Int) -> Bool { not is_blank(text, row) }
+pub spec fn is_kept(text: Str, market: [Column], row: Int) -> Bool {
+  not is_blank(text, row) and every column in market {
+    column.values.size == 0 or any wanted, _ in column.values { wanted == value(text, row, column) }
+  }
+}
+
+// Each chosen value is in some row, whether or not that row is kept.
+pub spec fn has_values(text: Str, market: [Column]) -> Bool {
+  every column in market {
+    every wanted, _ in column.values {
+      any row in 1..cells(text).size {
+        not is_blank(text, row) and wanted == value(text, row, column)
+      }
+    }
+  }
+}
 
 pub spec fn is_in_part(text: Str, market: [Column], row: Int, key: Key) -> Bool {
   is_kept(text, market, row)

@@ -2,14 +2,25 @@
 import ./callouts
 import ./chart { Chart }
 import ./inset { Inset }
+import ./market { Column }
 import ./series { Season }
 import ./trail { Trail, month_text, period_text }
 
-pub fn subtitle(chart: Chart) -> Text {
+pub fn subtitle(chart: Chart, market: [Column]) -> Text {
   claim result.ends_with("Seasonally adjusted.") == (chart.season is :removed(_))
 
   period = period_text(chart.trail.first().month, chart.trail.last().month)
-  "Each dot is a month, {period}. {season_text(chart.season)}"
+  "{market_text(market)}Each dot is a month, {period}. {season_text(chart.season)}"
+}
+
+fn market_text(market: [Column]) -> Text {
+  if market.is_empty() { "" } else { "For {market.map(column_text).join(", ")}. " }
+}
+
+fn column_text(column: Column) -> Text {
+  if column.values.is_empty() { return "every {column.name}" }
+  values = column.values.values().map(value => if value.is_empty() { "(blank)" } else { value })
+  "{column.name} {values.join(" + ")}"
 }
 
 table season_text(season: Season) -> Str {

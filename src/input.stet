@@ -37,8 +37,9 @@ pub fn Problem.message(self) -> Text {
   }
 }
 
-// `trail` has the totals, and is none if no month has one.
-pub data History { trail: Trail?, shortfalls: List<Shortfall> }
+// `trail` has the totals, and is none if no month has one. `columns` are the market's, in the
+// file's order.
+pub data History { trail: Trail?, shortfalls: List<Shortfall>, columns: List<Column> }
 
 // A row's values in the market's columns, which say what part it's in. With no such columns, the
 // whole file is one part.
@@ -62,9 +63,13 @@ pub fn read_history(text: Str, market: [Column]) -> History fails Problem {
     succeeds == every row in 1..end { sheet.is_valid_row(text, market, row) }
   }
 
-  parts = read_parts(text, market) catch csv.ParseError(error) { fail Problem.not_csv(error) }
+  (parts, names) = read_parts(text, market) catch csv.ParseError(error) {
+    fail Problem.not_csv(error)
+  }
+
   added = totals.add_up(parts.values()) catch e { fail Problem.too_large(e.month, e.measure) }
-  History { trail: Trail.of(added.readings), shortfalls: added.shortfalls }
+  columns = market.sorted_by(column => position_of(names, column.key()))
+  History { trail: Trail.of(added.readings), shortfalls: added.shortfalls, columns }
 }
 
 // Returns the headings too. The library's named reader would refuse any two that are the same.
@@ -93,9 +98,10 @@ fn check_column(names: [Text], key: Str, spelling: Str) {
   if count > 1 { fail Problem.repeated_column(spelling) }
 }
 
-fn read_parts(text: Str, market: [Column]) -> Map<Key, Part> {
+// Returns the headings too.
+fn read_parts(text: Str, market: [Column]) -> (Map<Key, Part>, List<Text>) {
   spec end = sheet.cells(text).size
-  claim if succeeds { sheet.are_parts(result, text, market, end) }
+  claim if succeeds { sheet.are_parts(result.0, text, market, end) }
   claim if sheet.is_well_formed(text) and sheet.has_market(text, market) {
     succeeds
       == (sheet.has_values(text, market)
@@ -154,7 +160,7 @@ fn read_parts(text: Str, market: [Column]) -> Map<Key, Part> {
   }
 
   check_values(seen, market)
-  parts
+  (parts, names)
 }
 
 fn is_kept(key: Key, market: [Column]) -> Bool {
@@ -187,8 +193,11 @@ fn part_name(headings: [Text], row: [Text], market: [Column]) -> Text {
 }
 
 fn cell(rows: csv.Reader, names: [Text], column: Str) -> Text {
-  position = names.find_where(name => name == column) else panic("the header was checked")
-  rows.row[position].trim()
+  rows.row[position_of(names, column)].trim()
+}
+
+fn position_of(names: [Text], column: Str) -> Int {
+  names.find_where(name => name == column) else panic("the header was checked")
 }
 
 // Spreadsheets tend to turn a month into a date, so any date stands for its month.

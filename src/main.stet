@@ -101,7 +101,7 @@ fn run(options: Options) {
     any Series.within(_, _) returned some(part) { identical(part, shown) }
   }
 
-  claim before svg.render(drawn, _) {
+  claim before svg.render(drawn, _, _) {
     any chart.lay_out(_) returned laid_out { identical(laid_out, drawn) }
   }
 
@@ -126,7 +126,7 @@ fn run(options: Options) {
   (noun, output) = if options.as_table {
     ("table", csv_table.render(shown))
   } else {
-    ("chart", svg.render(chart.lay_out(shown), options.title))
+    ("chart", svg.render(chart.lay_out(shown), options.title, history.columns))
   }
 
   io.save_or_print(options.out?.path(), add => add(output)) catch e {

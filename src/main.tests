@@ -99,10 +99,14 @@ fn texts(image: Str, marker: Str, closing: Str) -> List<Text> {
     .map(line => "{line.cut_text(closing).0.cut_last('>').1 else panic("the element has a tag")}")
 }
 
-// Returns what the subtitle says after the period. It may be wrapped over several lines.
+// It may be wrapped over several lines.
+fn subtitle(image: Str) -> Text {
+  texts(image, `font-size="14" font-weight="400"`, "</text>").join(" ")
+}
+
+// Returns what the subtitle says after the period.
 fn season_words(image: Str) -> Text {
-  subtitle = texts(image, `font-size="14" font-weight="400"`, "</text>").join(" ")
-  subtitle.cut_text(". ").1 else panic("the subtitle has two sentences")
+  subtitle(image).cut_text(". ").1 else panic("the subtitle has two sentences")
 }
 
 // Returns the notes under the plot, run together.
@@ -686,6 +690,47 @@ test "--only needs an equals sign, and a column that isn't plotted" with scenari
   with_tool(() => {
     result = run_on(late_nursing, "--only {each("sector", "Month=2024-01", "openings=5")}")
     expect (result.exit_code, result.stdout) == (2, "")
+  })
+}
+
+const sample_export: Str = embed "../examples/export.csv"
+
+test "the sample export's chart of one market's last year says what it shows" with scenarios {
+  with_tool(() => {
+    options = "--sum region --only sector=Care --only sector=Nursing --from 2022-01 -o chart.svg"
+    expect run_command(options, input: sample_export)
+      == CommandResult { stderr: shortfall("2022-09", `sector "Care", region "South"`) }
+    image = read_file("chart.svg") else panic("the chart was saved")
+    expect subtitle(image)
+      == "For sector Care + Nursing, every region. Each dot is a month, Jan 2022 to Dec 2022. Seasonally adjusted."
+    expect has_label(image, "Jan 2022", "first month")
+      and has_label(image, "Dec 2022", "last month")
+    expect notes(image).contains("months are missing: Sep 2022.") and notes(image).ends_with(rough)
+  })
+}
+
+test "the subtitle has columns in the file's order and values in mine, as I first typed them"
+    with scenarios {
+  with_tool(() => {
+    (options, words) = each(
+      ("--sum Region --sum sector --sum REGION", "every sector, every Region"),
+      ("--only region=north --only ' Sector = CARE '", "Sector CARE, region north"),
+      (
+        "--sum SECTOR --only sector=nursing --only sector=Care --only Sector=NURSING --sum region",
+        "SECTOR nursing + Care, every region",
+      ),
+      ("--only Region=South --sum region --only sector=Care", "sector Care, Region South"),
+    )
+    image = run_command(options, input: sample_export).stdout
+    expect subtitle(image).starts_with("For {words}. Each dot is a month, Jan 2019 to Dec 2022. ")
+  })
+}
+
+test "a chosen value can't add markup, and a blank one is named" with scenarios {
+  with_tool(() => {
+    rows = "month,sector,openings,applicants\n2024-01,R&D<b>,1,2\n2024-01,,3,4"
+    image = run_on(rows, "--only 'sector=R&D<b>' --only sector=").stdout
+    expect subtitle(image).starts_with("For sector R&amp;D&lt;b&gt; + (blank). Each dot")
   })
 }
 

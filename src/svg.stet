@@ -5,6 +5,7 @@ import ./caption
 import ./chart { Chart }
 import ./geometry { Point }
 import ./lettering
+import ./market { Column }
 import ./marks { ink, muted_ink, pixels }
 import ./trail { Trail, month_text }
 import ./view { View, tick_font_size }
@@ -21,12 +22,12 @@ const note_style = Style { size: 13.0, weight: 400, color: muted_ink }
 // The page is filled from the top down, and `height` is how much of it is used.
 type Page { width: F64, height: F64 = page_margin, parts: List<Html> = [] }
 
-pub fn render(chart: Chart, title: Str) -> Text {
+pub fn render(chart: Chart, title: Str, market: [Column] = []) -> Text {
   tick_widths =
     chart.plot.view.ticks(:openings).map(tick => lettering.width(tick.text, tick_font_size))
   left = (page_margin + 34.0 + (tick_widths.max() else panic("an axis has ticks"))).round()
   size = chart.plot.view.frame.high
-  subtitle = caption.subtitle(chart)
+  subtitle = caption.subtitle(chart, market)
   notes = caption.notes(chart)
 
   var page = Page { width: left + right_edge(chart) }

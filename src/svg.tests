@@ -130,6 +130,26 @@ test "the longest subtitle is whole and on the page, even the narrowest" {
   }
 }
 
+test "a subtitle that names a large market is whole, on the page and above the plot" {
+  sectors = List.filled_by(40, i => "Health and Social Work {i}") + ["W".repeat(200)]
+  columns = market.columns_of(sectors.map(sector => market.Choice.only(("sector", sector))))
+  tall = samples.through(List.filled_by(36, i => (F64(i % 2), F64(i) / 10.0)))
+  laid_out = chart.lay_out(Series.of(tall, keeps_season: false))
+  elements = elements_of(render(laid_out, "Title", columns))
+  lines =
+    elements.filter(each => each.get("font-size") == "14" and each.get("font-weight") == "400")
+  expect lines
+    .map(line => line.text)
+    .join("")
+    .replace(" ", "")
+    .starts_with("For sector {sectors.join(" + ")}. Each dot is a month".replace(" ", ""))
+  dots = drawing_of(elements, of_inset: false).dots
+  for line in lines {
+    expect line.place().x + lettering.width(line.text, 14.0) < page_of(elements).high.x
+    expect dots.all(dot => line.place().y < dot.at.y < page_of(elements).high.y)
+  }
+}
+
 // Returns the line that each pair of joined months should have, in date order.
 fn joins_between(places: [Point], trail: Trail) -> List<Line> {
   var joins = List<Line>()

@@ -27,6 +27,7 @@ None.
 - A total is the exact decimal sum of its figures, so 0.1 and 0.2 tie with 0.3.
 - A month that's outside the period is still checked, and so is its total, since the season rests on them. A row that `--only` leaves out still needs as many cells as the header.
 - A row with blank figures still makes a part, but one whose every cell is blank doesn't.
+- In a file that isn't UTF-8, values are still told apart, and `--only` has to give the same bytes.
 - `--only` splits at its first "=". With nothing after that, it keeps the rows whose cell is blank, and the subtitle calls that value "(blank)".
 - The line about a month with no total names the first part in the file that lacks a figure, as that part's first row spells it. These lines are printed even if the run then fails for having no month to show.
 - Missing months before the first full one in the period, or after the last, aren't shown as gaps.

@@ -67,8 +67,9 @@ fn read_text(options: Options) -> Text {
     fail Failure { exit_code: 2, message: "--out would overwrite the input" }
   }
 
-  // Only the three columns are read, so the others may be in any encoding.
-  io.reader_or_stdin(source).read_all().utf8_lossy()
+  // Other columns may be in any encoding. Bytes that aren't UTF-8 are escaped as they are in an
+  // option, since replacing them could make two parts seem to be one.
+  system.decode_file_name(io.reader_or_stdin(source).read_all())
 }
 
 fn report_shortfalls(shortfalls: [Shortfall], period: Period) {

@@ -693,6 +693,21 @@ test "--only needs an equals sign, and a column that isn't plotted" with scenari
   })
 }
 
+test "parts whose names differ only in bytes that aren't UTF-8 are still two parts" with scenarios {
+  with_tool(() => {
+    rows = concat([
+      "month,region,openings,applicants\n2024-01,M",
+      [0xf6],
+      "lln,1,2\n2024-02,M",
+      [0xfc],
+      "lln,3,4\n",
+    ])
+    result = run_command("--sum region --table", input: rows)
+    expect (result.exit_code, result.stdout) == (1, "")
+    expect result.stderr.starts_with(shortfall("2024-01", `region "M\x{fc}lln"`))
+  })
+}
+
 const sample_export: Str = embed "../examples/export.csv"
 
 test "the sample export's chart of one market's last year says what it shows" with scenarios {
@@ -789,7 +804,7 @@ test "damaged input is drawn or refused" (position: u16, new_byte: u8?) {
   var damaged = copy months.bytes
   index = Int(position) % damaged.size
   if new_byte is some(byte) { damaged[index] = byte } else { damaged.truncate(index) }
-  history = input.read_history(damaged.utf8_lossy(), []) catch _ { return }
+  history = input.read_history(system.decode_file_name(damaged), []) catch _ { return }
   trail = history.trail else return
   image = svg.render(chart.lay_out(Series.of(trail, keeps_season: false)), "")
   expect not image.contains("NaN") and not image.contains("Infinity")

@@ -10,7 +10,12 @@ pub fn subtitle(chart: Chart, market: [Column]) -> Text {
   claim result.ends_with("Seasonally adjusted.") == (chart.season is :removed(_))
 
   period = period_text(chart.trail.first().month, chart.trail.last().month)
-  "{market_text(market)}Each dot is a month, {period}. {season_text(chart.season)}"
+  ending = season_text(chart.season)
+  text = "{market_text(market)}Each dot is a month, {period}. {ending}"
+  prove text[text.size - 20] == ending[ending.size - 20]
+  prove (ending[ending.size - 20] == 'S') == (chart.season is :removed(_))
+  prove if text.ends_with("Seasonally adjusted.") { text[text.size - 20] == 'S' }
+  text
 }
 
 fn market_text(market: [Column]) -> Text {

@@ -41,6 +41,10 @@ pub fn Problem.message(self) -> Text {
 // file's order.
 pub data History { trail: Trail?, shortfalls: List<Shortfall>, columns: List<Column> }
 
+spec fn History.readings(self) -> [Reading] {
+  if @trail is some(trail) { trail.readings } else { [] }
+}
+
 // A row's values in the market's columns, which say what part it's in. With no such columns, the
 // whole file is one part.
 pub type Key = List<Text>
@@ -49,27 +53,45 @@ pub type Key = List<Text>
 pub fn read_history(text: Str, market: [Column]) -> History fails Problem {
   spec end = sheet.cells(text).size
 
-  // With one part, the months are the very rows of the file.
-  claim if succeeds and market.size == 0 {
-    if result.trail is some(trail) {
-      sheet.are_read(trail.readings, text, end)
-    } else {
-      every row in 1..end { not sheet.has_figures(text, row) }
+  // The months are the totals of the file's parts.
+  claim if succeeds {
+    any parts: Map<Key, Part> {
+      sheet.are_parts(parts, text, market, end)
+        and totals.are_totals(result.readings(), parts.values())
+        and totals.are_shortfalls(result.shortfalls, parts.values())
     }
   }
 
-  // A file is refused only for a mistake in it, and no row's mistake is let through.
-  claim if sheet.is_well_formed(text) and market.size == 0 {
-    succeeds == every row in 1..end { sheet.is_valid_row(text, market, row) }
+  // A lost row can't look like a crash.
+  claim if succeeds {
+    every reading in result.readings() { sheet.is_complete(text, market, reading.month) }
   }
+
+  // With no options, the months are the very rows of the file.
+  claim if succeeds and market.size == 0 { sheet.are_read(result.readings(), text, end) }
+
+  // A file is refused only for a mistake in it, and no row's mistake is let through.
+  claim if sheet.is_well_formed(text) and sheet.has_market(text, market) {
+    (succeeds or fails :too_large(_, _))
+      == (sheet.has_values(text, market)
+        and every row in 1..end { sheet.is_valid_row(text, market, row) })
+  }
+
+  claim if market.size == 0 { never fails :too_large(_, _) }
 
   (parts, names) = read_parts(text, market) catch csv.ParseError(error) {
     fail Problem.not_csv(error)
   }
 
+  proof sheet.no_columns_make_one_part(parts, text, market)
   added = totals.add_up(parts.values()) catch e { fail Problem.too_large(e.month, e.measure) }
   columns = market.sorted_by(column => position_of(names, column.key()))
-  History { trail: Trail.of(added.readings), shortfalls: added.shortfalls, columns }
+  spec unsorted = added.readings
+  history = History { trail: Trail.of(added.readings), shortfalls: added.shortfalls, columns }
+  proof sheet.order_is_ignored(unsorted, history.readings(), parts.values())
+  proof sheet.totals_are_complete(history.readings(), parts, text, market)
+  proof sheet.one_part_is_read(history.readings(), parts, text, market)
+  history
 }
 
 // Returns the headings too. The library's named reader would refuse any two that are the same.
@@ -78,6 +100,7 @@ fn read_header(text: Str, market: [Column]) -> (csv.Reader, List<Text>) {
     sheet.is_past(result.0, text, 0) and sheet.are_headings(result.1, text)
   }
 
+  claim never fails Problem.too_large(_, _)
   claim if succeeds { sheet.has_columns(text) and sheet.has_market(text, market) }
   claim if sheet.is_well_formed(text) and sheet.has_market(text, market) { never fails }
 
@@ -87,12 +110,25 @@ fn read_header(text: Str, market: [Column]) -> (csv.Reader, List<Text>) {
   prove rows.row.size == sheet.cells(text)[0].size
     and every i in 0..rows.row.size { rows.row[i] == sheet.cells(text)[0][i] }
   prove sheet.are_headings(names, text)
+  prove every name: Text {
+    (names.count(each => each == name) == 1) == sheet.has_once(text, name)
+  } by {
+    sheet.heading_is_counted(names, text, name)
+  }
+
   for name in ["month", "openings", "applicants"] { check_column(names, name, name) }
-  for column in market { check_column(names, column.key(), column.name) }
+  for position, column in market {
+    invariant sheet.has_market(text, market[..position])
+
+    check_column(names, column.key(), column.name)
+  }
+
   (rows, names)
 }
 
 fn check_column(names: [Text], key: Str, spelling: Str) {
+  claim succeeds == (names.count(each => each == key) == 1)
+
   count = names.count(each => each == key)
   if count == 0 { fail Problem.no_column(spelling) }
   if count > 1 { fail Problem.repeated_column(spelling) }
@@ -102,6 +138,7 @@ fn check_column(names: [Text], key: Str, spelling: Str) {
 fn read_parts(text: Str, market: [Column]) -> (Map<Key, Part>, List<Text>) {
   spec end = sheet.cells(text).size
   claim if succeeds { sheet.are_parts(result.0, text, market, end) }
+  claim never fails Problem.too_large(_, _)
   claim if sheet.is_well_formed(text) and sheet.has_market(text, market) {
     succeeds
       == (sheet.has_values(text, market)
@@ -117,14 +154,9 @@ fn read_parts(text: Str, market: [Column]) -> (Map<Key, Part>, List<Text>) {
   while rows.next() {
     invariant sheet.is_past(rows, text, row)
     invariant sheet.are_parts(parts, text, market, row + 1)
+    invariant sheet.are_listed(lines, text, market, row + 1)
+    invariant sheet.are_seen(seen, text, market, row + 1)
     invariant every done in 1..row + 1 { sheet.is_valid_row(text, market, done) }
-    invariant every key: Key {
-      every month: YearMonth {
-        lines.has((key, month)) == any done in 1..row + 1 {
-          sheet.is_in_part(text, market, done, key) and sheet.month_of(text, done) == month
-        }
-      }
-    }
 
     spec row += 1
     prove sheet.is_past(rows, text, row)
@@ -135,17 +167,36 @@ fn read_parts(text: Str, market: [Column]) -> (Map<Key, Part>, List<Text>) {
     }
 
     prove rows.row.all(each => each.is_blank()) == sheet.is_blank(text, row)
-    prove cell(rows, names, "month") == sheet.cell(text, row, "month")
-    prove cell(rows, names, "applicants") == sheet.cell(text, row, "applicants")
-    prove cell(rows, names, "openings") == sheet.cell(text, row, "openings")
-    if rows.row.all(each => each.is_blank()) { continue }
+    proof cell_is_read(rows, names, text, row, "month")
+    proof cell_is_read(rows, names, text, row, "applicants")
+    proof cell_is_read(rows, names, text, row, "openings")
+    if rows.row.all(each => each.is_blank()) {
+      proof sheet.row_is_left_out(parts, lines, text, market, row)
+      continue
+    }
+
     key: Key = market.map(column => cell(rows, names, column.key()).lower_ascii())
+    prove every i in 0..market.size { key[i] == sheet.value(text, row, market[i]) } by {
+      cell_is_read(rows, names, text, row, market[i].key())
+    }
+
+    prove sheet.has_key(text, market, row, key)
+    spec seen_before = seen
     seen.add(key)
-    if not is_kept(key, market) { continue }
+    proof sheet.key_is_seen(seen_before, seen, text, market, row, key)
+    proof sheet.key_decides(text, market, row, key)
+    if not is_kept(key, market) {
+      proof sheet.row_is_left_out(parts, lines, text, market, row)
+      continue
+    }
+
+    spec parts_before = parts
+    spec lines_before = lines
     if not parts.has(key) {
       parts[key] = Part { name: part_name(headings, rows.row, market) }
     }
 
+    proof sheet.validity(lines, text, market, row, key)
     month = parse_month(cell(rows, names, "month")) else fail Problem.bad_month(rows.line)
     if lines.get((key, month)) is some(first_line) {
       fail Problem.repeated_month(rows.line, month, first_line, parts[key].name)
@@ -157,13 +208,29 @@ fn read_parts(text: Str, market: [Column]) -> (Map<Key, Part>, List<Text>) {
       prove sheet.says(text, row, Reading { month, applicants, openings })
       parts[key].readings[month] = Reading { month, applicants, openings }
     }
+
+    proof sheet.row_is_listed(lines_before, lines, text, market, row, key, month)
+    proof sheet.month_is_new(parts_before, lines_before, text, market, row, key, month)
+    proof sheet.row_is_added(parts_before, parts, text, market, row, key, month)
   }
 
+  proof sheet.values_are_seen(seen, text, market)
   check_values(seen, market)
   (parts, names)
 }
 
+proof fn cell_is_read(rows: csv.Reader, names: [Text], text: Str, row: Int, column: Str) {
+  require 0 <= row < sheet.cells(text).size, sheet.are_headings(names, text)
+  require rows.row.size == names.size, rows.row.size == sheet.cells(text)[row].size
+  require every i in 0..rows.row.size { rows.row[i] == sheet.cells(text)[row][i] }
+  claim if cell(rows, names, column) returns written { written == sheet.cell(text, row, column) }
+}
+
 fn is_kept(key: Key, market: [Column]) -> Bool {
+  claim if key.size == market.size {
+    result == every i in 0..market.size { market[i].keeps(key[i]) }
+  }
+
   for index, column in market {
     if not column.keeps(key[index]) { return false }
   }
@@ -173,7 +240,12 @@ fn is_kept(key: Key, market: [Column]) -> Bool {
 
 // A mistyped value would otherwise just be left out of the totals.
 fn check_values(seen: Set<Key>, market: [Column]) {
+  claim succeeds == every i in 0..market.size { sheet.are_among(market[i], seen, i) }
+  claim succeeds or fails Problem.no_value(_, _)
+
   for index, column in market {
+    invariant every i in 0..index { sheet.are_among(market[i], seen, i) }
+
     for wanted, spelling in column.values {
       if not seen.any(key => key[index] == wanted) { fail Problem.no_value(column.name, spelling) }
     }
@@ -212,6 +284,7 @@ pub fn parse_month(text: Str) -> YearMonth? {
 fn read_amount(rows: csv.Reader, names: [Text], measure: Measure) -> F64? {
   spec written = cell(rows, names, measure.name)
   claim succeeds == (written == "" or sheet.figure_in(written) is not none)
+  claim succeeds or fails Problem.bad_amount(_, _)
   claim if succeeds { (result is none) == (written == "") }
   claim if succeeds and written != "" { identical(result, sheet.figure_in(written)) }
 

@@ -1,6 +1,6 @@
 // The months that are shown, and their figures.
 import ./seasons { times_listed, times_without_zero }
-import ./trail { Period, Trail }
+import ./trail { Period, Reading, Trail }
 
 pub type Season = removed(is_rough: Bool) | kept | too_little_history | too_many_zeros
 
@@ -55,9 +55,23 @@ pub fn Series.within(self, period: Period) -> Series? {
       and part.season == @season
   }
 
+  proof same_months_are_kept(@plotted.readings, @reported.readings, period)
   Series {
     reported: try @reported.within(period),
     plotted: try @plotted.within(period),
     season: @season,
+  }
+}
+
+proof fn same_months_are_kept(a: [Reading], b: [Reading], period: Period) {
+  require a.size == b.size, every i in 0..a.size { a[i].month == b[i].month }
+
+  spec kept_a = a.filter(each => period.has(each.month))
+  spec kept_b = b.filter(each => period.has(each.month))
+  claim kept_a.size == kept_b.size
+    and every i in 0..kept_a.size { kept_a[i].month == kept_b[i].month }
+
+  if a.size > 0 {
+    same_months_are_kept(a[..a.size - 1], b[..b.size - 1], period)
   }
 }

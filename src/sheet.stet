@@ -1,4 +1,6 @@
 // What a CSV file says, for the claims of input.stet. None of this is ever run.
+part proofs/sheet
+
 import csv
 import time { YearMonth }
 import ./input { Key }
@@ -78,6 +80,8 @@ pub spec fn value(text: Str, row: Int, column: Column) -> [u8] {
 }
 
 pub spec fn is_kept(text: Str, market: [Column], row: Int) -> Bool {
+  opaque
+
   not is_blank(text, row) and every column in market {
     column.values.size == 0 or any wanted, _ in column.values { wanted == value(text, row, column) }
   }
@@ -94,36 +98,63 @@ pub spec fn has_values(text: Str, market: [Column]) -> Bool {
   }
 }
 
+pub spec fn has_key(text: Str, market: [Column], row: Int, key: Key) -> Bool {
+  opaque
+
+  key.size == market.size and every i in 0..market.size { key[i] == value(text, row, market[i]) }
+}
+
 pub spec fn is_in_part(text: Str, market: [Column], row: Int, key: Key) -> Bool {
-  is_kept(text, market, row)
-    and key.size == market.size
-    and every i in 0..market.size { key[i] == value(text, row, market[i]) }
+  is_kept(text, market, row) and has_key(text, market, row, key)
 }
 
 pub spec fn share_a_part(text: Str, market: [Column], row: Int, other: Int) -> Bool {
+  opaque
+
   every column in market { value(text, row, column) == value(text, other, column) }
 }
 
-// Each part has just the figures of its own rows before `end`, and each of those rows has a part.
-pub spec fn are_parts(parts: Map<Key, Part>, text: Str, market: [Column], end: Int) -> Bool {
-  (every key, part in parts {
-    (any row in 1..end { is_in_part(text, market, row, key) })
-      and every month, reading in part.readings {
-        reading.month == month and any row in 1..end {
-          is_in_part(text, market, row, key) and has_figures(text, row) and says(text, row, reading)
-        }
+// The part has rows before `end`, and just the figures that they have.
+pub spec fn is_part(part: Part, key: Key, text: Str, market: [Column], end: Int) -> Bool {
+  opaque
+
+  (any row in 1..end { is_in_part(text, market, row, key) })
+    and (every month, reading in part.readings {
+      reading.month == month and any row in 1..end {
+        is_in_part(text, market, row, key) and has_figures(text, row) and says(text, row, reading)
       }
-  })
+    })
     and every row in 1..end {
-      if is_kept(text, market, row) {
-        any key, part in parts {
-          is_in_part(text, market, row, key)
-            and if has_figures(text, row) {
-              any _, reading in part.readings { says(text, row, reading) }
-            }
-        }
+      if is_in_part(text, market, row, key) and has_figures(text, row) {
+        any _, reading in part.readings { says(text, row, reading) }
       }
     }
+}
+
+// These are all the parts that the kept rows before `end` have.
+pub spec fn are_parts(parts: Map<Key, Part>, text: Str, market: [Column], end: Int) -> Bool {
+  opaque
+
+  (every key, part in parts { is_part(part, key, text, market, end) }) and every row in 1..end {
+    if is_kept(text, market, row) {
+      any key, _ in parts { has_key(text, market, row, key) }
+    }
+  }
+}
+
+// Each kept row's part has a row with both figures for this month.
+pub spec fn is_complete(text: Str, market: [Column], month: YearMonth) -> Bool {
+  opaque
+
+  every row in 1..cells(text).size {
+    if is_kept(text, market, row) {
+      any other in 1..cells(text).size {
+        share_a_part(text, market, row, other)
+          and has_figures(text, other)
+          and month_of(text, other) == month
+      }
+    }
+  }
 }
 
 spec fn header(text: Str) -> List<List<u8>> { cells(text).first() else [] }

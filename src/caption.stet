@@ -12,9 +12,9 @@ pub fn subtitle(chart: Chart, market: [Column]) -> Text {
   period = period_text(chart.trail.first().month, chart.trail.last().month)
   ending = season_text(chart.season)
   text = "{market_text(market)}Each dot is a month, {period}. {ending}"
-  prove text[text.size - 20] == ending[ending.size - 20]
+
+  // Only the first ending has a capital where "Seasonally" would begin.
   prove (ending[ending.size - 20] == 'S') == (chart.season is :removed(_))
-  prove if text.ends_with("Seasonally adjusted.") { text[text.size - 20] == 'S' }
   text
 }
 

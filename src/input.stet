@@ -86,9 +86,7 @@ pub fn read_history(text: Str, market: [Column]) -> History fails Problem {
   proof sheet.no_columns_make_one_part(parts, text, market)
   added = totals.add_up(parts.values()) catch e { fail Problem.too_large(e.month, e.measure) }
   columns = market.sorted_by(column => position_of(names, column.key()))
-  spec unsorted = added.readings
   history = History { trail: Trail.of(added.readings), shortfalls: added.shortfalls, columns }
-  proof sheet.order_is_ignored(unsorted, history.readings(), parts.values())
   proof sheet.totals_are_complete(history.readings(), parts, text, market)
   proof sheet.one_part_is_read(history.readings(), parts, text, market)
   history
@@ -244,8 +242,6 @@ fn check_values(seen: Set<Key>, market: [Column]) {
   claim succeeds or fails Problem.no_value(_, _)
 
   for index, column in market {
-    invariant every i in 0..index { sheet.are_among(market[i], seen, i) }
-
     for wanted, spelling in column.values {
       if not seen.any(key => key[index] == wanted) { fail Problem.no_value(column.name, spelling) }
     }

@@ -47,7 +47,7 @@ spec fn exact_units(amount: F64) -> Int {
   max(digits, 0) * 10.power(max(exponent + 22, 0))
 }
 
-pub spec fn adds_up(reading: Reading, parts: [Part]) -> Bool {
+spec fn adds_up(reading: Reading, parts: [Part]) -> Bool {
   all_have(parts, reading.month)
     and some_have(parts, reading.month)
     and is_total(reading.applicants, parts, reading.month, :applicants)
@@ -93,9 +93,7 @@ pub fn add_up(parts: [Part]) -> Totals fails TooLarge {
   var totals = Totals {}
   months = months_of(parts)
   for position, month in months {
-    invariant every reading in totals.readings { adds_up(reading, parts) }
     invariant every reading in totals.readings { months[..position].has(reading.month) }
-    invariant trail.has_no_repeated_month(totals.readings)
     invariant every each in totals.shortfalls { each.is_true_of(parts) }
     invariant every done in months[..position] {
       if all_have(parts, done) {

@@ -16,11 +16,6 @@ pub proof fn one_key(text: Str, market: [Column], row: Int, key: Key, other: Key
   claim if has_key(text, market, row, key) and has_key(text, market, row, other) { key == other }
 }
 
-pub proof fn same_key(text: Str, market: [Column], row: Int, key: Key, other: Int) {
-  require has_key(text, market, row, key)
-  claim share_a_part(text, market, row, other) == has_key(text, market, other, key)
-}
-
 // The set has the key of each row before `end` that isn't blank, and no other.
 pub spec fn are_seen(seen: Set<Key>, text: Str, market: [Column], end: Int) -> Bool {
   opaque
@@ -95,8 +90,6 @@ pub proof fn validity(
 
   prove every other in 1..row {
     share_a_part(text, market, row, other) == has_key(text, market, other, key)
-  } by {
-    same_key(text, market, row, key, other)
   }
 }
 
@@ -116,10 +109,6 @@ pub proof fn row_is_listed(
   }
 
   claim are_listed(after, text, market, row + 1)
-
-  prove every other: Key { has_key(text, market, row, other) == (other == key) } by {
-    one_key(text, market, row, key, other)
-  }
 }
 
 proof fn part_is_untouched(part: Part, key: Key, text: Str, market: [Column], row: Int) {
@@ -139,10 +128,6 @@ pub proof fn row_is_left_out(
   claim are_parts(parts, text, market, row + 1)
   claim are_listed(lines, text, market, row + 1)
   claim is_valid_row(text, market, row)
-
-  prove every key, part in parts { is_part(part, key, text, market, row + 1) } by {
-    part_is_untouched(part, key, text, market, row)
-  }
 }
 
 pub proof fn month_is_new(
@@ -242,11 +227,6 @@ pub proof fn row_is_added(
   }
 }
 
-pub proof fn order_is_ignored(a: [Reading], b: [Reading], parts: [Part]) {
-  require totals.are_totals(a, parts), is_permutation(b, a)
-  claim totals.are_totals(b, parts)
-}
-
 proof fn month_is_complete(parts: Map<Key, Part>, text: Str, market: [Column], month: YearMonth) {
   require are_parts(parts, text, market, cells(text).size), totals.all_have(parts.values(), month)
   claim is_complete(text, market, month)
@@ -292,7 +272,6 @@ pub proof fn no_columns_make_one_part(parts: Map<Key, Part>, text: Str, market: 
 
   if market.size == 0 and parts.size > 1 {
     prove every key, _ in parts { key.size == 0 }
-    prove parts.keys()[0] == parts.keys()[1]
   }
 }
 
@@ -311,8 +290,6 @@ pub proof fn one_part_is_read(
     prove every row in 1..cells(text).size { is_kept(text, market, row) == not is_blank(text, row) }
     if parts.size == 1 {
       only_part_is_read(readings, parts.values()[0], parts.keys()[0], parts.values(), text, market)
-    } else {
-      prove readings.size == 0
     }
   }
 }

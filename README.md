@@ -15,7 +15,39 @@
     2024-02,,
     2024-03,1310,7925
 
-Rows and columns may be in any order, and other columns are ignored. A month with no row, or with a blank figure, is missing. The exit code is 1 for a mistake in the data, 2 for a wrong option or input that can't be read, and 3 if the chart can't be written.
+Rows and columns may be in any order, and other columns are ignored. A month with no row, or with a blank figure, is missing. The exit code is 1 for a mistake in the data, 2 for a wrong option or input that can't be read, and 3 if the chart or table can't be written.
+
+## One employer's market
+
+examples/export.csv is a made-up export, with a row for each month, sector and region:
+
+    month,sector,region,openings,applicants
+    2019-01,Care,North,851,4086
+    2019-01,Care,South,1076,5171
+    2019-01,Nursing,North,399,1915
+
+This draws two of its sectors together, in every region, from January 2022 on:
+
+    tmp/main examples/export.csv --only sector=Care --only sector=Nursing --sum region \
+      --from 2022-01 -o tmp/care.svg
+
+The subtitle begins "For sector Care + Nursing, every region." One row is lost, so September is missing, and standard error says why:
+
+    trail: 2022-09 has no total, as sector "Care", region "South" lacks a figure
+
+With `--from 2022-08 --to 2022-10 --table` in place of the second line, it prints figures to quote:
+
+    month,openings,applicants,applicants_per_opening,adjusted
+    2022-08,2157,16521,7.658,rough
+    2022-09,,,,
+    2022-10,2279,16123,7.074,rough
+
+- **`--only COLUMN=VALUE`** keeps the rows with that value, and may be repeated. A row has to match every column that's named, by any of that column's values. Surrounding spaces and the case of A to Z don't matter. Other rows' months and figures aren't checked.
+- **`--sum COLUMN`** adds up a month's rows across that column, and may be repeated too. Each combination of values that the kept rows have in the `--only` and `--sum` columns is a *part*. A month has a total only if every part has both figures for it, even a part that starts late or ends early. The season is removed from the totals.
+- **`--from MONTH` and `--to MONTH`** show only those months, inclusive, and may reach beyond the data. The season, and all that's said about it, still comes from the market's whole history. Everything else goes by the months shown.
+- **`--table`** writes CSV in place of the SVG, from the first month shown to the last. Its figures are the hover text's, without commas. The ratio is taken before rounding, and is blank if openings are 0. `adjusted` is `yes`, `rough` or `no`.
+
+It exits with 1, and writes no chart or table, if a named column is absent or repeated, no row has a chosen value, a part is listed twice in a month, a total is above 1e15, or there's no month to show. It exits with 2 for `--only` without "=", choosing or summing by month, openings or applicants, a bad month, or `--from` after `--to`.
 
 ## How it decides
 
@@ -25,15 +57,17 @@ Rows and columns may be in any order, and other columns are ignored. A month wit
 - **The inset** is always dated. If it's too crowded for any date, its earliest dot gets one anyway, on a white patch that covers some of the line. If it has no dot, a note under the plot says "The inset shows lines from May 2015 to Oct 2016", which runs from the start of the earliest line in view to the end of the latest.
 - **The proportions** make the trail travel as far across as up and down, between 3:4 and 1.9:1.
 
-Every pair of months is compared, so time grows faster than the data. A few decades take well under a second. 250 years of pure noise took 6 seconds, and 10,000 years of a random walk about a minute.
+Every pair of months is compared, so time grows faster than the data. A few decades take well under a second. 250 years of pure noise took 6 seconds, and 10,000 years of a random walk about a minute. Adding up an export of 1,200,000 rows took about a second and 320 MB.
 
 ## What's proved and what's tested
 
 These are proved, for every input. The proofs don't rule out a crash of the program.
 
-- **Reading.** Each month that's read has the month and figures of a row, taken from the right columns, and each row that has both figures is read. Given valid CSV with rows of one length and each of the three columns once, the file is accepted exactly when some row has both figures, no month or figure is invalid, and no month is listed twice. Refusing any other file, and the messages, are only tested.
-- **The order.** The months are in strict date order, and seasonal adjustment doesn't add, lose or move one. The command lays out what it read, passes on `--raw`, and draws that layout.
-- **The subtitle** ends "Seasonally adjusted." exactly when `--raw` is off and every calendar month appears at least three times with both figures above zero. Otherwise the layout has the very figures that were read, and it gives zeros as the reason exactly when they alone stop the adjustment. The wording of the reasons, and that the subtitle fits on the page, are only tested. So are the adjusted figures, as below.
+- **Reading.** Without `--only` or `--sum`, each month that's read has the month and figures of a row, taken from the right columns, and each row that has both figures is read. Given valid CSV with rows of one length, that has the three columns and each named one once, and no total above 1e15, the file is read exactly when each chosen value is in some row, no kept row's month or figure is invalid, and no part has a month twice. Refusing any other file, or one with no month to show, and the messages, are only tested.
+- **Totals.** The parts are just those that the kept rows have, and each has just its own rows' figures. A month has a total exactly when every part has both figures for it. The total is the exact sum of one figure from each part, so the order of rows can't change it. A month that only some parts have is noted, with a part that lacks it. Gathering the options into columns and values, ignoring the case and spaces of what's typed, turning figures into whole units and back without losing a digit, a part's name, and the lines on standard error are only tested, mostly against a plain model.
+- **A period** keeps just the months from its first to its last, and changes neither their figures nor whether they're called adjusted or rough. So below, the season goes by the market's whole history, and the rest by the months shown.
+- **The order.** The months are in strict date order, and seasonal adjustment doesn't add, lose or move one. The command adjusts what it read unless `--raw` is on, cuts out the period, and gives those same figures to the table or to the layout that it draws. That the table's text agrees with the chart's hover text is only tested.
+- **The subtitle** ends "Seasonally adjusted." exactly when `--raw` is off and every calendar month appears at least three times with both figures above zero. Otherwise the layout has the very figures that were read or totaled, and it gives zeros as the reason exactly when they alone stop the adjustment. The wording of the reasons and of the market, and that the subtitle fits on the page, are only tested. So are the adjusted figures, as below.
 - **The warning** that the adjustment is rough is the last note exactly when the chart is adjusted and some calendar month appears fewer than five times with both figures above zero. Otherwise it isn't among the notes.
 - **The inset's date.** In the layout, an inset has a date exactly when it has a dot, and a date on a white patch is the earliest dot's. An inset with no date gets its note. The months in that note, that it appears at no other time, and that no line shows through a date, are only tested.
 - **The line.** In the layout of the plot and of the inset, each stroke lies between a month and the very next one, and the strokes are in date order. If both such months are in the frame, strokes cover the whole way between them, except within 8 pixels of a crossing at which they're the earlier stretch. Every two pieces that aren't neighbors are checked for a crossing. Whether and where two pieces meet, that a bridge leaves a visible gap and is drawn over earlier dots and arrows, that every month is in the plot's frame, and lines that leave the inset are only tested.

@@ -1,23 +1,26 @@
 # Notes
 
 ## Open questions about the spec
-None.
+- With `--smooth`, should a loop have to beat the noise of single months, or just that of the averages? The ticket says that loops follow the averages, and doesn't mention noise. For now a loop has the averages' shape and has to beat the noise of single months, to keep rule 4. By the averages' own noise, 28 of 300 seven-year histories of pure noise had a loop called out, where none did without averaging. The cost is that a small real loop can be plain to see and not be called out.
 
 ## Rules that must always hold
 1. The line only ever joins a month to the very next one, whatever order my rows are in.
 2. A missing month breaks the line. Nothing is made up to fill it, and no loop runs across it.
 3. The first, last and extreme months of those shown are always labeled, and I can read those labels.
-4. A loop is called out only when it's larger than the ordinary month-to-month noise.
+4. A loop is called out only when it's larger than the ordinary month-to-month noise. Averaging doesn't lower that noise.
 5. Where the trail crosses itself, the later stretch is on top.
 6. Removing the seasonal swing doesn't remove a real change, except that with only a few years some of one can be taken for the season. For a single crash and its recovery, that means fewer than five years.
 7. The chart says "Seasonally adjusted." exactly when I didn't ask for `--raw` and every calendar month appears at least three times with both figures above zero, in the chosen market's whole history.
-8. When it doesn't say so, every figure is drawn as I reported it, or is the total of those that I reported.
+8. When it doesn't say so, every figure is drawn as I reported it, or is the total of those that I reported. With `--smooth`, it's the average of such figures.
 9. An adjusted chart says that it's rough exactly when some calendar month appears fewer than five times with both figures above zero, in that same history. A very patchy one gets no further warning.
 10. Every inset is dated, by a label or by its note.
 11. A total never leaves out a part, or counts one twice.
 12. The order of my rows never changes a figure.
 13. Choosing a period never changes a month's figures.
 14. The table and the chart show the same months and figures.
+15. The same months are shown with `--smooth` as without it.
+16. An average is never above the largest figure that it's made from, or below the smallest.
+17. A file in which no month has both figures is refused.
 
 ## Other rules
 - Openings go up the side, and applicants along the bottom.
@@ -25,6 +28,8 @@ None.
 - A month may be written as any date in it, such as 2024-03-01, in the file or in `--from` and `--to`. A month that's listed twice for one part is refused, even if one row is blank.
 - A figure is 0, or from 0.000001 to 1e15, with no thousands separators. Anything else is refused.
 - A total is the exact decimal sum of its figures, so 0.1 and 0.2 tie with 0.3.
+- An average is the exact decimal mean of its figures, rounded once, so 0.1, 0.2 and 0.3 tie with three months of 0.2.
+- The first months of a period are averaged with those before `--from`. If one of those is missing, neither the chart nor standard error says so.
 - A month that's outside the period is still checked, and so is its total, since the season rests on them. A row that `--only` leaves out still needs as many cells as the header.
 - A row with blank figures still makes a part, but one whose every cell is blank doesn't.
 - In a file that isn't UTF-8, values are still told apart, and `--only` has to give the same bytes.
@@ -34,7 +39,7 @@ None.
 - `--out` refuses to overwrite the input, whether it's named or redirected by `<`. It can't tell where a pipe's input comes from.
 - Other columns may share a heading, but each of the three, and each that an option names, has to appear just once.
 - Both measures are adjusted or neither is. A zero stays zero. Once a history is adjusted, a figure above zero helps to set its own measure's season even if that month's other figure is zero. No figure is scaled by more than the ratio of its measure's largest figure to its smallest above zero.
-- Noise leaves out months in which the measure didn't change, as reported or as plotted. It's never less than the least by which two reported figures in the period differ. A loop has to beat the noise of the whole trail, of its own months, and around its start and its end.
+- Noise is measured before any averaging, for turns as well as loops. It leaves out months in which the measure didn't change, as reported or as adjusted. It's never less than the least by which two reported figures in the period differ. A loop has to beat the noise of the whole trail, of its own months, and around its start and its end.
 - Coming back to exactly the same spot counts as crossing. Retracing a stretch, or touching the line with the loose end beside a missing month, may not. A trail that nearly closes has no loop.
 - A loop inside another is called out too, and the outer one has to be large without it. A loop that takes over a third of its months from earlier ones is a repeat, unless it's twice as wide.
 - A loop with no room for its label is still shaded, and listed under the plot.

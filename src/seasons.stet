@@ -67,7 +67,8 @@ pub fn adjust(trail: Trail) -> Trail? {
   if not has_full_years(trail, years_needed) { return none }
   applicants = factors(trail, :applicants)
   openings = factors(trail, :openings)
-  trail.with_amounts((reading, measure) => {
+  trail.with_amounts((index, measure) => {
+    reading = trail.readings[index]
     by_month = if measure is :applicants { applicants } else { openings }
     without_rounding_error(reading.amount(measure) / by_month[reading.month.month - 1])
   })

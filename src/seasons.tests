@@ -216,7 +216,8 @@ test "however few the years, the change from a month to the same one in a later 
 test "nothing is adjusted if a month is zero in every other year" (seed: u64, position: u8) {
   whole = history(seed, Recipe { years: 3, jitter: 0.1, crashes: 1, missing: 0.1 }).reported
   lone = whole.readings[Int(position) % whole.readings.size]
-  reported = whole.with_amounts((reading, measure) => {
+  reported = whole.with_amounts((index, measure) => {
+    reading = whole.readings[index]
     is_zeroed = reading.month.month == lone.month.month and reading.month != lone.month
     if is_zeroed { 0.0 } else { reading.amount(measure) }
   })

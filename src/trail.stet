@@ -78,14 +78,14 @@ pub spec fn Trail.has_same_months_as(self, other: Trail) -> Bool {
     and every i in 0..@readings.size { @readings[i].month == other.readings[i].month }
 }
 
-// Returns the same months with new figures.
-pub fn Trail.with_amounts(self, amount: pure fn(Reading, Measure) -> F64) -> Trail {
+// Returns the same months with new figures. `amount` is given the index of a reading.
+pub fn Trail.with_amounts(self, amount: pure fn(Int, Measure) -> F64) -> Trail {
   claim result.has_same_months_as(self)
 
-  readings = @readings.map(reading => Reading {
-    month: reading.month,
-    applicants: amount(reading, :applicants),
-    openings: amount(reading, :openings),
+  readings = List.filled_by(@readings.size, index => Reading {
+    month: @readings[index].month,
+    applicants: amount(index, :applicants),
+    openings: amount(index, :openings),
   })
 
   Trail { readings }

@@ -11,7 +11,8 @@ pub fn subtitle(chart: Chart, market: [Column]) -> Text {
 
   period = period_text(chart.trail.first().month, chart.trail.last().month)
   ending = season_text(chart.season)
-  text = "{market_text(market)}Each dot is a month, {period}. {ending}"
+  dot = if chart.is_averaged { "a three-month average" } else { "a month" }
+  text = "{market_text(market)}Each dot is {dot}, {period}. {ending}"
 
   // Only the first ending has a capital where "Seasonally" would begin.
   prove (ending[ending.size - 20] == 'S') == (chart.season is :removed(_))

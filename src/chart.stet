@@ -20,6 +20,7 @@ import ./view { View }
 pub data Chart {
   trail: Trail,
   season: Season,
+  is_averaged: Bool,
   crossings: List<Crossing>,
   loops: List<Loop>,
   plot: Panel,
@@ -28,6 +29,7 @@ pub data Chart {
 
 pub fn lay_out(series: Series) -> Chart {
   claim identical(result.trail, series.plotted) and result.season == series.season
+  claim result.is_averaged == series.is_averaged
   claim landmarks.are_labeled(result.trail, result.plot.labels)
   claim name_their_months(result.plot.labels, result.trail, result.plot.view)
   claim if result.inset is some(shown) {
@@ -47,7 +49,7 @@ pub fn lay_out(series: Series) -> Chart {
   claim result.plot.traces(result.trail, result.crossings)
   claim if result.inset is some(shown) { shown.panel.traces(result.trail, result.crossings) }
 
-  (trail, season) = (series.plotted, series.season)
+  (trail, season, is_averaged) = (series.plotted, series.season, series.is_averaged)
   view = View.of(trail)
   found = crossings.find(trail.segments())
   noise = Noise.of(trail, series.reported)
@@ -67,7 +69,7 @@ pub fn lay_out(series: Series) -> Chart {
   bridges = found.map(crossing => view.place_point(crossing.point))
   heads = arrows.after_turns(trail, view, inked, corners, bridges)
   plot = Panel { view, strokes: inked, arrows: heads, labels: board.labels }
-  Chart { trail, season, crossings: found, loops: large, plot, inset: closeup }
+  Chart { trail, season, is_averaged, crossings: found, loops: large, plot, inset: closeup }
 }
 
 fn date_plot(edit board: Board, trail: Trail, view: View, corners: [Turn]) {

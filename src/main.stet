@@ -1,4 +1,4 @@
-// trail [FILE] [-o FILE] [--title TEXT] [--raw] [--only COLUMN=VALUE]...
+// trail [FILE] [-o FILE] [--title TEXT] [--raw] [--smooth] [--only COLUMN=VALUE]...
 //   [--sum COLUMN]... [--from MONTH] [--to MONTH] [--table]
 import cli
 import io
@@ -31,6 +31,7 @@ data Options {
   out: cli.FileOrDash?,  // where to save the SVG or the table (default: stdout)
   title: Text = "Jobs and applicants",  // the chart's heading
   raw: Bool,  // keep the seasonal swing, as for figures that are already adjusted
+  smooth: Bool,  // plot each month at its average with the two months before it
   choices: List<Choice>,
   from: Month?,    // the first month to show, such as 2025-01
   to: Month?,      // the last month to show
@@ -85,8 +86,9 @@ fn run(options: Options) {
     columns == market.columns_of(options.choices) and read_text returned text
   }
 
-  claim before Series.of(reported, keeps_season) {
+  claim before Series.of(reported, keeps_season, is_averaged) {
     keeps_season == options.raw
+      and is_averaged == options.smooth
       and any input.read_history(_, _) returned read { identical(read.trail, some(reported)) }
   }
 
@@ -119,7 +121,8 @@ fn run(options: Options) {
     fail Failure { exit_code: 1, message: "no month has both openings and applicants{whose}" }
   }
 
-  shown = Series.of(trail, keeps_season: options.raw).within(options.period()) else fail Failure {
+  series = Series.of(trail, keeps_season: options.raw, is_averaged: options.smooth)
+  shown = series.within(options.period()) else fail Failure {
     exit_code: 1,
     message: "no month in that period has both openings and applicants",
   }

@@ -1,21 +1,26 @@
 // The months that are shown, and their figures.
+import ./averages
 import ./seasons { times_listed, times_without_zero }
 import ./trail { Period, Reading, Trail }
 
 pub type Season = removed(is_rough: Bool) | kept | too_little_history | too_many_zeros
 
+// `monthly` has each month's own figures, once any season is removed and before any averaging.
 pub type Series {
   pub readonly reported: Trail,
+  pub readonly monthly: Trail,
   pub readonly plotted: Trail,
   pub readonly season: Season,
+  pub readonly is_averaged: Bool,
 }
-  claim @plotted.has_same_months_as(@reported)
+  claim @monthly.has_same_months_as(@reported) and @plotted.has_same_months_as(@reported)
 
-  // No figure is changed unless the season says so.
-  claim if @season is not :removed(_) { identical(@plotted, @reported) }
+  // No figure is changed unless the season or the averaging says so.
+  claim if @season is not :removed(_) { identical(@monthly, @reported) }
+  claim if not @is_averaged { identical(@plotted, @monthly) }
 
-pub fn Series.of(reported: Trail, keeps_season: Bool) -> Series {
-  claim identical(result.reported, reported)
+pub fn Series.of(reported: Trail, keeps_season: Bool, is_averaged: Bool = false) -> Series {
+  claim identical(result.reported, reported) and result.is_averaged == is_averaged
 
   // The season is removed just when it's wanted, and each calendar month counts three times.
   claim (result.season is :kept) == keeps_season
@@ -30,8 +35,9 @@ pub fn Series.of(reported: Trail, keeps_season: Bool) -> Series {
   claim (result.season is :too_little_history)
     == (not keeps_season and any month in 1..=12 { times_listed(reported, month) < 3 })
 
-  (plotted, season) = without_season(reported, keeps_season)
-  Series { reported, plotted, season }
+  (monthly, season) = without_season(reported, keeps_season)
+  plotted = if is_averaged { averages.smooth(monthly) } else { monthly }
+  Series { reported, monthly, plotted, season, is_averaged }
 }
 
 fn without_season(reported: Trail, keeps_season: Bool) -> (Trail, Season) {
@@ -41,25 +47,31 @@ fn without_season(reported: Trail, keeps_season: Bool) -> (Trail, Season) {
   (adjusted, :removed(is_rough: seasons.is_rough(reported)))
 }
 
-// Returns none if no month is in the period. The season still comes from the whole history.
+// Returns none if no month is in the period. The season and the averages still come from the whole
+// history.
 pub fn Series.within(self, period: Period) -> Series? {
   claim (result is not none) == @plotted.readings.any(reading => period.has(reading.month))
 
-  // A period only leaves months out. It changes no figure, nor what's said of the season.
+  // A period only leaves months out. It changes no figure, nor what's said of them.
   claim if result is some(part) {
     identical(part.plotted.readings, @plotted.readings.filter(each => period.has(each.month)))
+      and identical(part.monthly.readings, @monthly.readings.filter(each => period.has(each.month)))
       and identical(
         part.reported.readings,
         @reported.readings.filter(each => period.has(each.month)),
       )
       and part.season == @season
+      and part.is_averaged == @is_averaged
   }
 
   proof same_months_are_kept(@plotted.readings, @reported.readings, period)
+  proof same_months_are_kept(@monthly.readings, @reported.readings, period)
   Series {
     reported: try @reported.within(period),
+    monthly: try @monthly.within(period),
     plotted: try @plotted.within(period),
     season: @season,
+    is_averaged: @is_averaged,
   }
 }
 

@@ -44,7 +44,7 @@ pub fn lay_out(series: Series) -> Chart {
   claim crossings.are_found(result.crossings, result.trail.segments())
   claim identical(
     result.loops,
-    loops.find(result.trail, result.crossings, Noise.of(result.trail, series.reported)),
+    loops.find(result.trail, result.crossings, Noise.of(series.monthly, series.reported)),
   )
   claim result.plot.traces(result.trail, result.crossings)
   claim if result.inset is some(shown) { shown.panel.traces(result.trail, result.crossings) }
@@ -52,7 +52,7 @@ pub fn lay_out(series: Series) -> Chart {
   (trail, season, is_averaged) = (series.plotted, series.season, series.is_averaged)
   view = View.of(trail)
   found = crossings.find(trail.segments())
-  noise = Noise.of(trail, series.reported)
+  noise = Noise.of(series.monthly, series.reported)
   large = loops.find(trail, found, noise)
   var board = Board.new(view.frame, panel.obstacles(trail, view))
   landmarks.label(edit board, trail, view)

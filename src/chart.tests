@@ -1,5 +1,5 @@
 import random
-import ./samples { Move, knot, through, walk, wander }
+import ./samples { Move, knot, scatter, through, walk, wander }
 import ./geometry
 
 fn chart_of(trail: Trail, keeps_season: Bool) -> Chart { lay_out(Series.of(trail, keeps_season)) }
@@ -98,6 +98,25 @@ test "a small board's real loop is still found once it's adjusted" {
 
   chart = chart_of(through(points + List.filled(24, points[42])), keeps_season: false)
   expect chart.season is :removed(_) and chart.loops.size == 1
+}
+
+// By the averages' own noise, some of these would have a loop.
+test "averaging doesn't make loops out of pure noise" {
+  trail = scatter(u32(each(0..60)), 84)
+  expect lay_out(Series.of(trail, keeps_season: true, is_averaged: true)).loops.is_empty()
+}
+
+test "a real loop that jitter hides is found in the averages, and measured in single months' noise" {
+  // The jitter repeats every three months, so the averages run smoothly round a circle.
+  trail = through(List.filled_by(70, i => {
+    (angle, jitter) = (0.1 * F64(i), [(9.0, 0.0), (0.0, 9.0), (-9.0, -9.0)][i % 3])
+    (100.0 + 20.0 * angle.cos() + jitter.0, 100.0 + 20.0 * angle.sin() + jitter.1)
+  }))
+
+  expect chart_of(trail, keeps_season: true).loops.is_empty()
+  chart = lay_out(Series.of(trail, keeps_season: true, is_averaged: true))
+  [found] = chart.loops else panic("there's one loop")
+  expect found.width.round() == 4.0  // It's 40 across, and an ordinary month changes by about 10.
 }
 
 fn expect_readable(chart: Chart, panel: Panel) {

@@ -4,13 +4,16 @@ import vectors { vec2 }
 import ./geometry { Point }
 import ./trail { Measure, Reading, Trail }
 
-// Removing the season moves every figure a little, so the plotted ones alone would make a board
+// `monthly` has the figures after any season is removed, but never their averages. Those drift
+// smoothly even in pure noise, so beside their own small changes, chance would pass for a loop.
+//
+// Removing the season moves every figure a little, so the monthly ones alone would make a board
 // that seldom changes seem to change by tiny amounts all the time.
-pub type Noise { plotted: List<Reading>, reported: List<Reading>, least: Point }
+pub type Noise { monthly: List<Reading>, reported: List<Reading>, least: Point }
 
-pub fn Noise.of(plotted: Trail, reported: Trail) -> Noise {
+pub fn Noise.of(monthly: Trail, reported: Trail) -> Noise {
   least = vec2(finest_step(reported, :applicants), finest_step(reported, :openings))
-  Noise { plotted: plotted.readings, reported: reported.readings, least }
+  Noise { monthly: monthly.readings, reported: reported.readings, least }
 }
 
 // Returns the least by which any two figures differ, which is usually 1 on a small board.
@@ -20,16 +23,16 @@ fn finest_step(trail: Trail, measure: Measure) -> F64 {
   List.filled_by(amounts.size - 1, i => amounts[i + 1] - amounts[i]).min() else 0.0
 }
 
-pub fn Noise.overall(self) -> Point { @between(0, @plotted.size - 1) }
+pub fn Noise.overall(self) -> Point { @between(0, @monthly.size - 1) }
 
 // Returns each measure's ordinary change from one month to the next, or 0 if it never changes.
 // `first` and `last` are indexes of readings, and may reach beyond the trail's ends.
 pub fn Noise.between(self, first: Int, last: Int) -> Point {
-  (start, end) = (max(first, 0), min(last + 1, @plotted.size))
-  (plotted, reported) = (@plotted[start..end], @reported[start..end])
+  (start, end) = (max(first, 0), min(last + 1, @monthly.size))
+  (monthly, reported) = (@monthly[start..end], @reported[start..end])
   vec2(
-    median_at_least(@least.x, changes_in(plotted, reported, :applicants)),
-    median_at_least(@least.y, changes_in(plotted, reported, :openings)),
+    median_at_least(@least.x, changes_in(monthly, reported, :applicants)),
+    median_at_least(@least.y, changes_in(monthly, reported, :openings)),
   )
 }
 
@@ -38,23 +41,23 @@ fn median_at_least(least: F64, changes: [F64]) -> F64 {
 }
 
 // Months with no change are left out. Small counts often repeat, and would seem to have no noise.
-fn changes_in(plotted: [Reading], reported: [Reading], measure: Measure) -> List<F64> {
-  require plotted.size == reported.size
+fn changes_in(monthly: [Reading], reported: [Reading], measure: Measure) -> List<F64> {
+  require monthly.size == reported.size
   claim identical(
     result,
-    range_list(1, plotted.size)
+    range_list(1, monthly.size)
       .filter(
-        i => plotted[i - 1].month.months_until(plotted[i].month) == 1
+        i => monthly[i - 1].month.months_until(monthly[i].month) == 1
           and reported[i].amount(measure) != reported[i - 1].amount(measure)
       )
-      .map(i => (plotted[i].amount(measure) - plotted[i - 1].amount(measure)).abs())
+      .map(i => (monthly[i].amount(measure) - monthly[i - 1].amount(measure)).abs())
       .filter(change => change > 0.0),
   )
 
   var changes = List<F64>()
-  for index in 1..plotted.size {
+  for index in 1..monthly.size {
     if reported[index].amount(measure) == reported[index - 1].amount(measure) { continue }
-    (from, to) = (plotted[index - 1], plotted[index])
+    (from, to) = (monthly[index - 1], monthly[index])
     change = (to.amount(measure) - from.amount(measure)).abs()
     if from.month.months_until(to.month) == 1 and change > 0.0 { changes.push(change) }
   }

@@ -21,6 +21,7 @@ pub type Series {
 
 pub fn Series.of(reported: Trail, keeps_season: Bool, is_averaged: Bool = false) -> Series {
   claim identical(result.reported, reported) and result.is_averaged == is_averaged
+  claim if is_averaged { averages.are_averages(result.plotted, result.monthly) }
 
   // The season is removed just when it's wanted, and each calendar month counts three times.
   claim (result.season is :kept) == keeps_season

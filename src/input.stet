@@ -67,6 +67,11 @@ pub fn read_history(text: Str, market: [Column]) -> History fails Problem {
     every reading in result.readings() { sheet.is_complete(text, market, reading.month) }
   }
 
+  // There's no trail just when no month has both figures, for the whole market.
+  claim if succeeds {
+    (result.trail is not none) == sheet.has_full_month(text, market)
+  }
+
   // With no options, the months are the very rows of the file.
   claim if succeeds and market.size == 0 { sheet.are_read(result.readings(), text, end) }
 
@@ -88,6 +93,7 @@ pub fn read_history(text: Str, market: [Column]) -> History fails Problem {
   columns = market.sorted_by(column => position_of(names, column.key()))
   history = History { trail: Trail.of(added.readings), shortfalls: added.shortfalls, columns }
   proof sheet.totals_are_complete(history.readings(), parts, text, market)
+  proof sheet.full_month_has_total(history.readings(), parts, text, market)
   proof sheet.one_part_is_read(history.readings(), parts, text, market)
   history
 }

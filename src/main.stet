@@ -9,6 +9,7 @@ import ./csv_table
 import ./input
 import ./market { Choice }
 import ./series { Series }
+import ./sheet
 import ./svg
 import ./totals { Shortfall }
 import ./trail { Period }
@@ -108,6 +109,20 @@ fn run(options: Options) {
     any chart.lay_out(_) returned laid_out { identical(laid_out, drawn) }
   }
 
+  // A file in which no month has both figures is refused as a mistake in the data, and nothing is
+  // written.
+  spec chosen = market.columns_of(options.choices)
+  claim every read_text(_) returned text {
+    if not sheet.has_full_month(text, chosen) {
+      fails Failure { exit_code: 1, .. } and io.save_or_print never called
+    }
+  }
+
+  // Any other file that's read goes on to be drawn.
+  claim after input.read_history(text, _) returned _ {
+    if sheet.has_full_month(text, chosen) { Series.of called }
+  }
+
   text = read_text(options) catch io.Error(e) { fail Failure { exit_code: 2, message: "{e}" } }
   columns = market.columns_of(options.choices)
   history = input.read_history(text, columns) catch e {
@@ -139,6 +154,8 @@ fn run(options: Options) {
 }
 
 fn main() -> u8 {
+  claim if run failed Failure { exit_code: 1, .. } { result == 1 }
+
   options = cli.read<Options>("trail") catch e { return cli.report(e) }
   run(options) catch failure {
     return io.report(failure.exit_code, "trail: {system.unquoted_line(failure.message)}")

@@ -157,6 +157,18 @@ pub spec fn is_complete(text: Str, market: [Column], month: YearMonth) -> Bool {
   }
 }
 
+// Some kept row has both figures, and so does every other part for that row's month.
+pub spec fn has_full_month(text: Str, market: [Column]) -> Bool {
+  opaque
+
+  any row in 1..cells(text).size {
+    is_kept(text, market, row)
+      and has_figures(text, row)
+      and month_of(text, row) is some(month)
+      and is_complete(text, market, month)
+  }
+}
+
 spec fn header(text: Str) -> List<List<u8>> { cells(text).first() else [] }
 
 pub spec fn has_once(text: Str, column: Str) -> Bool {

@@ -266,6 +266,56 @@ pub proof fn totals_are_complete(
   }
 }
 
+proof fn part_has_month(part: Part, key: Key, text: Str, market: [Column], month: YearMonth) {
+  require is_part(part, key, text, market, cells(text).size), is_complete(text, market, month)
+  claim part.readings.has(month)
+
+  prove every row in 1..cells(text).size {
+    every other in 1..cells(text).size {
+      if is_in_part(text, market, row, key)
+          and share_a_part(text, market, row, other)
+          and has_figures(text, other) {
+        is_in_part(text, market, other, key)
+      }
+    }
+  }
+}
+
+pub proof fn full_month_has_total(
+  readings: [Reading],
+  parts: Map<Key, Part>,
+  text: Str,
+  market: [Column],
+) {
+  require are_parts(parts, text, market, cells(text).size),
+    totals.are_totals(readings, parts.values())
+  claim (readings.size > 0) == has_full_month(text, market)
+
+  if readings.size > 0 {
+    spec month = readings[0].month
+    month_is_complete(parts, text, market, month)
+    prove any key, part in parts { part.readings.has(month) }
+    prove any row in 1..cells(text).size {
+      is_kept(text, market, row) and has_figures(text, row) and month_of(text, row) == month
+    }
+  } else {
+    prove every row in 1..cells(text).size {
+      if is_kept(text, market, row) and month_of(text, row) is some(month) {
+        not is_complete(text, market, month)
+      }
+    } by {
+      if month_of(text, row) is some(month) and is_complete(text, market, month) {
+        prove every key, part in parts { part.readings.has(month) } by {
+          part_has_month(part, key, text, market, month)
+        }
+
+        prove parts.size > 0
+        prove totals.all_have(parts.values(), month) and totals.some_have(parts.values(), month)
+      }
+    }
+  }
+}
+
 pub proof fn no_columns_make_one_part(parts: Map<Key, Part>, text: Str, market: [Column]) {
   require are_parts(parts, text, market, cells(text).size)
   claim if market.size == 0 { parts.size <= 1 }

@@ -66,13 +66,6 @@ proof fn quarter_is_nearby(trail: Trail, index: Int) {
   prove identical(trail.readings, earlier + nearby + later)
   filter_none(earlier, each => 0 <= each.month.months_until(month) <= 2)
   filter_none(later, each => 0 <= each.month.months_until(month) <= 2)
-  filter_join(earlier, nearby, each => 0 <= each.month.months_until(month) <= 2)
-  filter_join(earlier + nearby, later, each => 0 <= each.month.months_until(month) <= 2)
-  filter_same(
-    nearby,
-    each => 0 <= each.month.months_until(month) <= 2,
-    each => each.month.months_until(month) <= 2,
-  )
 }
 
 // Figures are averaged as the decimals that they print as, and rounded once. As floats, three

@@ -92,6 +92,8 @@ pub fn read_history(text: Str, market: [Column]) -> History fails Problem {
   added = totals.add_up(parts.values()) catch e { fail Problem.too_large(e.month, e.measure) }
   columns = market.sorted_by(column => position_of(names, column.key()))
   history = History { trail: Trail.of(added.readings), shortfalls: added.shortfalls, columns }
+
+  // A month with a total is one that the file has in full, and any such month gives a trail.
   proof sheet.totals_are_complete(history.readings(), parts, text, market)
   proof sheet.full_month_has_total(history.readings(), parts, text, market)
   proof sheet.one_part_is_read(history.readings(), parts, text, market)
@@ -113,7 +115,6 @@ fn read_header(text: Str, market: [Column]) -> (csv.Reader, List<Text>) {
   names: List<Text> = rows.row.map(name => name.trim().lower_ascii())
   prove rows.row.size == sheet.cells(text)[0].size
     and every i in 0..rows.row.size { rows.row[i] == sheet.cells(text)[0][i] }
-  prove sheet.are_headings(names, text)
   prove every name: Text {
     (names.count(each => each == name) == 1) == sheet.has_once(text, name)
   } by {

@@ -308,9 +308,6 @@ pub proof fn full_month_has_total(
         prove every key, part in parts { part.readings.has(month) } by {
           part_has_month(part, key, text, market, month)
         }
-
-        prove parts.size > 0
-        prove totals.all_have(parts.values(), month) and totals.some_have(parts.values(), month)
       }
     }
   }

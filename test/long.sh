@@ -22,3 +22,14 @@ sed -n '/class="inset"/,$p' noise.svg | grep -q 'class="label"'
 months 12000 1000 | "$PROGRAM" > cycle.svg
 grep -q '>Loop 100: ' cycle.svg
 grep -q '>Dec 2999</text>.*>last month<' cycle.svg
+
+months 12000 1000 | "$PROGRAM" --smooth > calm.svg
+grep -q '>Loop 100: ' calm.svg
+grep -q '>Each dot is a three-month average, Jan 2000 to Dec 2999\.' calm.svg
+
+# Every month that a date can name is averaged. Openings run 0.1, 0.2, 0.3 over and over.
+awk 'BEGIN {
+  print "month,openings,applicants"
+  for (i = 0; i < 120000; i++) printf "%04d-%02d,0.%d,1e15\n", i / 12, i % 12 + 1, i % 3 + 1
+}' | "$PROGRAM" --raw --smooth --table > table.csv
+[ "$(grep -c ',0.2,1000000000000000,' table.csv)" = 119998 ]

@@ -49,30 +49,47 @@ With `--from 2022-08 --to 2022-10 --table` in place of the second line, it print
 
 It exits with 1, and writes no chart or table, if a named column is absent or repeated, no row has a chosen value, a part is listed twice in a month, a total is above 1e15, or there's no month to show. It exits with 2 for `--only` without "=", choosing or summing by month, openings or applicants, a bad month, or `--from` after `--to`.
 
+## Calming a small market
+
+A market with few openings draws a scribble. `--smooth` plots each month at the mean of its own figures and those of the two calendar months before it:
+
+    tmp/main examples/export.csv --only sector=Nursing --only region=North --smooth -o tmp/calm.svg
+
+The subtitle then says "Each dot is a three-month average". The line, labels, loops, inset, hover text and table all follow the averages. With `--from 2022-08 --to 2022-10 --table` in place of `-o tmp/calm.svg`, it prints:
+
+    month,openings,applicants,applicants_per_opening,adjusted
+    2022-08,284.2,2267,7.977,rough
+    2022-09,291.6,2240,7.679,rough
+    2022-10,299.4,2211,7.385,rough
+
+Totals are taken first, then the season is removed, then come the averages, and last the period is cut out. So August here still rests on June and July. Unadjusted figures are averaged too. A missing month stays missing and is left out of the next two averages, which reach no further back. A zero counts like any other figure. The table's ratio is the average applicants over the average openings, and `adjusted` speaks of the season alone.
+
 ## How it decides
 
-- **The season** is each calendar month's median ratio to the trend of the year around it. It's removed only when each of the twelve calendar months counts at least three times. A month counts only if both its figures are above zero, so a board that has a zero every August is never adjusted. Otherwise both measures are drawn as reported, and the subtitle says that it needs each calendar month three times, adding "without a zero" if only zeros stand in the way. With only a few years, some of a real change can still be taken for the season, and the last section says how much. So if a chart is adjusted and some calendar month counts fewer than five times, the last note under the plot says that the adjustment is rough.
-- **Noise** is each measure's median change from one month to the next.
+- **The season** is each calendar month's median ratio to the trend of the year around it. It's removed only when each of the twelve calendar months counts at least three times. A month counts only if both its figures are above zero, so a board that has a zero every August is never adjusted. Otherwise both measures are left as reported, and the subtitle says that it needs each calendar month three times, adding "without a zero" if only zeros stand in the way. With only a few years, some of a real change can still be taken for the season, and the last section says how much. So if a chart is adjusted and some calendar month counts fewer than five times, the last note under the plot says that the adjustment is rough.
+- **Noise** is each measure's median change from one month to the next. With `--smooth` it's measured before averaging, since averages drift into loops even in pure noise.
 - **A loop** is called out only if it's at least three such changes wide. Its width is four times its area over its perimeter, so a sliver or a scribble doesn't count. If the line has a break, the note on missing months adds "No loop is called out across a break." And if the trail then crosses itself with no loop, the chart says only that no *unbroken* loop stands out from the noise.
 - **The inset** is always dated. If it's too crowded for any date, its earliest dot gets one anyway, on a white patch that covers some of the line. If it has no dot, a note under the plot says "The inset shows lines from May 2015 to Oct 2016", which runs from the start of the earliest line in view to the end of the latest.
 - **The proportions** make the trail travel as far across as up and down, between 3:4 and 1.9:1.
 
-Every pair of months is compared, so time grows faster than the data. A few decades take well under a second. 250 years of pure noise took 6 seconds, and 10,000 years of a random walk about a minute. Adding up an export of 1,200,000 rows took about a second and 320 MB.
+Every pair of months is compared, so time grows faster than the data. A few decades take well under a second. 250 years of pure noise took 6 seconds, and 10,000 years of a random walk about a minute, or a minute and a half with `--smooth`. Adding up an export of 1,200,000 rows took about a second and 320 MB.
 
 ## What's proved and what's tested
 
 These are proved, for every input. The proofs don't rule out a crash of the program.
 
-- **Reading.** Without `--only` or `--sum`, each month that's read has the month and figures of a row, taken from the right columns, and each row that has both figures is read. Given valid CSV with rows of one length, that has the three columns and each named one once, and no total above 1e15, the file is read exactly when each chosen value is in some row, no kept row's month or figure is invalid, and no part has a month twice. Refusing any other file, or one with no month to show, and the messages, are only tested.
+- **Reading.** Without `--only` or `--sum`, each month that's read has the month and figures of a row, taken from the right columns, and each row that has both figures is read. Given valid CSV with rows of one length, that has the three columns and each named one once, and no total above 1e15, the file is read exactly when each chosen value is in some row, no kept row's month or figure is invalid, and no part has a month twice. Refusing any other file, or a period with no month to show, and the messages, are only tested.
+- **A file in which no month has both figures** is refused with exit code 1, and no chart or table is written. With `--only` or `--sum`, that's one in which no month has both for every part. Any other file that's read goes on to have its figures worked out.
 - **Totals.** The parts are just those that the kept rows have, and each has just its own rows' figures. A month has a total exactly when every part has both figures for it. The total is the exact sum of one figure from each part, so the order of rows can't change it. A month that only some parts have is noted, with a part that lacks it. Gathering the options into columns and values, ignoring the case and spaces of what's typed, turning figures into whole units and back without losing a digit, a part's name, and the lines on standard error are only tested, mostly against a plain model.
-- **A period** keeps just the months from its first to its last, and changes neither their figures nor whether they're called adjusted or rough. So below, the season goes by the market's whole history, and the rest by the months shown.
-- **The order.** The months are in strict date order, and seasonal adjustment doesn't add, lose or move one. The command adjusts what it read unless `--raw` is on, cuts out the period, and gives those same figures to the table or to the layout that it draws. That the table's text agrees with the chart's hover text is only tested.
-- **The subtitle** ends "Seasonally adjusted." exactly when `--raw` is off and every calendar month appears at least three times with both figures above zero. Otherwise the layout has the very figures that were read or totaled, and it gives zeros as the reason exactly when they alone stop the adjustment. The wording of the reasons and of the market, and that the subtitle fits on the page, are only tested. So are the adjusted figures, as below.
+- **Averages.** The same months are shown with `--smooth` as without it. Each average is made from just that measure's figures for its own month and for whichever of the two calendar months before it aren't missing. That it's never above the largest of them or below the smallest is checked on every call, and the program would stop rather than plot it. That it's their exact mean is only tested, against a plain model.
+- **A period** keeps just the months from its first to its last, and changes neither their figures nor whether they're called adjusted or rough. So below, the season and the averages go by the market's whole history, and the rest by the months shown.
+- **The order.** The months are in strict date order, and seasonal adjustment doesn't add, lose or move one. The command adjusts what it read unless `--raw` is on, averages that if `--smooth` is on, cuts out the period, and gives those same figures to the table or to the layout that it draws. That the table's text agrees with the chart's hover text is only tested.
+- **The subtitle** ends "Seasonally adjusted." exactly when `--raw` is off and every calendar month appears at least three times with both figures above zero. Otherwise the layout has the very figures that were read or totaled, or with `--smooth` their averages, and the subtitle gives zeros as the reason exactly when they alone stop the adjustment. The wording of the reasons, of the market and of what a dot is, and that the subtitle fits on the page, are only tested. So are the adjusted figures, as below.
 - **The warning** that the adjustment is rough is the last note exactly when the chart is adjusted and some calendar month appears fewer than five times with both figures above zero. Otherwise it isn't among the notes.
 - **The inset's date.** In the layout, an inset has a date exactly when it has a dot, and a date on a white patch is the earliest dot's. An inset with no date gets its note. The months in that note, that it appears at no other time, and that no line shows through a date, are only tested.
 - **The line.** In the layout of the plot and of the inset, each stroke lies between a month and the very next one, and the strokes are in date order. If both such months are in the frame, strokes cover the whole way between them, except within 8 pixels of a crossing at which they're the earlier stretch. Every two pieces that aren't neighbors are checked for a crossing. Whether and where two pieces meet, that a bridge leaves a visible gap and is drawn over earlier dots and arrows, that every month is in the plot's frame, and lines that leave the inset are only tested.
 - **Labels.** In the layout, the first and last months have a label, and so does a month with the most, and one with the fewest, of each measure as plotted. Every label of a month, in the plot or the inset, is headed by that month and points at its place. The roles under the heading, that the earliest of tied months is chosen, and that labels don't overlap, are only tested.
-- **Loops.** Each loop that's called out is closed by a crossing, has no missing month, and has a measured width of at least three. If no other is inside it, that's the width of its own outline, in the greatest noise of the whole trail, of its own months, and around its start and its end. No unbroken stretch that a crossing closes, and that's three wide both in that noise and in the whole trail's, is missed unless it shares months with a loop that's called out. Noise is taken from just the changes between one month and the very next that aren't zero, as reported or as plotted. Picking out a period's months, the median and its lower limit, the formula for width, loops inside loops, and repeats are only tested, against plain versions.
+- **Loops.** Each loop that's called out is closed by a crossing, has no missing month, and has a measured width of at least three. If no other is inside it, that's the width of its own outline, in the greatest noise of the whole trail, of its own months, and around its start and its end. No unbroken stretch that a crossing closes, and that's three wide both in that noise and in the whole trail's, is missed unless it shares months with a loop that's called out. Noise is taken from just the changes between one month and the very next that aren't zero, as reported or as adjusted, and before any averaging. Picking out a period's months, the median and its lower limit, the formula for width, loops inside loops, and repeats are only tested, against plain versions.
 
 The proofs stop at the layout. Tests read the SVG back, on generated trails, and check that each dot is at its figures by the axes, and that the line, the bridges, the labels with their roles, the inset and the loops are drawn where they should be. The sentences about noise and breaks, the proportions, the turns, the arrows and the choice of tangle are only tested too. Text widths are estimates for Helvetica and Arial, and no test uses a real font.
 

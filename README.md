@@ -76,22 +76,34 @@ Every pair of months is compared, so time grows faster than the data. A few deca
 
 ## What's proved and what's tested
 
-These are proved, for every input. The proofs don't rule out a crash of the program.
+The rules below are proved for every input, except where they say otherwise. Three limits apply to all of them:
 
-- **Reading.** Without `--only` or `--sum`, each month that's read has the month and figures of a row, taken from the right columns, and each row that has both figures is read. Given valid CSV with rows of one length, that has the three columns and each named one once, and no total above 1e15, the file is read exactly when each chosen value is in some row, no kept row's month or figure is invalid, and no part has a month twice. Refusing any other file, or a period with no month to show, and the messages, are only tested.
-- **A file in which no month has both figures** is refused with exit code 1, and no chart or table is written. With `--only` or `--sum`, that's one in which no month has both for every part. Any other file that's read goes on to have its figures worked out.
-- **Totals.** The parts are just those that the kept rows have, and each has just its own rows' figures. A month has a total exactly when every part has both figures for it. The total is the exact sum of one figure from each part, so the order of rows can't change it. A month that only some parts have is noted, with a part that lacks it. Gathering the options into columns and values, ignoring the case and spaces of what's typed, turning figures into whole units and back without losing a digit, a part's name, and the lines on standard error are only tested, mostly against a plain model.
-- **Averages.** The same months are shown with `--smooth` as without it. Each average is made from just that measure's figures for its own month and for whichever of the two calendar months before it aren't missing. That it's never above the largest of them or below the smallest is checked on every call, and the program would stop rather than plot it. That it's their exact mean is only tested, against a plain model.
-- **A period** keeps just the months from its first to its last, and changes neither their figures nor whether they're called adjusted or rough. So below, the season and the averages go by the market's whole history, and the rest by the months shown.
-- **The order.** The months are in strict date order, and seasonal adjustment doesn't add, lose or move one. The command adjusts what it read unless `--raw` is on, averages that if `--smooth` is on, cuts out the period, and gives those same figures to the table or to the layout that it draws. That the table's text agrees with the chart's hover text is only tested.
-- **The subtitle** ends "Seasonally adjusted." exactly when `--raw` is off and every calendar month appears at least three times with both figures above zero. Otherwise the layout has the very figures that were read or totaled, or with `--smooth` their averages, and the subtitle gives zeros as the reason exactly when they alone stop the adjustment. The wording of the reasons, of the market and of what a dot is, and that the subtitle fits on the page, are only tested. So are the adjusted figures, as below.
-- **The warning** that the adjustment is rough is the last note exactly when the chart is adjusted and some calendar month appears fewer than five times with both figures above zero. Otherwise it isn't among the notes.
-- **The inset's date.** In the layout, an inset has a date exactly when it has a dot, and a date on a white patch is the earliest dot's. An inset with no date gets its note. The months in that note, that it appears at no other time, and that no line shows through a date, are only tested.
-- **The line.** In the layout of the plot and of the inset, each stroke lies between a month and the very next one, and the strokes are in date order. If both such months are in the frame, strokes cover the whole way between them, except within 8 pixels of a crossing at which they're the earlier stretch. Every two pieces that aren't neighbors are checked for a crossing. Whether and where two pieces meet, that a bridge leaves a visible gap and is drawn over earlier dots and arrows, that every month is in the plot's frame, and lines that leave the inset are only tested.
-- **Labels.** In the layout, the first and last months have a label, and so does a month with the most, and one with the fewest, of each measure as plotted. Every label of a month, in the plot or the inset, is headed by that month and points at its place. The roles under the heading, that the earliest of tied months is chosen, and that labels don't overlap, are only tested.
-- **Loops.** Each loop that's called out is closed by a crossing, has no missing month, and has a measured width of at least three. If no other is inside it, that's the width of its own outline, in the greatest noise of the whole trail, of its own months, and around its start and its end. No unbroken stretch that a crossing closes, and that's three wide both in that noise and in the whole trail's, is missed unless it shares months with a loop that's called out. Noise is taken from just the changes between one month and the very next that aren't zero, as reported or as adjusted, and before any averaging. Picking out a period's months, the median and its lower limit, the formula for width, loops inside loops, and repeats are only tested, against plain versions.
+- The proofs don't rule out a crash.
+- They start from the options as the program understood them. Reading what you typed, including its case and spaces, is only tested.
+- They stop at the layout, which is the plan of what goes where. Writing the SVG, the table and the messages is only tested.
 
-The proofs stop at the layout. Tests read the SVG back, on generated trails, and check that each dot is at its figures by the axes, and that the line, the bridges, the labels with their roles, the inset and the loops are drawn where they should be. The sentences about noise and breaks, the proportions, the turns, the arrows and the choice of tangle are only tested too. Text widths are estimates for Helvetica and Arial, and no test uses a real font.
+**The figures**
+
+- **Reading.** Without `--only` or `--sum`, the months that are read are just the rows that have both figures, taken from the right columns.
+- **Mistakes in rows.** A file is refused if a kept row has a bad month or figure, a part has a month twice, or no row has a chosen value. Otherwise it's read, unless the program finds a total above 1e15. This is proved for valid CSV with rows of one length, and with each needed column just once. Refusing other files, a total that's too large, or a period with no month to show is only tested.
+- **A file in which no month has both figures** is refused with exit code 1, and no chart or table is written. With `--only` or `--sum`, a month needs both for every part. Any other file that's read goes on to have its figures worked out.
+- **Totals.** A month has a total exactly when every part has both figures for it. The total is the exact sum of one figure from each part, so the order of rows can't change it. A month that only some parts have is noted, with a part that lacks it. That part's name is only tested, and so is turning decimals into whole units and back for the sum.
+- **The season** is removed exactly when `--raw` is off and every calendar month appears at least three times with both figures above zero. Just then, the subtitle ends "Seasonally adjusted." Otherwise no figure is changed, except by `--smooth`, and zeros are given as the reason exactly when they alone stand in the way. Adjusting never adds, loses or moves a month. The adjusted figures themselves are only tested, as the last section describes.
+- **The warning** that the adjustment is rough appears exactly when the chart is adjusted and some calendar month counts fewer than five times. It's always the last note.
+- **Averages.** The same months are shown with `--smooth` as without it. Each average is made from just that measure's figures for its own month and the two calendar months before it, leaving out any that are missing. That it's their exact mean is only tested. That it's never above the largest of them or below the smallest is checked on every call, and the program would stop rather than plot it.
+- **A period** keeps just the months from its first to its last. It changes neither their figures nor whether they're called adjusted or rough.
+- **The order of work** is totals, season, averages and then the period. The table and the chart are handed the same result, in strict date order. That they print the same figures is only tested.
+
+**The chart**
+
+- **Crossings.** Every two pieces of the line that aren't neighbors are compared. Whether and where they meet is only tested, and can be wrong: REVIEWS.md shows a crossing that isn't there, and one that's missed. The next two rules go by the crossings that the program found.
+- **The line** joins each month to the very next one and to no other, in date order, in the plot and the inset. Between two such months that are in view, it's unbroken except within 8 pixels of a crossing at which it's the earlier stretch. That a bridge leaves a visible gap, that every month is in view in the plot, and lines that leave the inset are only tested.
+- **Loops.** A loop that's called out is closed by a crossing, has no missing month, and measures at least three ordinary changes wide. Any unbroken loop that wide is called out, or shares months with one that is. Width goes by the greatest noise of the whole trail, of the loop's own months, and around its start and its end. The formula for width, the width of a loop with another inside it, and which loops count as repeats are only tested.
+- **The noise** that a loop has to beat is measured before any averaging. The changes that count are those from one month to the very next that aren't zero, as reported or as adjusted. Working out the noise from them is only tested.
+- **Labels.** The first and last months shown have a label, and so does a month with the most, and one with the fewest, of each measure as plotted. Every label of a month names that month and points at its place. The words under it, such as "most openings", choosing the earliest of tied months, and that labels don't overlap are only tested.
+- **The inset** has a date exactly when it has a dot, and otherwise it gets its note. A date on a white patch is the earliest dot's. The months in the note, that it appears at no other time, and that no line shows through a date are only tested.
+
+Tests read the SVG back, on generated trails. They check that each dot is at its figures by the axes, and that the line, bridges, labels, inset and loops are drawn where they should be. The rest of the subtitle and the notes, the proportions, the turns, the arrows and the choice of tangle are only tested too. Text widths are estimates for Helvetica and Arial, and no test uses a real font.
 
 ### How close the adjusted figures are
 
@@ -106,6 +118,8 @@ Tests compare them with the truth, on made-up histories that have growth, a seas
 | 8 | 2 | 3% | 3.5% | 8% |
 
 A single lasting rise or fall, with no jitter, growth or missing month, comes out exactly, except after 12, 18 or 24 months of a history that's just 36 long. A fall of 40% there left a month over 10% off for about one season in ten, and 26% at worst.
+
+A real cycle of up to about three years can be partly taken for the season, however many years there are. Thirty years of an 18-month cycle that swung 30% each way left some months 7% off.
 
 A history with most of its months missing can be much further off, however often each calendar month counts. In ones whose figures jumped between 1 and 10, a 10 was drawn at up to 100.
 

@@ -939,6 +939,49 @@ test "the example's one large loop is shaded, labeled and described" with scenar
   })
 }
 
+// Returns what each loop is called and its dates, from the notes.
+fn loops_in(image: Str) -> List<Text> {
+  texts(image, `font-size="13"`, "</text>")
+    .filter(note => note.starts_with("Loop"))
+    .map(note => "{note.cut(',').0}")
+}
+
+const one_trip = """
+  102,493 101,499 98,491 99,509 101,502 100,491
+  70,550 60,750 100,850 130,700 102,508 100,493
+  101,501 98,502 101,499 101,494 99,500 98,492
+  102,497 100,506 99,507 102,507 98,502 99,504
+  """
+
+test "a trip that jitter closes several times is one loop" with scenarios {
+  with_tool(() => {
+    image = saved_chart(rows_from(2024, one_trip))
+    expect loops_in(image) == ["Loop: Mar 2024 to Nov 2024"] and image.count(`class="loop"`) == 1
+  })
+}
+
+const two_trips = """
+  1020,5110 1001,4943 984,5002 985,4893 1003,5010 1008,4932
+  1000,4995 978,5041 1005,5182 1003,4989 1019,5015 1014,4973
+  1003,5077 1010,5010 1107,5202 1218,5686 1254,6353 1216,6896
+  1136,7214 994,7444 901,7322 791,6939 747,6106 795,5591
+  884,5067 993,5095 1022,4903 980,4997 1011,5012 1005,4926
+  1009,5084 993,4894 989,5057 974,4993 985,4990 996,5001
+  1023,5032 1020,4989 993,5028 958,4997 1002,4908 1007,4958
+  964,4984 985,4961 998,5095 1002,4998 1006,4866 1019,4920
+  1007,4916 985,4970 1157,5222 1206,5601 1229,6247 1206,6950
+  1102,7296 987,7420 884,7346 790,6999 763,6123 790,5478
+  874,5318 997,4972 1003,5001 1000,4944 1016,5067 997,5024
+  1010,5078 1006,5052 996,4920 993,5077 1015,5011 992,5023
+  """
+
+test "two trips are two loops, each dated by its shortest closing" with scenarios {
+  with_tool(() => {
+    expect loops_in(saved_chart(rows_from(2018, two_trips), "--raw"))
+      == ["Loop 1: Feb 2019 to Apr 2020", "Loop 2: Mar 2022 to Jan 2023"]
+  })
+}
+
 test "a title can't add markup" with scenarios {
   with_tool(() => {
     expect run_command("in --title R&D<b>").stdout.contains(">R&amp;D&lt;b&gt;</text>")

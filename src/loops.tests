@@ -214,12 +214,16 @@ fn plain_loops(trail: Trail) -> List<PlainLoop> {
   known.sorted_by(each => each.first)
 }
 
-// Returns how many loops there are.
-fn expect_plain_loops(trail: Trail) -> Int {
-  (found, wanted) = (loops_of(trail), plain_loops(trail))
+fn expect_same(found: [Loop], wanted: [PlainLoop]) {
   expect found.map(each => (each.first, each.last, each.is_clockwise))
     == wanted.map(each => (each.first, each.last, each.is_clockwise))
   for index, each in found { expect each.width.is_near(wanted[index].width, 1e-6) }
+}
+
+// Returns how many loops there are.
+fn expect_plain_loops(trail: Trail) -> Int {
+  found = loops_of(trail)
+  expect_same(found, plain_loops(trail))
   found.size
 }
 
@@ -229,4 +233,65 @@ test "the loops and their widths match a plain version's" (seed: u32) {
 
 test "those trails do have loops to compare" {
   expect List.filled_by(40, seed => expect_plain_loops(wander(u32(seed), 120))).sum() >= 40
+}
+
+// Adds up to 1.5% of jitter to offsets from a level market, which are shares of its figures.
+fn jittered(edit rng: random.Rng, offsets: [(F64, F64)]) -> Trail {
+  jitter = 0.005 + 0.01 * rng.float()
+  through(offsets.map(((x, y)) => {
+    (5000.0 * (1.0 + x + jitter * rng.normal()), 1000.0 * (1.0 + y + jitter * rng.normal()))
+  }))
+}
+
+// Returns a circle that sets out from (0, 0) in any direction, and comes back a month after its
+// end.
+fn round_trip(edit rng: random.Rng) -> List<(F64, F64)> {
+  (months, radius, start) = (rng.between(8, 30), 0.1 + 0.2 * rng.float(), tau * rng.float())
+  step = (if rng.chance(0.5) { tau } else { -tau }) / F64(months)
+  List.filled_by(months - 1, month => {
+    angle = start + step * F64(month + 1)
+    (radius * (angle.cos() - start.cos()), radius * (angle.sin() - start.sin()))
+  })
+}
+
+test "each trip from a level market is one loop, with its shortest closing that's wide enough" (
+  seed: u32,
+) {
+  var rng = random.new(seed), offsets = List.filled(24, (0.0, 0.0)), middles = List<Int>()
+  for _ in 0..each(1..=3) {
+    trip = round_trip(edit rng)
+    middles.push(offsets.size + trip.size / 2)
+    offsets += trip + List.filled(rng.between(36, 60), (0.0, 0.0))
+  }
+
+  trail = jittered(edit rng, offsets)
+  wide = crossings.find(trail.segments())
+    .filter_map(crossing => plain_loop(trail, crossing, []))
+    .filter(each => each.width >= 3.0)
+  wanted = middles.filter_map(middle => {
+    wide
+      .filter(each => middles.all(other => each.has(other) == (other == middle)))
+      .sorted_by(each => (each.last - each.first, each.first))
+      .first()
+  })
+
+  expect_same(loops_of(trail), wanted)
+}
+
+test "a cycle that keeps to one track is one loop for each lap" (seed: u32) {
+  var rng = random.new(seed)
+  (laps, months, start) = (each(1..=5), rng.between(12, 40), tau * rng.float())
+  offsets = List.filled_by(laps * months + months / 3 + 1, month => {
+    angle = start + tau * F64(month) / F64(months)
+    (0.3 * angle.cos(), 0.3 * angle.sin())
+  })
+
+  expect loops_of(jittered(edit rng, offsets)).size == laps
+}
+
+test "laps that retrace each other exactly are one loop each" {
+  laps = each(1..=12)
+  square: List<(Char, Int)> = [('E', 5), ('N', 5), ('W', 5), ('S', 5)]
+  spans = spans_of(through(route(List.filled(laps, square).join([]))))
+  expect spans.size == laps and spans.all(((first, last)) => last - first < 20)
 }

@@ -982,6 +982,28 @@ test "two trips are two loops, each dated by its shortest closing" with scenario
   })
 }
 
+const nested_loops = """
+  909,6852 948,6918 990,6948 1032,6941 1072,6896 1110,6815
+  1145,6702 1174,6562 1198,6398 1215,6219 1225,6030 1227,5839
+  1223,5654 1212,5480 1194,5325 1172,5193 1146,5089 1116,5016
+  1086,4975 1055,4967 1026,4991 999,5044 976,5122 958,5221
+  945,5334 937,5457 936,5581 940,5701 950,5811 964,5904
+  982,5978 1003,6027 1025,6049 1048,6043 1070,6010 1090,5951
+  1107,5869 1119,5768 1127,5654 1129,5531 1125,5407 1115,5288
+  1100,5179 1080,5088 1055,5020 1027,4978 997,4967 966,4987
+  936,5041 908,5127 883,5242 863,5384 848,5548 839,5727
+  837,5915 843,6106 856,6292 875,6466 901,6621 933,6751
+  969,6852 1008,6918 1050,6948 1092,6941 1132,6896 1170,6815
+  1205,6702 1234,6562
+  """
+
+test "a five-year loop is called out, as well as the two-year one inside it" with scenarios {
+  with_tool(() => {
+    expect loops_in(saved_chart(rows_from(2019, nested_loops), "--raw"))
+      == ["Loop 1: May 2019 to Feb 2024", "Loop 2: Sep 2020 to Sep 2022"]
+  })
+}
+
 test "a title can't add markup" with scenarios {
   with_tool(() => {
     expect run_command("in --title R&D<b>").stdout.contains(">R&amp;D&lt;b&gt;</text>")

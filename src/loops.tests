@@ -87,6 +87,20 @@ test "a loop keeps its own width when another is added at its corner" (
   expect outer.width.is_near(a + b - a.hypot(b), 1e-9)  // This circle just fits in the triangle.
 }
 
+type Span = Int where 4 <= it <= 30
+
+test "a wide loop is called out, however many of its months one inside it takes" (
+  outer: Span,
+  inner: Span,
+) {
+  // The inner square is at the outer one's far corner, and goes round either way.
+  (out, across, back) = each(('N', 'E', 'S'), ('E', 'N', 'W'))
+  home = if out == 'N' { 'W' } else { 'S' }
+  curl: List<(Char, Int)> = [(out, inner), (across, inner), (back, inner), (home, inner)]
+  legs = [('E', outer + 1), ('N', outer)] + curl + [('W', outer), ('S', outer + 1)]
+  expect loops_of(through(route(legs))).map(each => each.width) == [F64(outer), F64(inner)]
+}
+
 test "a month that's in two earlier loops counts once toward a repeat" {
   inner = [('E', 12), ('N', 4), ('W', 4), ('S', 5), ('E', 10), ('N', 12), ('W', 17), ('S', 21)]
 

@@ -7,7 +7,7 @@
 1. The line only ever joins a month to the very next one, whatever order my rows are in.
 2. A missing month breaks the line. Nothing is made up to fill it, and no loop runs across it.
 3. The first, last and extreme months of those shown are always labeled, and I can read those labels.
-4. A loop is called out only when it's larger than the ordinary month-to-month noise. Averaging doesn't lower that noise.
+4. One trip round is called out as one loop, and only when it's larger than the ordinary month-to-month noise. Averaging doesn't lower that noise.
 5. Where the trail crosses itself, the later stretch is on top.
 6. Removing the seasonal swing doesn't remove a real change, except that with only a few years some of one can be taken for the season. For a single crash and its recovery, that means fewer than five years.
 7. The chart says "Seasonally adjusted." exactly when I didn't ask for `--raw` and every calendar month appears at least three times with both figures above zero, in the chosen market's whole history.
@@ -41,7 +41,10 @@
 - Both measures are adjusted or neither is. A zero stays zero. Once a history is adjusted, a figure above zero helps to set its own measure's season even if that month's other figure is zero. No figure is scaled by more than the ratio of its measure's largest figure to its smallest above zero.
 - Noise is measured before any averaging, for turns as well as loops. It leaves out months in which the measure didn't change, as reported or as adjusted. It's never less than the least by which two reported figures in the period differ. A loop has to beat the noise of the whole trail, of its own months, and around its start and its end.
 - Coming back to exactly the same spot counts as crossing. Retracing a stretch, or touching the line with the loose end beside a missing month, may not. A trail that nearly closes has no loop.
-- A loop inside another is called out too, and the outer one has to be large without it. A loop that takes over a third of its months from earlier ones is a repeat, unless it's twice as wide.
+- Of a trip's closings that are wide enough, the one with the fewest months gives its dates, shading and width, and the earliest wins a tie.
+- A loop inside another is called out too. The outer one has to be wide enough without it, and is then no repeat of it, however many months it takes.
+- A closing that shares months with other loops is a repeat unless it still goes round without them. What's left has to be wide enough, and open by no more than its width. So a last lap counts once it's about two thirds done.
+- Where laps follow one track, a closing that takes more than about a sixth of each of two laps gives way to the laps' own, even if it has fewer months. Two laps may share a few months.
 - A loop with no room for its label is still shaded, and listed under the plot.
 - Dates other than the first, last and extreme months are left out where there's no room, except for the one that a crowded inset needs. That one is on solid white, and may hide other dots as well as some line.
 - There's an inset only if three crossings are close together, and it shows at least three. It goes in an empty part of the plot, or else beside it.

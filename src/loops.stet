@@ -8,14 +8,20 @@ import ./trail { Trail }
 // Pure noise often makes loops that are one or two ordinary changes wide, but hardly ever three.
 pub const least_width = 3.0
 
+// A loop that shares months with another is left open without them. These are how far, as shares of
+// its width. On a circle, they're what a third of a lap and a sixth of one leave.
+const most_opening = 1.0
+const opening_in_step = 0.5
+
 // A stretch of the trail between two passes through one point. `first` and `last` are the indexes
-// of the readings in between, and `width` is in ordinary month-to-month changes.
+// of the readings in between, and `width` is in ordinary month-to-month changes, which `unit` has.
 pub type Loop {
   pub readonly first: Size,
   pub readonly last: Size,
   pub readonly closing: Point,
   pub readonly width: F64,
   pub readonly is_clockwise: Bool,
+  unit: Point,
 }
   claim @width >= 3.0
   claim @first <= @last
@@ -48,6 +54,10 @@ pub spec fn Loop.shares_months_with(self, crossing: Crossing) -> Bool {
 pub spec fn Loop.is_inside(self, other: Loop) -> Bool {
   other.first <= @first and @last <= other.last
 }
+
+fn Loop.is_within(self, first: Int, last: Int) -> Bool { first <= @first and @last <= last }
+
+fn Loop.overlaps(self, first: Int, last: Int) -> Bool { @first <= last and first <= @last }
 
 // Returns the width of the stretch that a crossing closes, if that's unbroken and at least three
 // ordinary changes wide. This is the rule for a loop by itself, and only claims call it.
@@ -92,11 +102,20 @@ pub fn find(trail: Trail, crossings: [Crossing], noise: Noise) -> List<Loop> {
   }
 
   overall = noise.overall()
-  var loops = List<Loop>()
+  laps = find_laps(trail, crossings, noise, overall)
+  if laps.is_empty() { return [] }
 
-  // Jitter can close one loop several times over. The first closing counts, by the shortest way
-  // round.
-  in_order = crossings.sorted_by(each => (each.later.index, -each.earlier.index))
+  // Jitter can close one trip several times over, and the closing with the fewest months counts.
+  // But one that runs from the middle of a lap to the middle of the next would take the place of
+  // both.
+  straddling =
+    Set.of(crossings.filter(each => straddles(trail, each, noise, overall, laps)).map(span_of))
+  in_order = crossings.sorted_by(each => {
+    (first, last) = span_of(each)
+    (straddling.has((first, last)), last - first, first)
+  })
+
+  var loops = List<Loop>()
   for position, crossing in in_order {
     invariant every each in loops {
       any done in crossings {
@@ -119,6 +138,51 @@ pub fn find(trail: Trail, crossings: [Crossing], noise: Noise) -> List<Loop> {
   loops.sorted_by(each => each.first)
 }
 
+// Returns the indexes of the first and last readings in the stretch that a crossing closes.
+fn span_of(crossing: Crossing) -> (Int, Int) { (crossing.earlier.index + 1, crossing.later.index) }
+
+// Returns a closing for each time that the trail goes round, leaving out loops around other loops.
+// They're taken in the order in which they close, which leaves the most months for the next.
+fn find_laps(trail: Trail, crossings: [Crossing], noise: Noise, overall: Point) -> List<Loop> {
+  proved require identical(overall, noise.overall())
+  claim every crossing in crossings {
+    if large_width(trail, crossing, noise) returns some(_) { result.size > 0 }
+  }
+
+  var laps = List<Loop>()
+  for crossing in crossings.sorted_by(each => (each.later.index, -each.earlier.index)) {
+    (first, last) = span_of(crossing)
+    if laps.any(lap => lap.is_within(first, last)) { continue }
+    if judge(trail, crossing, noise, overall, laps) is some(lap) {
+      laps.push(lap)
+    } else if follows_better(first, laps)
+        and judge(trail, crossing, noise, overall, laps[..laps.size - 1]) is some(lap) {
+      laps[laps.size - 1] = lap
+    }
+  }
+
+  laps
+}
+
+// Whether `first` is as near as the latest lap's start to the end of the lap before. If each lap
+// began early, they'd creep backward until there was room for one too many.
+fn follows_better(first: Int, laps: [Loop]) -> Bool {
+  [before, latest] = laps.last_items(2) else return false
+  due = before.last + 1
+  (first - due).abs() <= due - latest.first
+}
+
+// Whether a crossing closes a loop that's made of large parts of two laps.
+fn straddles(trail: Trail, crossing: Crossing, noise: Noise, overall: Point, laps: [Loop]) -> Bool {
+  proved require identical(overall, noise.overall())
+
+  (first, last) = span_of(crossing)
+  shared = laps.filter(lap => lap.overlaps(first, last))
+  if shared.size < 2 or shared.any(lap => lap.is_within(first, last)) { return false }
+  found = judge(trail, crossing, noise, overall, []) else return false
+  shared.count(lap => is_repeat(trail, found, [lap], opening_in_step)) >= 2
+}
+
 // Returns the loop that a crossing closes, if it's large and isn't one of the `known` ones.
 fn judge(trail: Trail, crossing: Crossing, noise: Noise, overall: Point, known: [Loop]) -> Loop? {
   proved require identical(overall, noise.overall())
@@ -131,13 +195,13 @@ fn judge(trail: Trail, crossing: Crossing, noise: Noise, overall: Point, known: 
     result is not none or any each in known { each.shares_months_with(crossing) }
   }
 
-  (first, last) = (crossing.earlier.index + 1, crossing.later.index)
+  (first, last) = span_of(crossing)
   months = trail.readings[first - 1].month.months_until(trail.readings[last + 1].month)
   if first > last or months != last - first + 2 { return none }
 
   // A loop has to be large without the help of the known loops inside it.
-  inside = known.filter(each => first <= each.first and each.last <= last)
-  outline = outline_without(trail, crossing, inside)
+  inside = known.filter(each => each.is_within(first, last))
+  (outline, _) = outline_without(trail, first, last, crossing.point, inside)
   prove if inside.size > 0 { inside[0].shares_months_with(crossing) }
   prove if inside.size > 0 {
     any each in known { each.shares_months_with(crossing) }
@@ -152,33 +216,39 @@ fn judge(trail: Trail, crossing: Crossing, noise: Noise, overall: Point, known: 
 
   if signed_width(outline, overall).abs() < least_width { return none }
 
-  signed = signed_width(outline, overall.max(local_noise(noise, first, last)))
+  unit = overall.max(local_noise(noise, first, last))
+  signed = signed_width(outline, unit)
   width = signed.abs()
   if not (width >= least_width) { return none }
-  found = Loop { first, last, closing: crossing.point, width, is_clockwise: signed < 0.0 }
-  if is_repeat(found, known) { none } else { found }
+  found = Loop { first, last, closing: crossing.point, width, is_clockwise: signed < 0.0, unit }
+  if is_repeat(trail, found, known, most_opening) { none } else { found }
 }
 
-// Each loop inside is cut off at its crossing, which the outline still passes through.
-fn outline_without(trail: Trail, crossing: Crossing, inside: [Loop]) -> List<Point> {
-  spec first = crossing.earlier.index + 1
-  spec last = crossing.later.index
-  claim if inside.size == 0 and first <= last < trail.readings.size {
-    identical(
-      result,
-      [crossing.point] + trail.readings[first..=last].map(reading => reading.point()),
-    )
+// Each of the `others` is cut off at its crossing, which the outline still passes through. If one
+// overlaps another or either end, the outline has to jump there, so the jumps are returned too.
+fn outline_without(
+  trail: Trail,
+  first: Int,
+  last: Int,
+  closing: Point,
+  others: [Loop],
+) -> (List<Point>, List<Point>) {
+  claim if others.size == 0 and 0 <= first <= last < trail.readings.size {
+    identical(result.0, [closing] + trail.readings[first..=last].map(reading => reading.point()))
   }
 
-  var outline: List<Point> = [crossing.point], next = crossing.earlier.index + 1
-  for inner in inside.sorted_by(each => each.first) {
-    for index in next..inner.first { outline.push(trail.readings[index].point()) }
-    if inner.first >= next { outline.push(inner.closing) }
-    next = max(next, inner.last + 1)
+  var outline: List<Point> = [closing], jumps = List<Point>(), next = first
+  for other in others.sorted_by(each => (each.first, -each.last)) {
+    if other.last < next { continue }
+    if other.first < next { jumps.push(other.closing - outline[outline.size - 1]) }
+    for index in next..other.first { outline.push(trail.readings[index].point()) }
+    outline.push(other.closing)
+    next = other.last + 1
   }
 
-  for index in next..=crossing.later.index { outline.push(trail.readings[index].point()) }
-  outline
+  if next > last + 1 { jumps.push(closing - outline[outline.size - 1]) }
+  for index in next..=last { outline.push(trail.readings[index].point()) }
+  (outline, jumps)
 }
 
 // Noise changes as a job board grows, so a loop also has to beat the noise of its own time. That's
@@ -192,22 +262,20 @@ fn local_noise(noise: Noise, first: Int, last: Int) -> Point {
   greatest
 }
 
-// A trail that circles twice crosses its own track all along the way, and each crossing closes some
-// lap. One that takes over a third of its months from known loops is only new if it's much wider.
-fn is_repeat(found: Loop, known: [Loop]) -> Bool {
+// A loop is new only if it still goes round without the months of the known ones. It doesn't matter
+// how many those are, since a level market can spend years going nowhere. Half a lap is wide too,
+// so what's left also has to come back to about where it began.
+fn is_repeat(trail: Trail, found: Loop, known: [Loop], opening: F64) -> Bool {
   claim if result {
     any other in known { other.first <= found.last and found.first <= other.last }
   }
 
-  var shared = Set<Int>(), widest = 0.0
-  for other in known {
-    (first, last) = (max(other.first, found.first), min(other.last, found.last))
-    if first > last { continue }
-    for index in first..=last { shared.add(index) }
-    widest = max(widest, other.width)
-  }
-
-  3 * shared.size > found.last - found.first + 1 and found.width < 2.0 * widest
+  others = known.filter(each => each.overlaps(found.first, found.last))
+  if others.is_empty() { return false }
+  (outline, jumps) = outline_without(trail, found.first, found.last, found.closing, others)
+  width = signed_width(outline, found.unit).abs()
+  left_open = jumps.map(jump => jump.over(found.unit).length()).sum()
+  width < least_width or left_open > max(least_width, opening * width)
 }
 
 // Returns four times the area over the perimeter, with each measure counted in units of its noise.

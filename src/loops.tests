@@ -101,14 +101,17 @@ test "a wide loop is called out, however many of its months one inside it takes"
   expect loops_of(through(route(legs))).map(each => each.width) == [F64(outer), F64(inner)]
 }
 
-test "a month that's in two earlier loops counts once toward a repeat" {
+test "a loop around two others is called out, whether or not they take a third of its months" {
   inner = [('E', 12), ('N', 4), ('W', 4), ('S', 5), ('E', 10), ('N', 12), ('W', 17), ('S', 21)]
-
-  // The inner loops have 73 months between them, which is just a third of 219, and over that
-  // of 217.
-  (length, count) = each((63, 3), (62, 2))
+  length = each(63, 62)
   trail = through(route([('E', length)] + inner + [('W', length), ('N', 11)]))
-  expect loops_of(trail).size == count
+  expect loops_of(trail).size == 3
+}
+
+test "a last lap that's three quarters done is a loop, and one that's half done isn't" {
+  lap: List<(Char, Int)> = [('E', 8), ('N', 8), ('W', 8), ('S', 8)]
+  expect loops_of(through(route(lap + lap[..3]))).size == 2
+  expect loops_of(through(route(lap + lap[..2]))).size == 1
 }
 
 test "a noisy cycle is one loop for each lap" {
@@ -178,51 +181,102 @@ fn noise_to_beat(trail: Trail, first: Int, last: Int, measure: Measure) -> F64 {
   noises.max() else panic("there are four")
 }
 
-fn plain_loop(trail: Trail, crossing: Crossing, known: [PlainLoop]) -> PlainLoop? {
+// Returns the stretch that a crossing closes without the months of the `others`, and how far that
+// leaves it open.
+fn plain_rest(trail: Trail, crossing: Crossing, others: [PlainLoop]) -> (PlainLoop, F64) {
   (first, last) = (crossing.earlier.index + 1, crossing.later.index)
-  for index in first..last {
+  across = noise_to_beat(trail, first, last, :applicants)
+  up = noise_to_beat(trail, first, last, :openings)
+
+  // Each corner says whether it's reached by a jump.
+  var corners: List<(Point, Bool)> = [(crossing.point, false)], holder: PlainLoop? = none
+  for index in first..=last {
+    if holder is some(held) and held.has(index) { continue }
+    holder = others.filter(each => each.has(index)).min_by(each => (each.first, -each.last))
+    corners.push(
+      if holder is some(held) {
+        (held.closing, held.first < index)
+      } else {
+        (trail.readings[index].point(), false)
+      }
+    )
+  }
+
+  corners[0].1 = holder is some(held) and held.last > last
+  var area = 0.0, perimeter = 0.0, opening = 0.0
+  for index, (from, _) in corners {
+    (to, is_jump) = corners[(index + 1) % corners.size]
+    area += (from.x - to.x) / across * (from.y + to.y) / 2.0 / up
+    length = ((to.x - from.x) / across).hypot((to.y - from.y) / up)
+    perimeter += length
+    if is_jump { opening += length }
+  }
+
+  width = 4.0 * area.abs() / perimeter
+  (PlainLoop { first, last, closing: crossing.point, width, is_clockwise: area < 0.0 }, opening)
+}
+
+fn PlainLoop.is_closed_in(self, crossing: Crossing) -> Bool {
+  crossing.earlier.index < @first and @last <= crossing.later.index
+}
+
+fn PlainLoop.meets(self, crossing: Crossing) -> Bool {
+  crossing.earlier.index < @last and @first <= crossing.later.index
+}
+
+// Returns none unless it's unbroken, and wide enough without the known loops inside it.
+fn plain_loop(trail: Trail, crossing: Crossing, known: [PlainLoop]) -> PlainLoop? {
+  for index in crossing.earlier.index + 1..crossing.later.index {
     if trail.readings[index].month.plus_months(1) != trail.readings[index + 1].month { return none }
   }
 
-  var corners: List<Point> = [crossing.point]
-  inside = known.filter(each => first <= each.first and each.last <= last)
-  for index in first..=last {
-    holders = inside.filter(each => each.has(index))
-    if holders.is_empty() {
-      corners.push(trail.readings[index].point())
-    } else if holders.all(each => each.first == index) {
-      corners.push(holders[0].closing)
+  (found, _) = plain_rest(trail, crossing, known.filter(each => each.is_closed_in(crossing)))
+  if found.width >= 3.0 { found } else { none }
+}
+
+fn goes_round(trail: Trail, crossing: Crossing, others: [PlainLoop], share: F64) -> Bool {
+  (rest, opening) = plain_rest(trail, crossing, others)
+  rest.width >= 3.0 and (opening <= 3.0 or opening <= share * rest.width)
+}
+
+fn plain_laps(trail: Trail, closings: [Crossing]) -> List<PlainLoop> {
+  var laps = List<PlainLoop>()
+  for crossing in closings.sorted_by(each => each.later.index) {
+    lap = plain_loop(trail, crossing, []) else continue
+    if laps.any(each => each.is_closed_in(crossing)) { continue }
+    if goes_round(trail, crossing, laps, 1.0) {
+      laps.push(lap)
+    } else if laps.last_items(2) is [before, latest] {
+      earlier = copy laps[..laps.size - 1]
+      (gap, overlap) = (lap.first - before.last - 1, before.last - latest.first + 1)
+      if gap.abs() <= overlap and goes_round(trail, crossing, earlier, 1.0) {
+        laps = earlier + [lap]
+      }
     }
   }
 
-  across = noise_to_beat(trail, first, last, :applicants)
-  up = noise_to_beat(trail, first, last, :openings)
-  var area = 0.0, perimeter = 0.0
-  for index, from in corners {
-    to = corners[(index + 1) % corners.size]
-    area += (from.x - to.x) / across * (from.y + to.y) / 2.0 / up
-    perimeter += ((to.x - from.x) / across).hypot((to.y - from.y) / up)
-  }
+  laps
+}
 
-  PlainLoop {
-    first,
-    last,
-    closing: crossing.point,
-    width: 4.0 * area.abs() / perimeter,
-    is_clockwise: area < 0.0,
-  }
+// Those with the fewest months come first, and then the earliest.
+fn closings_of(trail: Trail) -> List<Crossing> {
+  crossings.find(trail.segments())
+    .sorted_by(each => (each.later.index - each.earlier.index, each.earlier.index))
 }
 
 fn plain_loops(trail: Trail) -> List<PlainLoop> {
+  closings = closings_of(trail)
+  laps = plain_laps(trail, closings)
+  straddling = closings.filter(crossing => {
+    plain_loop(trail, crossing, []) is not none
+      and not laps.any(lap => lap.is_closed_in(crossing))
+      and laps.count(lap => not goes_round(trail, crossing, [lap], 0.5)) >= 2
+  })
+
   var known = List<PlainLoop>()
-  closings = crossings.find(trail.segments()).reversed().sorted_by(each => each.later.index)
-  for crossing in closings {
+  for crossing in closings.filter(each => not straddling.has(each)) + straddling {
     found = plain_loop(trail, crossing, known) else continue
-    if not (found.width >= 3.0) { continue }
-    var taken = 0
-    for index in found.first..=found.last { taken += Int(known.any(each => each.has(index))) }
-    is_much_wider = known.all(each => each.last < found.first or found.width >= 2.0 * each.width)
-    if is_much_wider or 3 * taken <= found.last - found.first + 1 { known.push(found) }
+    if goes_round(trail, crossing, known, 1.0) { known.push(found) }
   }
 
   known.sorted_by(each => each.first)
@@ -259,8 +313,8 @@ fn jittered(edit rng: random.Rng, offsets: [(F64, F64)]) -> Trail {
 
 // Returns a circle that sets out from (0, 0) in any direction, and comes back a month after its
 // end.
-fn round_trip(edit rng: random.Rng) -> List<(F64, F64)> {
-  (months, radius, start) = (rng.between(8, 30), 0.1 + 0.2 * rng.float(), tau * rng.float())
+fn circle(edit rng: random.Rng, months: Int, radius: F64) -> List<(F64, F64)> {
+  start = tau * rng.float()
   step = (if rng.chance(0.5) { tau } else { -tau }) / F64(months)
   List.filled_by(months - 1, month => {
     angle = start + step * F64(month + 1)
@@ -273,27 +327,36 @@ test "each trip from a level market is one loop, with its shortest closing that'
 ) {
   var rng = random.new(seed), offsets = List.filled(24, (0.0, 0.0)), middles = List<Int>()
   for _ in 0..each(1..=3) {
-    trip = round_trip(edit rng)
+    (months, radius) = (rng.between(8, 30), 0.1 + 0.2 * rng.float())
+    trip = circle(edit rng, months, radius)
     middles.push(offsets.size + trip.size / 2)
     offsets += trip + List.filled(rng.between(36, 60), (0.0, 0.0))
   }
 
   trail = jittered(edit rng, offsets)
-  wide = crossings.find(trail.segments())
-    .filter_map(crossing => plain_loop(trail, crossing, []))
-    .filter(each => each.width >= 3.0)
+  closings = closings_of(trail)
   wanted = middles.filter_map(middle => {
-    wide
-      .filter(each => middles.all(other => each.has(other) == (other == middle)))
-      .sorted_by(each => (each.last - each.first, each.first))
-      .first()
+    for crossing in closings {
+      held = middles.filter(each => crossing.earlier.index < each <= crossing.later.index)
+      if held == [middle] and plain_loop(trail, crossing, []) is some(found) { return found }
+    }
+
+    none
   })
 
   expect_same(loops_of(trail), wanted)
 }
 
-test "a cycle that keeps to one track is one loop for each lap" (seed: u32) {
+test "whole laps of one track, between level years, are one loop each" (seed: u32) {
   var rng = random.new(seed)
+  (laps, months, level) = (each(1..=5), rng.between(12, 40), List.filled(24, (0.0, 0.0)))
+  lap = circle(edit rng, months, 0.3) + [(0.0, 0.0)]
+  offsets = level + List.filled(laps, lap).join([]) + level
+  expect loops_of(jittered(edit rng, offsets)).size == laps
+}
+
+test "a cycle that stops a third of the way round is one loop for each whole lap" {
+  var rng = random.new(each(0..20))
   (laps, months, start) = (each(1..=5), rng.between(12, 40), tau * rng.float())
   offsets = List.filled_by(laps * months + months / 3 + 1, month => {
     angle = start + tau * F64(month) / F64(months)

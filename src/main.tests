@@ -686,6 +686,42 @@ test "a choice that can't be met is refused, and nothing is written" with scenar
   })
 }
 
+const with_totals = """
+  month,sector,region,openings,applicants
+  2024-01,Care,North,10,50
+  2024-01,Care,South,20,70
+  2024-01,Care,Total,30,120
+  2024-01,Nursing,North,4,30
+  2024-01,Nursing,South,6,50
+  2024-01,Nursing,Total,10,80
+  2024-02,Care,North,12,60
+  2024-02,Care,South,18,90
+  2024-02,Care,Total,30,150
+  2024-02,Nursing,North,8,40
+  2024-02,Nursing,South,12,110
+  2024-02,Nursing,Total,20,150
+  """
+
+fn mixed_total(value: Str) -> CommandResult {
+  refusal(1, "{value} would be added to its own parts: choose it or them with --only")
+}
+
+test "an export's own totals aren't added to their parts, and nothing is written" with scenarios {
+  with_tool(() => {
+    output = each("--table", "-o out.svg")
+    expect run_on(with_totals, "--sum sector --sum region {output}")
+      == mixed_total(`region "Total"`)
+    expect read_file("out.svg") is none
+  })
+}
+
+test "a total that --only chooses is used" with scenarios {
+  with_tool(() => {
+    expect run_on(with_totals, "--sum sector --sum region --only region=total --table")
+      == CommandResult { stdout: table_of(["2024-01,40,200,5,no", "2024-02,50,300,6,no"]) }
+  })
+}
+
 test "--only needs an equals sign, and a column that isn't plotted" with scenarios {
   with_tool(() => {
     result = run_on(late_nursing, "--only {each("sector", "Month=2024-01", "openings=5")}")

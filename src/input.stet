@@ -67,6 +67,9 @@ pub fn read_history(text: Str, market: [Column]) -> History fails Problem {
     every reading in result.readings() { sheet.is_complete(text, market, reading.month) }
   }
 
+  // A row that's called a total is never added to its own parts, unless it was chosen.
+  claim if succeeds { not sheet.has_total_among_parts(text, market) }
+
   // There's no trail just when no month has both figures, for the whole market.
   claim if succeeds {
     (result.trail is not none) == sheet.has_full_month(text, market)

@@ -98,6 +98,26 @@ pub spec fn has_values(text: Str, market: [Column]) -> Bool {
   }
 }
 
+pub spec fn means_total(name: [u8]) -> Bool {
+  name == "total" or name == "subtotal" or name == "grand total" or name == "all"
+}
+
+// A column with no chosen value has a kept row that's called a total, and one called something
+// else.
+pub spec fn has_total_among_parts(text: Str, market: [Column]) -> Bool {
+  opaque
+
+  any column in market {
+    column.values.size == 0 and any row in 1..cells(text).size {
+      is_kept(text, market, row)
+        and means_total(value(text, row, column))
+        and any other in 1..cells(text).size {
+          is_kept(text, market, other) and value(text, other, column) != value(text, row, column)
+        }
+    }
+  }
+}
+
 pub spec fn has_key(text: Str, market: [Column], row: Int, key: Key) -> Bool {
   opaque
 

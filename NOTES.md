@@ -14,7 +14,7 @@
 8. When it doesn't say so, every figure is drawn as I reported it, or is the total of those that I reported. With `--smooth`, it's the average of such figures.
 9. An adjusted chart says that it's rough exactly when some calendar month appears fewer than five times with both figures above zero, in that same history. A very patchy one gets no further warning.
 10. Every inset is dated, by a label or by its note.
-11. A total never leaves out a part, or counts one twice.
+11. A total never leaves out a part, or counts one twice. A row called "Total" is never added to its own parts unless I chose it.
 12. The order of my rows never changes a figure.
 13. Choosing a period never changes a month's figures.
 14. The table and the chart show the same months and figures.
@@ -32,6 +32,7 @@
 - The first months of a period are averaged with those before `--from`. If one of those is missing, neither the chart nor standard error says so.
 - A month that's outside the period is still checked, and so is its total, since the season rests on them. A row that `--only` leaves out still needs as many cells as the header.
 - A row with blank figures still makes a part, but one whose every cell is blank doesn't.
+- A total's name is refused beside any other value in the column's kept rows: a blank one, another name for a total, or one in a different month or with no figures. The message names the column's first such row.
 - In a file that isn't UTF-8, values are still told apart, and `--only` has to give the same bytes.
 - `--only` splits at its first "=". With nothing after that, it keeps the rows whose cell is blank, and the subtitle calls that value "(blank)".
 - The line about a month with no total names the first part in the file that lacks a figure, as that part's first row spells it. These lines are printed even if the run then fails for having no month to show.

@@ -44,10 +44,11 @@ With `--from 2022-08 --to 2022-10 --table` in place of the second line, it print
 
 - **`--only COLUMN=VALUE`** keeps the rows with that value, and may be repeated. A row has to match every column that's named, by any of that column's values. Surrounding spaces and the case of A to Z don't matter. Other rows' months and figures aren't checked.
 - **`--sum COLUMN`** adds up a month's rows across that column, and may be repeated too. Each combination of values that the kept rows have in the `--only` and `--sum` columns is a *part*. A month has a total only if every part has both figures for it, even a part that starts late or ends early. The season is removed from the totals.
+- **An export's own totals** aren't added in. If a `--sum` column's kept rows have "Total", "Subtotal", "Grand total" or "All" as well as any other value, the file is refused, and you can pick the total or its parts with `--only`. Surrounding spaces and case don't matter, and a value that `--only` chooses is never refused. No other name is recognized, so "Totals", "All regions" or a blank is added like any part.
 - **`--from MONTH` and `--to MONTH`** show only those months, inclusive, and may reach beyond the data. The season, and all that's said about it, still comes from the market's whole history. Everything else goes by the months shown.
 - **`--table`** writes CSV in place of the SVG, from the first month shown to the last. Its figures are the hover text's, without commas. The ratio is taken before rounding, and is blank if openings are 0. `adjusted` is `yes`, `rough` or `no`.
 
-It exits with 1, and writes no chart or table, if a named column is absent or repeated, no row has a chosen value, a part is listed twice in a month, a total is above 1e15, or there's no month to show. It exits with 2 for `--only` without "=", choosing or summing by month, openings or applicants, a bad month, or `--from` after `--to`.
+It exits with 1, and writes no chart or table, if a named column is absent or repeated, no row has a chosen value, a part is listed twice in a month, a summed column has its own total, a total is above 1e15, or there's no month to show. It exits with 2 for `--only` without "=", choosing or summing by month, openings or applicants, a bad month, or `--from` after `--to`.
 
 ## Calming a small market
 
@@ -85,7 +86,7 @@ The rules below are proved for every input, except where they say otherwise. Thr
 **The figures**
 
 - **Reading.** Without `--only` or `--sum`, the months that are read are just the rows that have both figures, taken from the right columns.
-- **Mistakes in rows.** A file is refused if a kept row has a bad month or figure, a part has a month twice, or no row has a chosen value. Otherwise it's read, unless the program finds a total above 1e15. This is proved for valid CSV with rows of one length, and with each needed column just once. Refusing other files, a total that's too large, or a period with no month to show is only tested.
+- **Mistakes in rows.** A file is refused if a kept row has a bad month or figure, a part has a month twice, no row has a chosen value, or a summed column with no chosen value has one of the four names for a total beside another value. Otherwise it's read, unless the program finds a total above 1e15. This is proved for valid CSV with rows of one length, and with each needed column just once. Refusing other files, a total that's too large, or a period with no month to show is only tested.
 - **A file in which no month has both figures** is refused with exit code 1, and no chart or table is written. With `--only` or `--sum`, a month needs both for every part. Any other file that's read goes on to have its figures worked out.
 - **Totals.** A month has a total exactly when every part has both figures for it. The total is the exact sum of one figure from each part, so the order of rows can't change it. A month that only some parts have is noted, with a part that lacks it. That part's name is only tested, and so is turning decimals into whole units and back for the sum.
 - **The season** is removed exactly when `--raw` is off and every calendar month appears at least three times with both figures above zero. Just then, the subtitle ends "Seasonally adjusted." Otherwise no figure is changed, except by `--smooth`, and zeros are given as the reason exactly when they alone stand in the way. Adjusting never adds, loses or moves a month. The adjusted figures themselves are only tested, as the last section describes.

@@ -18,6 +18,7 @@ pub type Problem =
   | bad_month(line: Int)
   | bad_amount(line: Int, measure: Measure)
   | repeated_month(line: Int, month: YearMonth, first_line: Int, part: Text)
+  | total_among_parts(value: Text)
   | too_large(month: YearMonth, measure: Measure)
 
 pub fn Problem.message(self) -> Text {
@@ -33,6 +34,8 @@ pub fn Problem.message(self) -> Text {
       whose = if part.is_empty() { "" } else { " for {part}" }
       "line {line}: {month} is already on line {first_line}{whose}"
     }
+    :total_among_parts(value) =>
+      "{value} would be added to its own parts: choose it or them with --only"
     :too_large(month, measure) => "the total of {measure.name} for {month} is above 1e15"
   }
 }
@@ -82,6 +85,7 @@ pub fn read_history(text: Str, market: [Column]) -> History fails Problem {
   claim if sheet.is_well_formed(text) and sheet.has_market(text, market) {
     (succeeds or fails :too_large(_, _))
       == (sheet.has_values(text, market)
+        and not sheet.has_total_among_parts(text, market)
         and every row in 1..end { sheet.is_valid_row(text, market, row) })
   }
 
@@ -146,10 +150,12 @@ fn check_column(names: [Text], key: Str, spelling: Str) {
 fn read_parts(text: Str, market: [Column]) -> (Map<Key, Part>, List<Text>) {
   spec end = sheet.cells(text).size
   claim if succeeds { sheet.are_parts(result.0, text, market, end) }
+  claim if succeeds { not sheet.has_total_among_parts(text, market) }
   claim never fails Problem.too_large(_, _)
   claim if sheet.is_well_formed(text) and sheet.has_market(text, market) {
     succeeds
       == (sheet.has_values(text, market)
+        and not sheet.has_total_among_parts(text, market)
         and every row in 1..end { sheet.is_valid_row(text, market, row) })
   }
 
@@ -157,8 +163,9 @@ fn read_parts(text: Str, market: [Column]) -> (Map<Key, Part>, List<Text>) {
   headings = copy reader.row
   var rows = reader
   var parts = Map<Key, Part>(), lines = Map<(Key, YearMonth), Int>()
-  var seen = Set<Key>()  // This has the rows that are left out too.
-  spec var row = 0       // This is how many rows have been read.
+  var total_names = Map<Int, Text>()  // This has each column's first total, as the file spells it.
+  var seen = Set<Key>()               // This has the rows that are left out too.
+  spec var row = 0                    // This is how many rows have been read.
   while rows.next() {
     invariant sheet.is_past(rows, text, row)
     invariant sheet.are_parts(parts, text, market, row + 1)
@@ -202,6 +209,7 @@ fn read_parts(text: Str, market: [Column]) -> (Map<Key, Part>, List<Text>) {
     spec lines_before = lines
     if not parts.has(key) {
       parts[key] = Part { name: part_name(headings, rows.row, market) }
+      name_totals(edit total_names, key, headings, rows.row, market)
     }
 
     proof sheet.validity(lines, text, market, row, key)
@@ -224,6 +232,8 @@ fn read_parts(text: Str, market: [Column]) -> (Map<Key, Part>, List<Text>) {
 
   proof sheet.values_are_seen(seen, text, market)
   check_values(seen, market)
+  proof sheet.totals_are_seen(parts, text, market)
+  check_totals(parts.keys(), market, total_names)
   (parts, names)
 }
 
@@ -255,6 +265,36 @@ fn check_values(seen: Set<Key>, market: [Column]) {
     for wanted, spelling in column.values {
       if not seen.any(key => key[index] == wanted) { fail Problem.no_value(column.name, spelling) }
     }
+  }
+}
+
+// Only these names are recognized. A value's key is in lower case, with no surrounding spaces.
+fn is_total(value_key: Str) -> Bool { value_key is "total" | "subtotal" | "grand total" | "all" }
+
+fn name_totals(
+  edit names: Map<Int, Text>,
+  key: Key,
+  headings: [Text],
+  row: [Text],
+  market: [Column],
+) {
+  for index, column in market {
+    if is_total(key[index]) and not names.has(index) {
+      names[index] = part_name(headings, row, [column])
+    }
+  }
+}
+
+// An export's own totals would otherwise count their parts twice. A column with chosen values keeps
+// no others, so any total in it was asked for.
+fn check_totals(keys: [Key], market: [Column], names: Map<Int, Text>) {
+  claim succeeds == every i in 0..market.size { not sheet.mixes_total(market[i], keys, i) }
+  claim succeeds or fails Problem.total_among_parts(_)
+
+  for index, column in market {
+    if not column.values.is_empty() { continue }
+    total = keys.first_where(key => is_total(key[index])) else continue
+    if keys.any(key => key[index] != total[index]) { fail Problem.total_among_parts(names[index]) }
   }
 }
 

@@ -715,6 +715,32 @@ test "an export's own totals aren't added to their parts, and nothing is written
   })
 }
 
+test "each name for a total is refused beside any other value, and named as the file spells it"
+    with scenarios {
+  with_tool(() => {
+    name = each("Total", "SUBTOTAL", "Grand total", "all")
+    other = each("2024-01,North,1,2", "2024-02,,1,2", "2024-01,North,,")
+    rows = "month, Region ,openings,applicants\n{other}\n2024-01, {name} ,3,4\n2024-02,ALL,3,4"
+    expect run_on(rows, "--sum region --from 2024-02") == mixed_total("Region \"{name}\"")
+  })
+}
+
+test "a total is accepted alone, when it's chosen or left out, or under another name"
+    with scenarios {
+  with_tool(() => {
+    (care, nursing, options, sum) = each(
+      ("Total", " TOTAL", "", "3,6"),
+      ("Total", "North", "--only region=total --only region=north", "3,6"),
+      ("Total", "North", "--only region=north", "2,4"),
+      ("Total", "North", "--only sector=care", "1,2"),
+      ("Totals", "All regions", "", "3,6"),
+    )
+    rows = "month,sector,region,openings,applicants\n2024-01,Care,{care},1,2\n2024-01,Nursing,{nursing},2,4"
+    expect run_on(rows, "--sum sector --sum region {options} --table")
+      == CommandResult { stdout: table_of(["2024-01,{sum},2,no"]) }
+  })
+}
+
 test "a total that --only chooses is used" with scenarios {
   with_tool(() => {
     expect run_on(with_totals, "--sum sector --sum region --only region=total --table")

@@ -53,6 +53,20 @@ pub proof fn values_are_seen(seen: Set<Key>, text: Str, market: [Column]) {
   claim has_values(text, market) == every i in 0..market.size { are_among(market[i], seen, i) }
 }
 
+pub spec fn mixes_total(column: Column, keys: [Key], position: Int) -> Bool {
+  column.values.size == 0 and any key in keys {
+    key.get(position) is some(name)
+      and means_total(name)
+      and any other in keys { other.get(position) != key.get(position) }
+  }
+}
+
+pub proof fn totals_are_seen(parts: Map<Key, Part>, text: Str, market: [Column]) {
+  require are_parts(parts, text, market, cells(text).size)
+  claim has_total_among_parts(text, market)
+    == any i in 0..market.size { mixes_total(market[i], parts.keys(), i) }
+}
+
 // The map has the part and month of each kept row before `end`, and no others.
 pub spec fn are_listed(
   lines: Map<(Key, YearMonth), Int>,

@@ -150,7 +150,12 @@ fn find_laps(trail: Trail, crossings: [Crossing], noise: Noise, overall: Point) 
   }
 
   var laps = List<Loop>()
-  for crossing in crossings.sorted_by(each => (each.later.index, -each.earlier.index)) {
+  in_order = crossings.sorted_by(each => (each.later.index, -each.earlier.index))
+  for position, crossing in in_order {
+    invariant every done in in_order[..position] {
+      if large_width(trail, done, noise) returns some(_) { laps.size > 0 }
+    }
+
     (first, last) = span_of(crossing)
     if laps.any(lap => lap.is_within(first, last)) { continue }
     if judge(trail, crossing, noise, overall, laps) is some(lap) {

@@ -977,6 +977,42 @@ test "a crossing cuts the earlier line in two" with scenarios {
   })
 }
 
+test "averages that rise along a straight line are one unbroken line" with scenarios {
+  with_tool(() => {
+    image = saved_chart(rows_from(2024, "19,133 24,168 32,224 41,287 50,350 53,371"), "--smooth")
+    expect notes(image) == "" and image.count(`class="line"`) == 5
+  })
+}
+
+test "decimals that rise along a straight line are one unbroken line" with scenarios {
+  with_tool(() => {
+    rows = """
+      month,openings,applicants
+      2024-01,3.2,9.6
+      2024-02,3.6,10.8
+      2024-03,3.7,11.1
+      2024-04,3.8,11.4
+      2024-05,4.1,12.3
+      """
+    image = run_command("", input: rows).stdout
+    expect notes(image) == "" and image.count(`class="line"`) == 4
+  })
+}
+
+const ends_on_its_line = """
+  57,144 59,150 61,156 62,159 63,162 64,165
+  66,159 67,156 68,153 67,150 66,147 65,144
+  64,147 62,153 61,156 60,159
+  """
+
+test "averages that end exactly on their own line close a loop" with scenarios {
+  with_tool(() => {
+    image = saved_chart(rows_from(2024, ends_on_its_line), "--smooth")
+    expect loops_in(image) == ["Loop: May 2024 to Mar 2025"]
+    expect notes(image).contains("crosses itself once")
+  })
+}
+
 test "the first, last and extreme months are written on the chart" with scenarios {
   with_tool(() => {
     image = run_command("in").stdout

@@ -1,6 +1,7 @@
 import random
 import ./samples { Move, knot, scatter, through, walk, wander }
 import ./geometry
+import ./trail { Period }
 
 fn chart_of(trail: Trail, keeps_season: Bool) -> Chart { lay_out(Series.of(trail, keeps_season)) }
 
@@ -117,6 +118,41 @@ test "a real loop that jitter hides is found in the averages, and measured in si
   chart = lay_out(Series.of(trail, keeps_season: true, is_averaged: true))
   [found] = chart.loops else panic("there's one loop")
   expect found.width.round() == 4.0  // It's 40 across, and an ordinary month changes by about 10.
+}
+
+// Returns which pieces of the line cross, with each figure multiplied by `digits` times ten to the
+// `exponent`. The first months are cut off, but still count toward the averages.
+fn crossed_pieces(whole: Trail, scale: (Int, Int), is_averaged: Bool) -> List<(Int, Int)> {
+  (digits, exponent) = scale
+  trail = whole.with_amounts((index, measure) => {
+    figure = whole.readings[index].amount(measure).to_int() else panic("it's a small whole number")
+    F64.from_decimal(figure * digits, exponent)
+  })
+
+  series = Series.of(trail, keeps_season: true, is_averaged)
+  shown = series.within(Period { from: samples.month_at(2) }) else return []
+  lay_out(shown).crossings.map(each => (each.earlier.index, each.later.index))
+}
+
+// Times six, every figure and average is a small whole number, so no arithmetic on it is rounded.
+test "multiplying every figure doesn't change the crossings" (
+  moves: List<Move>,
+  is_averaged: Bool,
+) {
+  trail = walk(moves.first_items(30))
+  scale = each((1, 0), (3, 0), (1, -1), (7, -6), (8_123_456_789_013, 0), (1_234_567_890_123, -12))
+  expect crossed_pieces(trail, scale, is_averaged) == crossed_pieces(trail, (6, 0), is_averaged)
+}
+
+test "a trail whose openings rise every month never crosses itself" (seed: u32, is_averaged: Bool) {
+  var rng = random.new(seed), openings = 0
+  ratio = rng.between(1, 12)
+  trail = through(List.filled_by(40, _ => {
+    openings += rng.between(1, 9)
+    (F64(ratio * openings), F64(openings))
+  }))
+
+  expect crossed_pieces(trail, each((1, 0), (1, -1), (37, -6)), is_averaged).is_empty()
 }
 
 fn expect_readable(chart: Chart, panel: Panel) {

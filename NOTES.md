@@ -8,7 +8,7 @@
 2. A missing month breaks the line. Nothing is made up to fill it, and no loop runs across it.
 3. The first, last and extreme months of those shown are always labeled, and I can read those labels.
 4. One trip round is called out as one loop, and only when it's larger than the ordinary month-to-month noise. Averaging doesn't lower that noise.
-5. Where the trail crosses itself, the later stretch is on top.
+5. Where the trail crosses itself, the later stretch is on top. The line is bridged only where the trail really meets itself.
 6. Removing the seasonal swing doesn't remove a real change, except that with only a few years some of one can be taken for the season. For a single crash and its recovery, that means fewer than five years.
 7. The chart says "Seasonally adjusted." exactly when I didn't ask for `--raw` and every calendar month appears at least three times with both figures above zero, in the chosen market's whole history.
 8. When it doesn't say so, every figure is drawn as I reported it, or is the total of those that I reported. With `--smooth`, it's the average of such figures.
@@ -41,6 +41,7 @@
 - Other columns may share a heading, but each of the three, and each that an option names, has to appear just once.
 - Both measures are adjusted or neither is. A zero stays zero. Once a history is adjusted, a figure above zero helps to set its own measure's season even if that month's other figure is zero. No figure is scaled by more than the ratio of its measure's largest figure to its smallest above zero.
 - Noise is measured before any averaging, for turns as well as loops. It leaves out months in which the measure didn't change, as reported or as adjusted. It's never less than the least by which two reported figures in the period differ. A loop has to beat the noise of the whole trail, of its own months, and around its start and its end.
+- Crossings go by the exact decimals, and by averages before they're rounded. So on an unadjusted chart, tripling every figure never changes them. A figure or a total of over 15 significant digits counts as it was rounded.
 - Coming back to exactly the same spot counts as crossing. Retracing a stretch, or touching the line with the loose end beside a missing month, may not. A trail that nearly closes has no loop.
 - Of a trip's closings that are wide enough, the one with the fewest months gives its dates, shading and width, and the earliest wins a tie.
 - A loop inside another is called out too. The outer one has to be wide enough without it, and is then no repeat of it, however many months it takes.

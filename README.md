@@ -97,7 +97,7 @@ The rules below are proved for every input, except where they say otherwise. Thr
 
 **The chart**
 
-- **Crossings.** Every two pieces of the line that aren't neighbors are compared. Whether and where they meet is only tested, and can be wrong: REVIEWS.md shows a crossing that isn't there, and one that's missed. The next two rules go by the crossings that the program found.
+- **Crossings.** Every two pieces of the line that aren't neighbors are compared. Whether they meet is worked out exactly, in whole numbers, but that and where they meet are only tested. The next two rules go by the crossings that the program found.
 - **The line** joins each month to the very next one and to no other, in date order, in the plot and the inset. Between two such months that are in view, it's unbroken except within 8 pixels of a crossing at which it's the earlier stretch. That a bridge leaves a visible gap, that every month is in view in the plot, and lines that leave the inset are only tested.
 - **Loops.** A loop that's called out is closed by a crossing, has no missing month, and measures at least three ordinary changes wide. Any unbroken loop that wide is called out, or shares months with one that is. Width goes by the greatest noise of the whole trail, of the loop's own months, and around its start and its end. The formula for width, the width of a loop with another inside it, and which loops count as repeats are only tested.
 - **The noise** that a loop has to beat is measured before any averaging. The changes that count are those from one month to the very next that aren't zero, as reported or as adjusted. Working out the noise from them is only tested.

@@ -1,10 +1,9 @@
-import ./crossings
 import ./noise { Noise }
-import ./samples { Move, through, walk, without }
+import ./samples { Move, crossings_of, through, walk, without }
 
 fn arrows_of(trail: Trail) -> List<Arrow> {
   view = View.of(trail)
-  found = crossings.find(trail.segments())
+  found = crossings_of(trail)
   bridges = found.map(crossing => view.place_point(crossing.point))
   corners = turns.find(trail, view, Noise.of(trail, trail))
   after_turns(trail, view, strokes.inked(trail, found, view), corners, bridges)

@@ -38,7 +38,7 @@ pub fn smooth(trail: Trail) -> Trail {
 
 // Returns the readings that a month's average is made from. No earlier one stands in for a missing
 // month.
-fn window(trail: Trail, index: Int) -> List<Reading> {
+pub fn window(trail: Trail, index: Int) -> List<Reading> {
   require 0 <= index < trail.readings.size
   claim identical(result, quarter_to(trail, trail.readings[index].month)) and result.size <= 3
 
@@ -73,15 +73,9 @@ proof fn quarter_is_nearby(trail: Trail, index: Int) {
 fn mean(figures: [F64]) -> F64 {
   claim is_within(result, figures)
 
-  decimals = figures.map(figure => figure.decimal_digits() else panic("a figure is finite"))
-  var places = 0
-  for (_, exponent) in decimals { places = max(places, -exponent) }
-
-  ten = Integer.from_int(10)
-  var sum = Integer.from_int(0)
-  for (digits, exponent) in decimals { sum = sum.add(ten.pow(exponent + places).mul_int(digits)) }
-  nearest =
-    sum.divide_to_float(ten.pow(places).mul_int(figures.size)) else panic("there's a figure")
+  places = decimal_places(figures)
+  divisor = Integer.from_int(10).pow(places).mul_int(figures.size)
+  nearest = exact_sum(figures, places).divide_to_float(divisor) else panic("there's a figure")
 
   // The prover can't follow a float to its digits and back, so this is checked on every call.
   if not (figures.any(figure => figure <= nearest) and figures.any(figure => figure >= nearest)) {
@@ -90,3 +84,22 @@ fn mean(figures: [F64]) -> F64 {
 
   nearest
 }
+
+// Returns the most digits that any of these figures prints after its point.
+pub fn decimal_places(figures: [F64]) -> Int {
+  var places = 0
+  for figure in figures { places = max(places, -digits_of(figure).1) }
+  places
+}
+
+// Returns the sum times ten to the `places`, which have to be enough to make each figure whole.
+pub fn exact_sum(figures: [F64], places: Int) -> Integer {
+  var sum = Integer.from_int(0)
+  for (digits, exponent) in figures.map(digits_of) {
+    sum = sum.add(Integer.from_int(10).pow(exponent + places).mul_int(digits))
+  }
+
+  sum
+}
+
+fn digits_of(figure: F64) -> (Int, Int) { figure.decimal_digits() else panic("a figure is finite") }

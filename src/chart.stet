@@ -41,7 +41,7 @@ pub fn lay_out(series: Series) -> Chart {
   }
 
   claim every each in result.loops { each.is_unbroken(result.trail) }
-  claim crossings.are_found(result.crossings, result.trail.segments())
+  claim crossings.are_found(result.crossings, result.trail.segments(), series.grid())
   claim identical(
     result.loops,
     loops.find(result.trail, result.crossings, Noise.of(series.monthly, series.reported)),
@@ -51,7 +51,7 @@ pub fn lay_out(series: Series) -> Chart {
 
   (trail, season, is_averaged) = (series.plotted, series.season, series.is_averaged)
   view = View.of(trail)
-  found = crossings.find(trail.segments())
+  found = crossings.find(trail.segments(), series.grid())
   noise = Noise.of(series.monthly, series.reported)
   large = loops.find(trail, found, noise)
   var board = Board.new(view.frame, panel.obstacles(trail, view))

@@ -1,12 +1,9 @@
 import math { tau }
 import random
-import ./crossings
-import ./samples { Move, plain_noise, through, wander, without }
+import ./samples { Move, crossings_of, plain_noise, through, wander, without }
 import ./trail { Measure }
 
-fn loops_of(trail: Trail) -> List<Loop> {
-  find(trail, crossings.find(trail.segments()), Noise.of(trail, trail))
-}
+fn loops_of(trail: Trail) -> List<Loop> { find(trail, crossings_of(trail), Noise.of(trail, trail)) }
 
 fn spans_of(trail: Trail) -> List<(Int, Int)> {
   loops_of(trail).map(each => (each.first, each.last))
@@ -260,8 +257,7 @@ fn plain_laps(trail: Trail, closings: [Crossing]) -> List<PlainLoop> {
 
 // Those with the fewest months come first, and then the earliest.
 fn closings_of(trail: Trail) -> List<Crossing> {
-  crossings.find(trail.segments())
-    .sorted_by(each => (each.later.index - each.earlier.index, each.earlier.index))
+  crossings_of(trail).sorted_by(each => (each.later.index - each.earlier.index, each.earlier.index))
 }
 
 fn plain_loops(trail: Trail) -> List<PlainLoop> {

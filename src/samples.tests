@@ -2,6 +2,8 @@
 import random
 import time { YearMonth }
 import vectors { vec2 }
+import ./crossings { Crossing }
+import ./series { Series }
 import ./trail { Measure, Reading, Trail }
 
 // Returns the month that's `offset` months after January 2000.
@@ -25,6 +27,10 @@ pub fn through(points: [(F64, F64)]) -> Trail {
 // Returns the trail with the month at `offset` missing.
 pub fn without(trail: Trail, offset: Int) -> Trail {
   trail_of(trail.readings.filter(reading => reading.month != month_at(offset)))
+}
+
+pub fn crossings_of(trail: Trail) -> List<Crossing> {
+  crossings.find(trail.segments(), Series.of(trail, keeps_season: true).grid())
 }
 
 // Generated figures are small, so that ties, repeated points and overlaps are common.

@@ -1,17 +1,20 @@
 // The months that are shown, and their figures.
 import ./averages
+import ./grid { Grid }
 import ./seasons { times_listed, times_without_zero }
 import ./trail { Period, Reading, Trail }
 
 pub type Season = removed(is_rough: Bool) | kept | too_little_history | too_many_zeros
 
 // `monthly` has each month's own figures, once any season is removed and before any averaging.
+// `history` has them for the months outside the period too.
 pub type Series {
   pub readonly reported: Trail,
   pub readonly monthly: Trail,
   pub readonly plotted: Trail,
   pub readonly season: Season,
   pub readonly is_averaged: Bool,
+  history: Trail,
 }
   claim @monthly.has_same_months_as(@reported) and @plotted.has_same_months_as(@reported)
 
@@ -38,7 +41,15 @@ pub fn Series.of(reported: Trail, keeps_season: Bool, is_averaged: Bool = false)
 
   (monthly, season) = without_season(reported, keeps_season)
   plotted = if is_averaged { averages.smooth(monthly) } else { monthly }
-  Series { reported, monthly, plotted, season, is_averaged }
+  Series { reported, monthly, plotted, season, is_averaged, history: monthly }
+}
+
+// Returns where the plotted months are, before their averages are rounded.
+pub fn Series.grid(self) -> Grid {
+  shown = Period { from: @plotted.first().month, to: @plotted.last().month }
+  Grid.of(@history.indexes_where(reading => shown.has(reading.month)).map(index => {
+    if @is_averaged { averages.window(@history, index) } else { [@history.readings[index]] }
+  }))
 }
 
 fn without_season(reported: Trail, keeps_season: Bool) -> (Trail, Season) {
@@ -73,6 +84,7 @@ pub fn Series.within(self, period: Period) -> Series? {
     plotted: try @plotted.within(period),
     season: @season,
     is_averaged: @is_averaged,
+    history: @history,
   }
 }
 

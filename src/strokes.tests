@@ -1,10 +1,7 @@
-import ./crossings
 import ./geometry { distance }
-import ./samples { Move, through, walk }
+import ./samples { Move, crossings_of, through, walk }
 
-fn strokes_of(trail: Trail) -> List<Stroke> {
-  inked(trail, crossings.find(trail.segments()), View.of(trail))
-}
+fn strokes_of(trail: Trail) -> List<Stroke> { inked(trail, crossings_of(trail), View.of(trail)) }
 
 test "the later stretch bridges the earlier one" {
   trail = through([(0.0, 0.0), (4.0, 4.0), (0.0, 4.0), (4.0, 0.0)])
@@ -16,7 +13,7 @@ test "the later stretch bridges the earlier one" {
 test "the line is left out under later stretches, and nowhere else" (moves: List<Move>) {
   trail = walk(moves.first_items(20))
   view = View.of(trail)
-  found = crossings.find(trail.segments())
+  found = crossings_of(trail)
   strokes = strokes_of(trail)
   expect strokes.map(stroke => stroke.segment.index).is_sorted()
 

@@ -1,15 +1,15 @@
-import ./samples { knot, through, wander }
+import ./samples { crossings_of, knot, through, wander }
 
 // Returns the applicants at the middle of the worst tangle.
 fn worst_of(points: [(F64, F64)]) -> F64? {
   trail = through(points)
   view = View.of(trail)
-  square = try find_worst(trail, crossings.find(trail.segments()), view)
+  square = try find_worst(trail, crossings_of(trail), view)
   (view.shown.low.x + square.center().x / view.frame.size().x * view.shown.size().x).round()
 }
 
 fn crossings_in_square(trail: Trail) -> Int? {
-  (view, found) = (View.of(trail), crossings.find(trail.segments()))
+  (view, found) = (View.of(trail), crossings_of(trail))
   square = try find_worst(trail, found, view)
   found.count(crossing => square.has(view.place_point(crossing.point)))
 }
@@ -22,7 +22,7 @@ test "the worst tangle is the one with the most crossings" {
 test "a stray crossing doesn't widen the square around a tight knot" {
   stray = [(13.0, 85.0), (14.0, 84.0), (13.0, 84.0), (14.0, 85.0), (90.0, 10.0)]
   trail = through(knot(10.0, 90.0, 6) + stray)
-  square = find_worst(trail, crossings.find(trail.segments()), View.of(trail))
+  square = find_worst(trail, crossings_of(trail), View.of(trail))
   expect square is some(found) and found.size().x < 30.0
 }
 

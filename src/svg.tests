@@ -301,6 +301,41 @@ test "the first, last and extreme months are named with their roles, and no othe
   expect shown.sorted() == roles_in(plotted.readings)
 }
 
+// Whether a reader would lose a leader in the line, or follow it to another month's dot. A dot is
+// 2.4 pixels in radius, and a leader that crosses the line at 20 degrees is on it for under 9.
+fn is_misleading(leader: Line, own: Point, drawing: Drawing) -> Bool {
+  steps = distance(leader.from, leader.to).to_int_clamped(1, 1000)
+  points = List.filled_by(steps + 1, step => leader.from.mix(leader.to, F64(step) / F64(steps)))
+  drawing.dots.any(dot => distance(dot.at, own) > 4.8 and leader.distance_to(dot.at) < 2.4)
+    or drawing.lines.any(line => points.count(point => line.distance_to(point) < 1.5) > 10)
+}
+
+// Returns the first, last and extreme months whose leaders mislead.
+fn misleading_labels(drawing: Drawing) -> List<Text> {
+  drawing.labels
+    .filter(label => {
+      dot = drawing.dots.first_where(each => each.month == label.heading) else return false
+      label.details.size > 0 and drawing.leaders.any(leader => {
+        distance(leader.from, dot.at) < 5.0
+          and label.box.grown(4.0).has(leader.to)
+          and is_misleading(leader, dot.at, drawing)
+      })
+    })
+    .map(label => label.heading)
+}
+
+test "a label whose room another could take still plainly points at its own dot" {
+  applicants = [8, 8, 1, 6, 9, 6, 9, 0, 0, 8, 0, 2, 0]
+  openings = [3, 4, 0, 2, 0, 2, 1, 0, 3, 1, 0, 0, 3]
+  trail = samples.through(List.filled_by(13, i => (F64(applicants[i]), F64(openings[i]))))
+  drawing = drawing_of(drawn(trail), of_inset: false)
+  expect misleading_labels(drawing).is_empty()
+
+  august = drawing.labels.first_where(each => each.heading == "Aug 2000") else panic("it's labeled")
+  nearest = drawing.dots.min_by(dot => distance(august.box.nearest(dot.at), dot.at))
+  expect august.details == ["fewest applicants (tied)"] and nearest?.month == "Aug 2000"
+}
+
 test "the inset shows the months, the line and the bridges that are in its square" (
   course: Course,
 ) {

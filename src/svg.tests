@@ -1,4 +1,5 @@
 // These tests go from CSV to SVG, and judge the picture by the figures alone.
+import random
 import ./geometry { Line, Rect, distance }
 import ./picture { Drawing, Element, drawing_of, elements_of, number_in }
 import ./samples { Move, scatter, walk, wander }
@@ -334,6 +335,20 @@ test "a label whose room another could take still plainly points at its own dot"
   august = drawing.labels.first_where(each => each.heading == "Aug 2000") else panic("it's labeled")
   nearest = drawing.dots.min_by(dot => distance(august.box.nearest(dot.at), dot.at))
   expect august.details == ["fewest applicants (tied)"] and nearest?.month == "Aug 2000"
+}
+
+// A single-digit board has many months in line, and so does one with a month far from the rest.
+// These are short enough that there's always room.
+test "no leader of a first, last or extreme month runs along the line or through a dot" (
+  seed: u32,
+) {
+  var rng = random.new(seed)
+  var points = List.filled_by(rng.between(6, 16), _ => (F64(rng.below(10)), F64(rng.below(5))))
+  if each(false, true) {
+    points[points.size / 2] = (F64(rng.below(60)), F64(rng.below(30)))
+  }
+
+  expect misleading_labels(drawing_of(drawn(samples.through(points)), of_inset: false)).is_empty()
 }
 
 test "the inset shows the months, the line and the bridges that are in its square" (

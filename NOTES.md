@@ -48,6 +48,7 @@
 - A closing that shares months with other loops is a repeat unless it still goes round without them. What's left has to be wide enough, and open by no more than its width. So a last lap counts once it's about two thirds done.
 - Where laps follow one track, a closing that takes more than about a sixth of each of two laps gives way to the laps' own, even if it has fewer months. Two laps may share a few months.
 - A loop with no room for its label is still shaded, and listed under the plot.
+- Wherever there's room, the leader of a first, last or extreme month neither runs along the line nor passes through another dot. Crossing the line is fine, and so is a dot that overlaps its own. A place has room if the words cover at most one piece of the line there, or no more than they otherwise would.
 - Dates other than the first, last and extreme months are left out where there's no room, except for the one that a crowded inset needs. That one is on solid white, and may hide other dots as well as some line.
 - There's an inset only if three crossings are close together, and it shows at least three. It goes in an empty part of the plot, or else beside it.
 - The note on an inset with no dot goes by the lines that are drawn in it, so it leaves out one that only clips a corner and is wholly under a bridge there. It comes before the note on missing months.

@@ -101,7 +101,7 @@ The rules below are proved for every input, except where they say otherwise. Thr
 - **The line** joins each month to the very next one and to no other, in date order, in the plot and the inset. Between two such months that are in view, it's unbroken except within 8 pixels of a crossing at which it's the earlier stretch. That a bridge leaves a visible gap, that every month is in view in the plot, and lines that leave the inset are only tested.
 - **Loops.** A loop that's called out is closed by a crossing, has no missing month, and measures at least three ordinary changes wide. Any unbroken loop that wide is called out, or shares months with one that is. Width goes by the greatest noise of the whole trail, of the loop's own months, and around its start and its end. The formula for width, the width of a loop with another inside it, and which loops count as repeats are only tested.
 - **The noise** that a loop has to beat is measured before any averaging. The changes that count are those from one month to the very next that aren't zero, as reported or as adjusted. Working out the noise from them is only tested.
-- **Labels.** The first and last months shown have a label, and so does a month with the most, and one with the fewest, of each measure as plotted. Every label of a month names that month and points at its place. The words under it, such as "most openings", choosing the earliest of tied months, and that labels don't overlap are only tested.
+- **Labels.** The first and last months shown have a label, and so does a month with the most, and one with the fewest, of each measure as plotted. Every label of a month names that month and points at its place. The words under it, such as "most openings", choosing the earliest of tied months, that labels don't overlap, and that a leader keeps off the line and other dots are only tested.
 - **The inset** has a date exactly when it has a dot, and otherwise it gets its note. A date on a white patch is the earliest dot's. The months in the note, that it appears at no other time, and that no line shows through a date are only tested.
 
 Tests read the SVG back, on generated trails. They check that each dot is at its figures by the axes, and that the line, bridges, labels, inset and loops are drawn where they should be. The rest of the subtitle and the notes, the proportions, the turns, the arrows and the choice of tangle are only tested too. Text widths are estimates for Helvetica and Arial, and no test uses a real font.

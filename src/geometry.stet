@@ -17,6 +17,14 @@ pub fn Line.distance_to(self, point: Point) -> F64 {
 // Lines that only touch don't cross.
 pub fn Line.crosses(self, other: Line) -> Bool { @separates(other) and other.separates(self) }
 
+pub fn Line.distance_to_line(self, other: Line) -> F64 {
+  if @crosses(other) { return 0.0 }
+  min(
+    min(@distance_to(other.from), @distance_to(other.to)),
+    min(other.distance_to(@from), other.distance_to(@to)),
+  )
+}
+
 fn Line.separates(self, other: Line) -> Bool {
   (@to - @from).cross(other.from - @from) * (@to - @from).cross(other.to - @from) < 0.0
 }

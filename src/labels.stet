@@ -13,9 +13,22 @@ pub const line_height = 13.5
 // A label that's farther than this from its month gets a leader line.
 const adjacent = 10.0
 
+// A label needs this much room around its box.
+const padding = 4.0
+
 // These are the distances to try between a month and the edge of its label.
 const reaches = [7.0, 18.0, 30.0, 45.0, 65.0, 90.0, 125.0, 170.0, 230.0, 300.0]
 const directions = 24
+const directions_to_thread = 96  // A leader may have to find a narrow way between dots.
+
+// A plain leader keeps this many pixels from other dots, and from any piece of the line that's
+// within 20 degrees of its own direction.
+const ample_clearance = 6.0
+const least_clearance = 3.0
+const shallow_sine = 0.34
+
+// A leader shows from here on, and a dot that's any nearer overlaps the month's own.
+pub const landmark_ring = 4.8
 
 // Costs are in pixels of reach. Covering a piece of the line is as bad as being 150 pixels away.
 const covering_cost = 150.0
@@ -38,14 +51,18 @@ pub data Request {
   has_backing: Bool = false,
 }
 
-pub data Label { request: Request, box: Rect }
+// `tip` is the point of the box that any leader goes to.
+pub data Label { request: Request, box: Rect, tip: Point }
 
-pub fn Label.leader(self) -> Line? { leader_between(@request.anchor, @box) }
+fn Label.at(request: Request, box: Rect) -> Label {
+  Label { request, box, tip: box.nearest(request.anchor) }
+}
 
-fn leader_between(anchor: Point, box: Rect) -> Line? {
-  edge = box.nearest(anchor)
-  if distance(edge, anchor) <= adjacent { return none }
-  Line { from: anchor, to: edge }
+pub fn Label.leader(self) -> Line? { leader_between(@request.anchor, @tip) }
+
+fn leader_between(anchor: Point, tip: Point) -> Line? {
+  if distance(tip, anchor) <= adjacent { return none }
+  Line { from: anchor, to: tip }
 }
 
 // A frame that's being labeled. `lines` is the trail, in which a month's dot is a line of no
@@ -71,6 +88,10 @@ pub fn Board.is_clear(self, box: Rect) -> Bool {
     and not @labels.any(label => label.leader() is some(leader) and box.touches(leader))
 }
 
+pub fn Board.has(self, subject: Subject) -> Bool {
+  @labels.any(label => label.request.subject == subject)
+}
+
 pub spec fn has_label(labels: [Label], subject: Subject) -> Bool {
   any label in labels { label.request.subject == subject }
 }
@@ -91,7 +112,26 @@ pub fn Board.insist(edit self, request: Request) {
   claim has_label(@labels, request.subject)
   claim every label in old @labels { has_label(@labels, label.request.subject) }
 
-  @labels.push(Label { request, box: @best_place(request, F64.infinity()).0 })
+  @labels.push(Label.at(request, @best_place(request, F64.infinity()).0))
+}
+
+// Like `insist`, but wherever there's room, the leader can't be lost in the line or among the dots.
+pub fn Board.insist_plainly(edit self, request: Request) {
+  claim has_label(@labels, request.subject)
+  claim every label in old @labels { has_label(@labels, label.request.subject) }
+
+  var label = Label.at(request, @best_place(request, F64.infinity()).0)
+
+  // A plain leader isn't worth words that can't be read.
+  most_covered = max(@count_covered(label.box), 1)
+  for clearance in [ample_clearance, least_clearance] {
+    if is_plain(label.leader(), @lines, clearance) { break }
+    if @plain_place(request, clearance, most_covered) is some(place) {
+      (label.box, label.tip) = place
+    }
+  }
+
+  @labels.push(label)
 }
 
 // Adds a label if there's a good place for it, and returns whether there was.
@@ -100,32 +140,95 @@ pub fn Board.offer(edit self, request: Request) -> Bool {
 
   (box, cost) = @best_place(request, acceptable_cost)
   if cost >= acceptable_cost { return false }
-  @labels.push(Label { request, box })
+  @labels.push(Label.at(request, box))
   true
 }
 
 // Returns the cheapest box and its cost. Nothing is tried further once it costs `limit`.
 fn Board.best_place(self, request: Request, limit: F64) -> (Rect, F64) {
-  size = size_of(request)
-  var best = (Rect.sized(request.anchor, size), limit)
+  (anchor, size) = (request.anchor, size_of(request))
+  var best = (Rect.sized(anchor, size), limit)
   if request.subject is :area {
-    centered = Rect.sized(request.anchor - size / 2.0, size).moved_into(@frame)
-    best = (centered, min(@cost(request.anchor, centered, limit), limit))
+    centered = Rect.sized(anchor - size / 2.0, size).moved_into(@frame)
+    best = (centered, min(@cost(anchor, centered, centered.nearest(anchor), limit), limit))
   }
 
   for reach in reaches {
     if reach > best.1 { break }
-    for step in 0..directions {
-      angle = tau * F64(step) / F64(directions)
-      box = beside(request.anchor, size, vec2(angle.cos(), -angle.sin()), reach)
-        .moved_into(@frame.grown(-3.0))
-      if box.grown(4.0).has(request.anchor) { continue }
-      cost = @cost(request.anchor, box, best.1)
+    for box in @boxes_around(anchor, size, reach, directions) {
+      cost = @cost(anchor, box, box.nearest(anchor), best.1)
       if cost < best.1 { best = (box, cost) }
     }
   }
 
   best
+}
+
+// Returns the cheapest box and tip that have a plain leader, and strike out no label.
+fn Board.plain_place(self, request: Request, clearance: F64, most_covered: Int) -> (Rect, Point)? {
+  (anchor, size) = (request.anchor, size_of(request))
+
+  // In a dense tangle, this lets most leaders be ruled out at once.
+  nearest_first = @lines.sorted_by(line => line.distance_to(anchor))
+  var best: (Rect, Point)? = none, least = struck_out_cost
+  for reach in reaches {
+    if reach > least { break }
+    for box in @boxes_around(anchor, size, reach, directions_to_thread) {
+      for tip in tips_of(box, anchor) {
+        if not is_plain(leader_between(anchor, tip), nearest_first, clearance) { continue }
+        cost = @cost(anchor, box, tip, least)
+        if cost < least and @count_covered(box) <= most_covered {
+          (best, least) = ((box, tip), cost)
+        }
+      }
+    }
+  }
+
+  best
+}
+
+fn Board.boxes_around(self, anchor: Point, size: Point, reach: F64, count: Int) -> List<Rect> {
+  List
+    .filled_by(count, step => {
+      angle = tau * F64(step) / F64(count)
+      beside(anchor, size, vec2(angle.cos(), -angle.sin()), reach).moved_into(@frame.grown(-3.0))
+    })
+    .filter(box => not box.grown(padding).has(anchor))
+}
+
+// At the plot's edge a box can only be straight above or below its month, where the line often runs
+// too. So a leader may also slant to either end of the side that faces the month.
+fn tips_of(box: Rect, anchor: Point) -> List<Point> {
+  nearest = box.nearest(anchor)
+  corners = box.edges().map(edge => edge.from)
+  [nearest] + corners.filter(corner => (corner.x == nearest.x) != (corner.y == nearest.y))
+}
+
+fn Board.count_covered(self, box: Rect) -> Int {
+  @lines.count(line => box.grown(padding).touches(line))
+}
+
+// Returns the labels whose leaders could seem to point at another month.
+pub fn Board.unclear_labels(self) -> List<Label> {
+  @labels.filter(label => not is_plain(label.leader(), @lines, least_clearance))
+}
+
+// Whether a leader, if there is one, keeps off the other dots and only crosses the line.
+fn is_plain(leader: Line?, lines: [Line], clearance: F64) -> Bool {
+  own = leader else return true
+  ahead = (own.to - own.from).normalize_or_zero()
+  beyond_dot = Line { ..own, from: own.from + ahead * adjacent }
+  not lines.any(line => {
+    if line.from == line.to {
+      offset = line.from - own.from
+      offset.length() > landmark_ring
+        and offset.dot(ahead) > 0.0
+        and own.distance_to(line.from) < clearance
+    } else {
+      ahead.cross((line.to - line.from).normalize_or_zero()).abs() < shallow_sine
+        and beyond_dot.distance_to_line(line) < clearance
+    }
+  })
 }
 
 fn size_of(request: Request) -> Point {
@@ -142,14 +245,14 @@ fn beside(anchor: Point, size: Point, direction: Point, reach: F64) -> Rect {
   Rect.sized(center - size / 2.0, size)
 }
 
-fn Board.cost(self, anchor: Point, box: Rect, limit: F64) -> F64 {
-  leader = leader_between(anchor, box)
-  padded = box.grown(4.0)
+fn Board.cost(self, anchor: Point, box: Rect, tip: Point, limit: F64) -> F64 {
+  leader = leader_between(anchor, tip)
+  padded = box.grown(padding)
   if @labels.any(other => padded.overlaps(other.box)) { return overlap_cost }
   if @reserved.any(other => padded.overlaps(other)) { return overlap_cost }
   if leader is some(own) and @reserved.any(other => other.touches(own)) { return overlap_cost }
 
-  var cost = distance(anchor, box.nearest(anchor))
+  var cost = distance(anchor, tip)
   for other in @labels {
     if leader is some(own) and other.box.touches(own) { cost += struck_out_cost }
     theirs = other.leader() else continue

@@ -31,3 +31,23 @@ test "where the line is everywhere, only an essential label is added" {
   board.insist(request_at(300.0, 300.0))
   expect board.labels.size == 1
 }
+
+test "a leader slants away from a line that runs along the plot's edge" {
+  // The words are too wide for the margin, and the line is everywhere else but above.
+  edge = Line { from: vec2(540.0, 200.0), to: vec2(540.0, 600.0) }
+  hatching = List.filled_by(41, i => {
+    Line { from: vec2(0.0, F64(200 + 10 * i)), to: vec2(530.0, F64(200 + 10 * i)) }
+  })
+
+  var board = Board.new(frame, hatching + [edge])
+  board.insist_plainly(Request { ..request_at(540.0, 300.0), details: ["most applicants (tied)"] })
+  leader = board.labels[0].leader() else panic("it's far from its month")
+  expect leader.to.y < 200.0 and (leader.to.x - 540.0).abs() > 30.0
+}
+
+test "where no leader would be plain, the words still go where they can be read" {
+  dots = List.filled_by(41 * 41, i => vec2(F64(200 + i % 41 * 5), F64(200 + i / 41 * 5)))
+  var board = Board.new(frame, dots.map(dot => Line { from: dot, to: dot }))
+  board.insist_plainly(request_at(300.0, 300.0))
+  expect not dots.any(dot => board.labels[0].box.has(dot))
+}

@@ -1,5 +1,5 @@
 // The months that are always labeled: the first, the last and the extremes.
-import ./labels { Board, Label, Request, has_label, name_their_months }
+import ./labels { Board, Label, Request, Subject, has_label, name_their_months }
 import ./trail { Measure, Trail, month_text }
 import ./view { View }
 
@@ -32,18 +32,63 @@ pub fn label(edit board: Board, trail: Trail, view: View) {
   }
 
   landmarks = find(trail)
-  for landmark in landmarks {
-    // A month with several roles gets one label, which lists them all.
-    subject = labels.Subject.landmark(landmark.index)
-    if board.labels.any(each => each.request.subject == subject) { continue }
+  requests = requests_for(landmarks, trail, view)
+  in_order = favoring(requests, crowded_out(board, requests))
+  for position, request in in_order {
+    invariant every done in in_order[..position] { has_label(board.labels, done.subject) }
+    invariant if name_their_months(old board.labels, trail, view) {
+      name_their_months(board.labels, trail, view)
+    }
+
+    if not board.has(request.subject) { board.insist_plainly(request) }
+  }
+
+  prove every i in 0..6 { has_label(board.labels, requests[i].subject) }
+}
+
+// A month with several roles gets one label, which lists them all.
+fn requests_for(landmarks: [Landmark], trail: Trail, view: View) -> List<Request> {
+  landmarks.map(landmark => {
     reading = trail.readings[landmark.index]
-    board.insist(Request {
-      subject,
+    Request {
+      subject: :landmark(landmark.index),
       anchor: view.place(reading),
       heading: month_text(reading.month),
       details: landmarks.filter(each => each.index == landmark.index).map(each => each.role),
-    })
+    }
+  })
+}
+
+// One label can take the only plain place of another. Returns those that should go first, which are
+// the ones that lost out in a few trials.
+fn crowded_out(board: Board, requests: [Request]) -> List<Subject> {
+  var favored = unclear_after(board, requests, takes_care: false)
+  if favored.is_empty() { return [] }
+  var best = favored, fewest = requests.size
+  for _ in requests {
+    unclear = unclear_after(board, favoring(requests, favored), takes_care: true)
+    if unclear.size < fewest { (best, fewest) = (favored, unclear.size) }
+    if favored.first_items(unclear.size) == unclear { break }  // Nothing is left to try.
+    favored = unclear + favored
   }
+
+  best
+}
+
+fn favoring(requests: [Request], favored: [Subject]) -> List<Request> {
+  claim is_permutation(result, requests)
+
+  requests.sorted_by(request => favored.find(request.subject) else favored.size)
+}
+
+fn unclear_after(board: Board, requests: [Request], takes_care: Bool) -> List<Subject> {
+  var trial = copy board
+  for request in requests {
+    if trial.has(request.subject) { continue }
+    if takes_care { trial.insist_plainly(request) } else { trial.insist(request) }
+  }
+
+  trial.unclear_labels().map(label => label.request.subject)
 }
 
 fn find(trail: Trail) -> [Landmark; 6] {

@@ -6,7 +6,7 @@ import vectors { vec2 }
 import ./arrows { Arrow }
 import ./geometry { Point, Rect }
 import ./inset { Inset }
-import ./labels { Label, Request, detail_size, heading_size, line_height }
+import ./labels { Label, Request, detail_size, heading_size, landmark_ring, line_height }
 import ./loops { Loop }
 import ./panel { Panel }
 import ./strokes { Stroke }
@@ -114,7 +114,7 @@ fn draw_arrow(trail: Trail, arrow: Arrow) -> Html {
 fn draw_backing(label: Label) -> Html {
   if not label.request.has_backing { return "" }
   at = label.request.anchor
-  edge = label.box.nearest(at)
+  edge = label.tip
   start = at + (edge - at).normalize_or_zero() * date_ring
   """
     <path d="{outline(label.box.grown(2.0))}" fill="white"/>
@@ -127,7 +127,7 @@ fn draw_backing(label: Label) -> Html {
 fn draw_pointer(label: Label) -> Html {
   at = label.request.anchor
   (radius, width) = match label.request.subject {
-    :landmark(_) => (4.8, 1.6)
+    :landmark(_) => (landmark_ring, 1.6)
     :date(_) => (date_ring, 1.0)
     :area => (0.0, 0.0)
   }
@@ -150,13 +150,13 @@ fn draw_pointer(label: Label) -> Html {
 }
 
 fn draw_words(label: Label) -> Html {
-  Request { subject, anchor, heading, details, .. } = label.request
+  Request { subject, heading, details, .. } = label.request
   box = label.box
 
-  // The box is only an estimate, so the words keep to the side of it that's nearest their month.
-  (x, alignment) = if anchor.x <= box.low.x {
+  // The box is only an estimate, so the words keep to the side of it that any leader goes to.
+  (x, alignment) = if label.tip.x <= box.low.x {
     (box.low.x, "start")
-  } else if anchor.x >= box.high.x {
+  } else if label.tip.x >= box.high.x {
     (box.high.x, "end")
   } else {
     (box.center().x, "middle")

@@ -1,15 +1,15 @@
 # Notes
 
 ## Open questions about the spec
-- With `--smooth`, should a loop have to beat the noise of single months, or just that of the averages? The ticket says that loops follow the averages, and doesn't mention noise. For now a loop has the averages' shape and has to beat the noise of single months, to keep rule 4. By the averages' own noise, 28 of 300 seven-year histories of pure noise had a loop called out, where none did without averaging. The cost is that a small real loop can be plain to see and not be called out.
+- Where a cycle keeps to one track, where does one lap end and the next begin? The ticket dates a trip by its closing with the fewest months, but such a track closes all along the way, and a closing from the middle of one lap to the middle of the next would leave one loop for two. So for now the count comes first, by the rule on laps below. Over many laps the count can still be off by one. And if the months left between laps, or at both ends, add up to a whole lap, that's called out as one long loop around the others, since it's wide enough without them.
 
 ## Rules that must always hold
 1. The line only ever joins a month to the very next one, whatever order my rows are in.
 2. A missing month breaks the line. Nothing is made up to fill it, and no loop runs across it.
 3. The first, last and extreme months of those shown are always labeled, and I can read those labels.
-4. One trip round is called out as one loop, and only when it's larger than the ordinary month-to-month noise. Averaging doesn't lower that noise.
+4. One trip round is called out as one loop, and only when it's larger than the ordinary month-to-month noise. With `--smooth`, a loop has to beat the noise of single months.
 5. Where the trail crosses itself, the later stretch is on top. The line is bridged only where the trail really meets itself.
-6. Removing the seasonal swing doesn't remove a real change, except that with only a few years some of one can be taken for the season. For a single crash and its recovery, that means fewer than five years.
+6. Removing the seasonal swing doesn't remove a real change, except that with only a few years some of one can be taken for the season. For a single crash and its recovery, that means fewer than five years. And the season is one fixed pattern, so a short cycle, repeated lasting changes, or a season that itself changes can distort the adjusted figures, however long the history.
 7. The chart says "Seasonally adjusted." exactly when I didn't ask for `--raw` and every calendar month appears at least three times with both figures above zero, in the chosen market's whole history.
 8. When it doesn't say so, every figure is drawn as I reported it, or is the total of those that I reported. With `--smooth`, it's the average of such figures.
 9. An adjusted chart says that it's rough exactly when some calendar month appears fewer than five times with both figures above zero, in that same history. A very patchy one gets no further warning.

@@ -67,7 +67,7 @@ Totals are taken first, then the season is removed, then come the averages, and 
 
 ## How it decides
 
-- **The season** is each calendar month's median ratio to the trend of the year around it. It's removed only when each of the twelve calendar months counts at least three times. A month counts only if both its figures are above zero, so a board that has a zero every August is never adjusted. Otherwise both measures are left as reported, and the subtitle says that it needs each calendar month three times, adding "without a zero" if only zeros stand in the way. With only a few years, some of a real change can still be taken for the season, and the last section says how much. So if a chart is adjusted and some calendar month counts fewer than five times, the last note under the plot says that the adjustment is rough.
+- **The season** is each calendar month's median ratio to the trend of the year around it. It's one fixed pattern, so a short cycle, repeated lasting changes, or a season that itself changes can distort the adjusted figures, however long the history. It's removed only when each of the twelve calendar months counts at least three times. A month counts only if both its figures are above zero, so a board that has a zero every August is never adjusted. Otherwise both measures are left as reported, and the subtitle says that it needs each calendar month three times, adding "without a zero" if only zeros stand in the way. With only a few years, some of a real change can still be taken for the season, and the last section says how much. So if a chart is adjusted and some calendar month counts fewer than five times, the last note under the plot says that the adjustment is rough.
 - **Noise** is each measure's median change from one month to the next. With `--smooth` it's measured before averaging, since averages drift into loops even in pure noise.
 - **A loop** is called out only if it's at least three such changes wide. Its width is four times its area over its perimeter, so a sliver or a scribble doesn't count. If the line has a break, the note on missing months adds "No loop is called out across a break." And if the trail then crosses itself with no loop, the chart says only that no *unbroken* loop stands out from the noise.
 - **The inset** is always dated. If it's too crowded for any date, its earliest dot gets one anyway, on a white patch that covers some of the line. If it has no dot, a note under the plot says "The inset shows lines from May 2015 to Oct 2016", which runs from the start of the earliest line in view to the end of the latest.
@@ -120,7 +120,11 @@ Tests compare them with the truth, on made-up histories that have growth, a seas
 
 A single lasting rise or fall, with no jitter, growth or missing month, comes out exactly, except after 12, 18 or 24 months of a history that's just 36 long. A fall of 40% there left a month over 10% off for about one season in ten, and 26% at worst.
 
-A real cycle of up to about three years can be partly taken for the season, however many years there are. Thirty years of an 18-month cycle that swung 30% each way left some months 7% off.
+More years don't cure the three things that one fixed pattern can't follow, and the chart gives no warning of them:
+
+- A real cycle of up to about three years can be partly taken for the season. Thirty years of an 18-month cycle that swung 30% each way left some months 7% off.
+- So can repeated lasting changes. With a rise or fall of up to 40% about once a year, the worst month of 300 ten-year histories was 8% off.
+- A season that fades or stops is still removed at its usual size, which can draw loops that never happened. When a season of 20% stopped after seven years, level figures of 1,000 were plotted from 835 to 1,253.
 
 A history with most of its months missing can be much further off, however often each calendar month counts. In ones whose figures jumped between 1 and 10, a 10 was drawn at up to 100.
 

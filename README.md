@@ -69,7 +69,7 @@ Totals are taken first, then the season is removed, then come the averages, and 
 
 - **The season** is each calendar month's median ratio to the trend of the year around it. It's one fixed pattern, so a short cycle, repeated lasting changes, or a season that itself changes can distort the adjusted figures, however long the history. It's removed only when each of the twelve calendar months counts at least three times. A month counts only if both its figures are above zero, so a board that has a zero every August is never adjusted. Otherwise both measures are left as reported, and the subtitle says that it needs each calendar month three times, adding "without a zero" if only zeros stand in the way. With only a few years, some of a real change can still be taken for the season, and the last section says how much. So if a chart is adjusted and some calendar month counts fewer than five times, the last note under the plot says that the adjustment is rough.
 - **Noise** is each measure's median change from one month to the next. With `--smooth` it's measured before averaging, since averages drift into loops even in pure noise.
-- **A loop** is called out only if it's at least three such changes wide. Its width is four times its area over its perimeter, so a sliver or a scribble doesn't count. If the line has a break, the note on missing months adds "No loop is called out across a break." And if the trail then crosses itself with no loop, the chart says only that no *unbroken* loop stands out from the noise.
+- **A loop** is called out only if it's at least three such changes wide. Its width is four times its area over its perimeter, so a sliver or a scribble doesn't count. Each trip round is called out once, however often jitter closes it, and the closing with the fewest months gives its dates. A loop around another is called out too if it's wide enough without it. If the line has a break, the note on missing months adds "No loop is called out across a break." And if the trail then crosses itself with no loop, the chart says only that no *unbroken* loop stands out from the noise.
 - **The inset** is always dated. If it's too crowded for any date, its earliest dot gets one anyway, on a white patch that covers some of the line. If it has no dot, a note under the plot says "The inset shows lines from May 2015 to Oct 2016", which runs from the start of the earliest line in view to the end of the latest.
 - **The proportions** make the trail travel as far across as up and down, between 3:4 and 1.9:1.
 
@@ -99,7 +99,7 @@ The rules below are proved for every input, except where they say otherwise. Thr
 
 - **Crossings.** Every two pieces of the line that aren't neighbors are compared. Whether they meet is worked out exactly, in whole numbers, but that and where they meet are only tested. The next two rules go by the crossings that the program found.
 - **The line** joins each month to the very next one and to no other, in date order, in the plot and the inset. Between two such months that are in view, it's unbroken except within 8 pixels of a crossing at which it's the earlier stretch. That a bridge leaves a visible gap, that every month is in view in the plot, and lines that leave the inset are only tested.
-- **Loops.** A loop that's called out is closed by a crossing, has no missing month, and measures at least three ordinary changes wide. Any unbroken loop that wide is called out, or shares months with one that is. Width goes by the greatest noise of the whole trail, of the loop's own months, and around its start and its end. The formula for width, the width of a loop with another inside it, and which loops count as repeats are only tested.
+- **Loops.** A loop that's called out is closed by a crossing, has no missing month, and measures at least three ordinary changes wide. Any unbroken loop that wide is called out, or shares months with one that is. Width goes by the greatest noise of the whole trail, of the loop's own months, and around its start and its end. The formula for width, the width of a loop with another inside it, that each trip is called out just once, and which closing dates it are only tested.
 - **The noise** that a loop has to beat is measured before any averaging. The changes that count are those from one month to the very next that aren't zero, as reported or as adjusted. Working out the noise from them is only tested.
 - **Labels.** The first and last months shown have a label, and so does a month with the most, and one with the fewest, of each measure as plotted. Every label of a month names that month and points at its place. The words under it, such as "most openings", choosing the earliest of tied months, that labels don't overlap, and that a leader keeps off the line and other dots are only tested.
 - **The inset** has a date exactly when it has a dot, and otherwise it gets its note. A date on a white patch is the earliest dot's. The months in the note, that it appears at no other time, and that no line shows through a date are only tested.

@@ -73,7 +73,7 @@ Totals are taken first, then the season is removed, then come the averages, and 
 - **The inset** is always dated. If it's too crowded for any date, its earliest dot gets one anyway, on a white patch that covers some of the line. If it has no dot, a note under the plot says "The inset shows lines from May 2015 to Oct 2016", which runs from the start of the earliest line in view to the end of the latest.
 - **The proportions** make the trail travel as far across as up and down, between 3:4 and 1.9:1.
 
-Every pair of months is compared, so time grows faster than the data. A few decades take well under a second. 250 years of pure noise took 6 seconds, and 10,000 years of a random walk about a minute, or a minute and a half with `--smooth`. Adding up an export of 1,200,000 rows took about a second and 320 MB.
+Every pair of months is compared, so time grows faster than the data. A few decades take well under a second. 250 years of pure noise took 6 seconds, and 10,000 years of a random walk 35, or 50 with `--smooth`. Adding up an export of 1,200,000 rows took about a second and 320 MB.
 
 ## What's proved and what's tested
 

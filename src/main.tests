@@ -1,6 +1,7 @@
 // These tests run the real main on a simulated machine.
 import time { YearMonth }
 import server/scenarios { CommandResult, read_file, run_command, start_command, write_file }
+import ./picture { Picture }
 import ./samples
 import ./trail { month_text }
 
@@ -27,9 +28,9 @@ test "the chart is the same from a file or a pipe, printed or saved" with scenar
 
 test "a missing month is left out of the line, and named" with scenarios {
   with_tool(() => {
-    image = run_command("in").stdout
-    expect image.count(`class="month"`) == 4 and image.count(`class="line"`) == 2
-    expect image.contains("where months are missing: Mar 2024.")
+    image = printed_chart("in")
+    expect image.svg.count(`class="month"`) == 4 and image.svg.count(`class="line"`) == 2
+    expect image.svg.contains("where months are missing: Mar 2024.")
   })
 }
 
@@ -39,9 +40,9 @@ test "the chart says whether the season was removed" with scenarios {
     expect run_command("in").stdout
       .contains("adjusted: that needs each calendar month three times.")
 
-    raw = run_command("--raw", input: board).stdout
-    expect raw.contains(". Not seasonally adjusted.</text>")
-    expect raw.contains("Jan 2014: 12,574 openings, 63,867 applicants")
+    raw = printed_chart("--raw", input: board)
+    expect raw.svg.contains(". Not seasonally adjusted.</text>")
+    expect raw.svg.contains("Jan 2014: 12,574 openings, 63,867 applicants")
   })
 }
 
@@ -80,7 +81,7 @@ fn with_blank(take rows: List<Row>, offset: Int) -> List<Row> {
   rows
 }
 
-fn saved_chart(rows: [Row], options: Str = "") -> Text {
+fn write_board(rows: [Row]) {
   var text = "month,openings,applicants\n"
   for row in rows {
     cells = [row.openings, row.applicants].map(figure => figure.map(n => "{n}") else "")
@@ -88,33 +89,21 @@ fn saved_chart(rows: [Row], options: Str = "") -> Text {
   }
 
   write_file("board.csv", text)
+}
+
+fn read_chart() -> Picture {
+  Picture.of(read_file("chart.svg") else panic("the chart was saved"))
+}
+
+// Writes these rows to board.csv, and draws them.
+fn saved_chart(rows: [Row], options: Str = "") -> Picture {
+  write_board(rows)
   expect run_command("{options} board.csv -o chart.svg") == CommandResult { exit_code: 0 }
-  read_file("chart.svg") else panic("the chart was saved")
+  read_chart()
 }
 
-// Returns the text of each element that's on a line with `marker`, and ends with the tag `closing`.
-fn texts(image: Str, marker: Str, closing: Str) -> List<Text> {
-  image.lines()
-    .filter(line => line.contains(marker))
-    .map(line => "{line.cut_text(closing).0.cut_last('>').1 else panic("the element has a tag")}")
-}
-
-// It may be wrapped over several lines.
-fn subtitle(image: Str) -> Text {
-  texts(image, `font-size="14" font-weight="400"`, "</text>").join(" ")
-}
-
-// Returns what the subtitle says after the period.
-fn season_words(image: Str) -> Text {
-  subtitle(image).cut_text(". ").1 else panic("the subtitle has two sentences")
-}
-
-// Returns the notes under the plot, run together.
-fn notes(image: Str) -> Text { texts(image, `font-size="13"`, "</text>").join(" ") }
-
-// Returns each dot's month and figures. The inset comes last, and only repeats some of them.
-fn dots(image: Str) -> List<Text> {
-  texts(image.cut_text(`class="inset"`).0, `class="month"`, "</title>")
+fn printed_chart(options: Str, input: Str = "") -> Picture {
+  Picture.of(run_command(options, input).stdout)
 }
 
 fn dots_as_reported(rows: [Row]) -> List<Text> {
@@ -128,20 +117,14 @@ fn openings_in(hover_texts: [Text]) -> List<Text> {
   hover_texts.map(text => "{text.cut_text(" openings").0}")
 }
 
-fn has_label(image: Str, month: Str, role: Str) -> Bool {
-  image.lines().any(line => {
-    line.contains(`class="label"`) and line.contains(">{month}<") and line.contains(">{role}<")
-  })
-}
-
 test "a fall in the second of two years isn't drawn as a boom in the first" with scenarios {
   with_tool(() => {
     (options, words) = each(("", too_short), ("--raw", left_raw))
     image = saved_chart(fall(24), options)
-    expect dots(image) == dots_as_reported(fall(24))
-    expect season_words(image) == words
-    expect has_label(image, "Jan 2019", "most openings (tied)")
-    expect has_label(image, "Apr 2020", "fewest openings (tied)")
+    expect image.dots == dots_as_reported(fall(24))
+    expect image.season_words() == words
+    expect image.has_label("Jan 2019", "most openings (tied)")
+    expect image.has_label("Apr 2020", "fewest openings (tied)")
   })
 }
 
@@ -150,8 +133,8 @@ test "part of each year isn't adjusted as if it were all of it" with scenarios {
     rows =
       [0, 12, 24].flat_map(at => [row_at(at, 1000), row_at(at + 1, 1100), row_at(at + 2, 1300)])
     image = saved_chart(rows)
-    expect dots(image) == dots_as_reported(rows)
-    expect season_words(image) == too_short
+    expect image.dots == dots_as_reported(rows)
+    expect image.season_words() == too_short
   })
 }
 
@@ -159,8 +142,8 @@ test "one month short of three years is drawn as reported" with scenarios {
   with_tool(() => {
     rows = each(seasonal_fall(35), with_blank(seasonal_fall(36), 18))
     image = saved_chart(rows)
-    expect dots(image) == dots_as_reported(rows)
-    expect season_words(image) == too_short
+    expect image.dots == dots_as_reported(rows)
+    expect image.season_words() == too_short
   })
 }
 
@@ -171,10 +154,10 @@ test "with each calendar month three times, the season goes and the fall stays" 
       (with_blank(seasonal_fall(37), 12), with_blank(fall(37), 12)),
     )
     image = saved_chart(rows)
-    expect openings_in(dots(image)) == openings_in(dots_as_reported(wanted))
-    expect season_words(image) == adjusted
-    expect has_label(image, "Jan 2019", "most openings (tied)")
-    expect has_label(image, "Apr 2020", "fewest openings (tied)")
+    expect openings_in(image.dots) == openings_in(dots_as_reported(wanted))
+    expect image.season_words() == adjusted
+    expect image.has_label("Jan 2019", "most openings (tied)")
+    expect image.has_label("Apr 2020", "fewest openings (tied)")
   })
 }
 
@@ -191,10 +174,10 @@ test "a year of zeros doesn't turn a later fall into a boom" with scenarios {
   with_tool(() => {
     rows = after_a_year_of_zeros(fall(24))
     image = saved_chart(rows)
-    expect dots(image) == dots_as_reported(rows)
-    expect season_words(image) == too_many_zeros
-    expect has_label(image, "Jan 2019", "most openings (tied)")
-    expect not image.contains("rough")
+    expect image.dots == dots_as_reported(rows)
+    expect image.season_words() == too_many_zeros
+    expect image.has_label("Jan 2019", "most openings (tied)")
+    expect not image.svg.contains("rough")
   })
 }
 
@@ -203,19 +186,18 @@ test "in just three years, one zero leaves both measures as reported" with scena
     var rows = older(seasonal_fall(36))
     rows[18].applicants = 0
     image = saved_chart(rows)
-    expect dots(image) == dots_as_reported(rows)
-    expect season_words(image) == too_many_zeros
-    expect not image.contains("rough")
+    expect image.dots == dots_as_reported(rows)
+    expect image.season_words() == too_many_zeros
+    expect not image.svg.contains("rough")
   })
 }
 
 test "three years after a year of zeros are adjusted, and the zeros stay" with scenarios {
   with_tool(() => {
     image = saved_chart(after_a_year_of_zeros(seasonal_fall(36)))
-    expect openings_in(dots(image))
-      == openings_in(dots_as_reported(after_a_year_of_zeros(fall(36))))
-    expect season_words(image) == adjusted
-    expect notes(image) == rough
+    expect openings_in(image.dots) == openings_in(dots_as_reported(after_a_year_of_zeros(fall(36))))
+    expect image.season_words() == adjusted
+    expect image.notes() == rough
   })
 }
 
@@ -224,8 +206,8 @@ test "a fall after the first of just three years comes with a warning" with scen
     var rows = older(seasonal_fall(36))
     (rows[12].openings, rows[13].openings, rows[14].openings) = (720, 600, 600)
     image = saved_chart(rows)
-    expect season_words(image) == adjusted
-    expect notes(image) == rough
+    expect image.season_words() == adjusted
+    expect image.notes() == rough
   })
 }
 
@@ -258,17 +240,17 @@ const wide_circle = """
 test "five full years need no warning" with scenarios {
   with_tool(() => {
     image = saved_chart(rows_from(2019, wide_circle))
-    expect season_words(image) == adjusted and dots(image).size == 60
-    expect notes(image).starts_with("Loop: May 2019 to Aug 2023, ")
-    expect not image.contains("rough")
+    expect image.season_words() == adjusted and image.dots.size == 60
+    expect image.notes().starts_with("Loop: May 2019 to Aug 2023, ")
+    expect not image.svg.contains("rough")
   })
 }
 
 test "the noise isn't blamed for a loop that a missing month breaks" with scenarios {
   with_tool(() => {
     image = saved_chart(rows_from(2019, wide_circle).filter(row => row.offset != 29))
-    expect season_words(image) == adjusted
-    expect notes(image)
+    expect image.season_words() == adjusted
+    expect image.notes()
       == [
         "The trail crosses itself once, with later months bridging over earlier ones.",
         "No unbroken loop stands out from the month-to-month noise.",
@@ -290,20 +272,11 @@ const crowded_tangle = """
   4848,29880 4920,29213 5147,30345 5010,29140 4601,26716 3874,22565
   """
 
-// Returns the dates that are written in the inset.
-fn inset_dates(image: Str) -> List<Text> {
-  texts(
-    image.cut_text(`class="inset"`).1 else panic("there's an inset"),
-    `class="label"`,
-    "</text>",
-  )
-}
-
 test "a crowded inset dates its earliest dot" with scenarios {
   with_tool(() => {
     image = saved_chart(rows_from(2015, crowded_tangle))
-    expect inset_dates(image) == ["Jun 2015"] and not image.contains("The inset shows")
-    expect season_words(image) == adjusted and notes(image).ends_with(rough)
+    expect image.inset_dates == ["Jun 2015"] and not image.svg.contains("The inset shows")
+    expect image.season_words() == adjusted and image.notes().ends_with(rough)
   })
 }
 
@@ -317,8 +290,8 @@ const dotless_tangle = """
 test "an inset with no dot is dated by a note" with scenarios {
   with_tool(() => {
     image = saved_chart(rows_from(2015, dotless_tangle))
-    expect inset_dates(image).is_empty()
-    expect image.contains(">The inset shows lines from May 2015 to Oct 2016.</text>")
+    expect image.inset_dates is some([])
+    expect image.svg.contains(">The inset shows lines from May 2015 to Oct 2016.</text>")
   })
 }
 
@@ -360,16 +333,16 @@ test "a chart is adjusted just if each calendar month counts three times, or els
     rows = with_flaws(seasonal_fall(each(35, 36, 42, 48)), flaws)
     image = saved_chart(rows)
     if full_years(rows, least: 1) >= 3 {
-      expect season_words(image) == adjusted
+      expect image.season_words() == adjusted
     } else {
       is_long_enough = full_years(rows, least: 0) >= 3
-      expect season_words(image) == if is_long_enough { too_many_zeros } else { too_short }
-      expect dots(image) == dots_as_reported(rows)
+      expect image.season_words() == if is_long_enough { too_many_zeros } else { too_short }
+      expect image.dots == dots_as_reported(rows)
     }
 
     raw = saved_chart(rows, "--raw")
-    expect season_words(raw) == left_raw
-    expect dots(raw) == dots_as_reported(rows)
+    expect raw.season_words() == left_raw
+    expect raw.dots == dots_as_reported(rows)
   })
 }
 
@@ -380,8 +353,8 @@ test "the last note is a warning just if the chart is adjusted from under five f
     rows = with_flaws(seasonal_fall(each(36, 59, 60, 72)), flaws)
     image = saved_chart(rows)
     is_rough = 3 <= full_years(rows, least: 1) < 5
-    expect notes(image).ends_with(rough) == is_rough and image.contains("rough") == is_rough
-    expect not saved_chart(rows, "--raw").contains("rough")
+    expect image.notes().ends_with(rough) == is_rough and image.svg.contains("rough") == is_rough
+    expect not saved_chart(rows, "--raw").svg.contains("rough")
   })
 }
 
@@ -410,7 +383,7 @@ test "the table has the chart's months and figures" (flaws: Flaws) with scenario
   with_tool(() => {
     options = each("", "--raw")
     image = saved_chart(with_flaws(seasonal_fall(48), flaws), options)
-    expect dots_in_table(run_command("{options} board.csv --table").stdout) == dots(image)
+    expect dots_in_table(run_command("{options} board.csv --table").stdout) == image.dots
   })
 }
 
@@ -426,7 +399,7 @@ const steady_year = """
 
 test "a short period is adjusted by the whole history, and may reach beyond it" with scenarios {
   with_tool(() => {
-    _ = saved_chart(rows_from(2019, steady_year.repeat(3)))
+    write_board(rows_from(2019, steady_year.repeat(3)))
     expect run_command("board.csv --from 2021-11 --to 2030-01 --table") == CommandResult {
       stdout: table_of(["2021-11,1000,6000,6,rough", "2021-12,1000,6000,6,rough"]),
     }
@@ -439,11 +412,10 @@ test "a short period is adjusted by the whole history, and may reach beyond it" 
 test "the example's last December doesn't have the fewest applicants of its last two years"
     with scenarios {
   with_tool(() => {
-    image = run_command("--from 2025-01 --to 2026-12", input: board).stdout
-    expect image.contains(">Each dot is a month, Jan 2025 to Dec 2026. Seasonally adjusted.<")
-    expect has_label(image, "Jan 2025", "first month")
-      and has_label(image, "Dec 2026", "last month")
-    expect not has_label(image, "Dec 2026", "fewest applicants")
+    image = printed_chart("--from 2025-01 --to 2026-12", input: board)
+    expect image.svg.contains(">Each dot is a month, Jan 2025 to Dec 2026. Seasonally adjusted.<")
+    expect image.has_label("Jan 2025", "first month") and image.has_label("Dec 2026", "last month")
+    expect not image.has_label("Dec 2026", "fewest applicants")
   })
 }
 
@@ -457,16 +429,17 @@ test "a period's chart and table have just its months, with their figures and se
     whole = saved_chart(rows)
     (from, to) = (row_at(start - 2, 0).month(), row_at(start - 2 + length, 0).month())
     names = from.through(to).map(month_text)
-    wanted = dots(whole).filter(dot => names.has(dot.cut(':').0))
+    wanted = whole.dots.filter(dot => names.has(dot.cut(':').0))
     options = "board.csv --from {from} --to {to}"
     (drawn, listed) = (run_command(options), run_command("{options} --table"))
     if wanted.is_empty() {
       expect drawn == refusal(1, "no month in that period has both openings and applicants")
       expect listed == drawn
     } else {
-      expect dots(drawn.stdout) == wanted and dots_in_table(listed.stdout) == wanted
-      expect season_words(drawn.stdout) == season_words(whole)
-      expect notes(drawn.stdout).ends_with(rough) == notes(whole).ends_with(rough)
+      image = Picture.of(drawn.stdout)
+      expect image.dots == wanted and dots_in_table(listed.stdout) == wanted
+      expect image.season_words() == whole.season_words()
+      expect image.notes().ends_with(rough) == whole.notes().ends_with(rough)
     }
   })
 }
@@ -478,8 +451,8 @@ test "apart from the season, a period is drawn as if the file had no other month
   with_tool(() => {
     rows = with_blank(rows_from(2019, each(wide_circle, crowded_tangle)), 3)
     (from, to) = (rows[start].month(), row_at(start + length + 1, 0).month())
-    expect saved_chart(rows, "--raw --from {from} --to {to}")
-      == saved_chart(rows.filter(row => from <= row.month() <= to), "--raw")
+    expect saved_chart(rows, "--raw --from {from} --to {to}").svg
+      == saved_chart(rows.filter(row => from <= row.month() <= to), "--raw").svg
   })
 }
 
@@ -777,12 +750,12 @@ test "the sample export's chart of one market's last year says what it shows" wi
     options = "--sum region --only sector=Care --only sector=Nursing --from 2022-01 -o chart.svg"
     expect run_command(options, input: sample_export)
       == CommandResult { stderr: shortfall("2022-09", `sector "Care", region "South"`) }
-    image = read_file("chart.svg") else panic("the chart was saved")
-    expect subtitle(image)
+    image = read_chart()
+    expect image.subtitle
       == "For sector Care + Nursing, every region. Each dot is a month, Jan 2022 to Dec 2022. Seasonally adjusted."
-    expect has_label(image, "Jan 2022", "first month")
-      and has_label(image, "Dec 2022", "last month")
-    expect notes(image).contains("months are missing: Sep 2022.") and notes(image).ends_with(rough)
+    expect image.has_label("Jan 2022", "first month") and image.has_label("Dec 2022", "last month")
+    expect image.notes().contains("months are missing: Sep 2022.")
+      and image.notes().ends_with(rough)
   })
 }
 
@@ -798,16 +771,16 @@ test "the subtitle has columns in the file's order and values in mine, as I firs
       ),
       ("--only Region=South --sum region --only sector=Care", "sector Care, Region South"),
     )
-    image = run_command(options, input: sample_export).stdout
-    expect subtitle(image).starts_with("For {words}. Each dot is a month, Jan 2019 to Dec 2022. ")
+    image = printed_chart(options, input: sample_export)
+    expect image.subtitle.starts_with("For {words}. Each dot is a month, Jan 2019 to Dec 2022. ")
   })
 }
 
 test "a chosen value can't add markup, and a blank one is named" with scenarios {
   with_tool(() => {
     rows = "month,sector,openings,applicants\n2024-01,R&D<b>,1,2\n2024-01,,3,4"
-    image = run_on(rows, "--only 'sector=R&D<b>' --only sector=").stdout
-    expect subtitle(image).starts_with("For sector R&amp;D&lt;b&gt; + (blank). Each dot")
+    image = Picture.of(run_on(rows, "--only 'sector=R&D<b>' --only sector=").stdout)
+    expect image.subtitle.starts_with("For sector R&amp;D&lt;b&gt; + (blank). Each dot")
   })
 }
 
@@ -837,10 +810,10 @@ test "the table has three-month averages, and the ratio of those" with scenarios
 test "the subtitle, the labels and the hover text follow the averages" with scenarios {
   with_tool(() => {
     expect run_on(small_market, "--smooth -o chart.svg") == CommandResult { exit_code: 0 }
-    image = read_file("chart.svg") else panic("the chart was saved")
-    expect subtitle(image) == "Each dot is a three-month average, Jan 2024 to May 2024. {too_short}"
-    expect has_label(image, "May 2024", each("last month", "most openings", "most applicants"))
-    expect dots(image).last() == "May 2024: 33.33 openings, 103.3 applicants"
+    image = read_chart()
+    expect image.subtitle == "Each dot is a three-month average, Jan 2024 to May 2024. {too_short}"
+    expect image.has_label("May 2024", each("last month", "most openings", "most applicants"))
+    expect image.dots.last() == "May 2024: 33.33 openings, 103.3 applicants"
   })
 }
 
@@ -872,7 +845,7 @@ test "an average is over the months that remain, and a missing month stays missi
 
 test "a zero is averaged like any other figure" with scenarios {
   with_tool(() => {
-    _ = saved_chart(rows_from(2024, "0,12 0,0 6,18 0,3 0,6 0,0"))
+    write_board(rows_from(2024, "0,12 0,0 6,18 0,3 0,6 0,0"))
     expect run_command("board.csv --smooth --table") == CommandResult {
       stdout: table_of([
         "2024-01,0,12,,no",
@@ -923,7 +896,7 @@ const changed_year = """
 test "the season is removed before the averages are taken, unless it's kept" with scenarios {
   with_tool(() => {
     rows = rows_from(2022, steady_year.repeat(2) + changed_year)
-    _ = saved_chart(rows)
+    write_board(rows)
     lines = rows[..28].map(row => "{row.month()},1000,6000,6,rough\n").join("")
       + "2024-05,900,7000,7.778,rough\n2024-06,800,8000,10,rough\n"
       + rows[30..].map(row => "{row.month()},700,9000,12.86,rough\n").join("")
@@ -961,26 +934,26 @@ test "averaging changes no month, nor what's said of the season, and the table a
     rows = with_flaws(seasonal_fall(each(36, 60)), flaws)
     options = each("", "--raw --from 2020-02")
     (plain, calm) = (saved_chart(rows, options), saved_chart(rows, "{options} --smooth"))
-    expect dots(calm).map(dot => dot.cut(':').0) == dots(plain).map(dot => dot.cut(':').0)
-    expect subtitle(calm) == subtitle(plain).replace("is a month", "is a three-month average")
-    expect notes(calm).ends_with(rough) == notes(plain).ends_with(rough)
-    expect dots_in_table(run_command("{options} board.csv --smooth --table").stdout) == dots(calm)
+    expect calm.dots.map(dot => dot.cut(':').0) == plain.dots.map(dot => dot.cut(':').0)
+    expect calm.subtitle == plain.subtitle.replace("is a month", "is a three-month average")
+    expect calm.notes().ends_with(rough) == plain.notes().ends_with(rough)
+    expect dots_in_table(run_command("{options} board.csv --smooth --table").stdout) == calm.dots
   })
 }
 
 test "a crossing cuts the earlier line in two" with scenarios {
   with_tool(() => {
     rows = "month,openings,applicants\n2024-01,0,0\n2024-02,4,4\n2024-03,4,0\n2024-04,0,4\n"
-    image = run_command("", input: rows).stdout
-    expect image.count(`class="line"`) == 4 and image.contains("crosses itself once")
-    expect image.count(`class="loop"`) == 0 and image.contains("No loop stands out")
+    image = printed_chart("", input: rows)
+    expect image.svg.count(`class="line"`) == 4 and image.svg.contains("crosses itself once")
+    expect image.svg.count(`class="loop"`) == 0 and image.svg.contains("No loop stands out")
   })
 }
 
 test "averages that rise along a straight line are one unbroken line" with scenarios {
   with_tool(() => {
     image = saved_chart(rows_from(2024, "19,133 24,168 32,224 41,287 50,350 53,371"), "--smooth")
-    expect notes(image) == "" and image.count(`class="line"`) == 5
+    expect image.notes() == "" and image.svg.count(`class="line"`) == 5
   })
 }
 
@@ -994,8 +967,8 @@ test "decimals that rise along a straight line are one unbroken line" with scena
       2024-04,3.8,11.4
       2024-05,4.1,12.3
       """
-    image = run_command("", input: rows).stdout
-    expect notes(image) == "" and image.count(`class="line"`) == 4
+    image = printed_chart("", input: rows)
+    expect image.notes() == "" and image.svg.count(`class="line"`) == 4
   })
 }
 
@@ -1008,14 +981,14 @@ const ends_on_its_line = """
 test "averages that end exactly on their own line close a loop" with scenarios {
   with_tool(() => {
     image = saved_chart(rows_from(2024, ends_on_its_line), "--smooth")
-    expect loops_in(image) == ["Loop: May 2024 to Mar 2025"]
-    expect notes(image).contains("crosses itself once")
+    expect image.loops() == ["Loop: May 2024 to Mar 2025"]
+    expect image.notes().contains("crosses itself once")
   })
 }
 
 test "the first, last and extreme months are written on the chart" with scenarios {
   with_tool(() => {
-    image = run_command("in").stdout
+    image = printed_chart("in")
     for (month, role) in [
       ("Jan 2024", "first month"),
       ("Jan 2024", "fewest openings"),
@@ -1024,24 +997,17 @@ test "the first, last and extreme months are written on the chart" with scenario
       ("May 2024", "last month"),
       ("May 2024", "fewest applicants"),
     ] {
-      expect has_label(image, month, role)
+      expect image.has_label(month, role)
     }
   })
 }
 
 test "the example's one large loop is shaded, labeled and described" with scenarios {
   with_tool(() => {
-    image = run_command("", input: board).stdout
-    expect image.count(`class="loop"`) == 1 and image.contains(">Loop</text>")
-    expect image.contains(">Loop: May 2020 to Apr 2025, counterclockwise, about")
+    image = printed_chart("", input: board)
+    expect image.svg.count(`class="loop"`) == 1 and image.svg.contains(">Loop</text>")
+    expect image.svg.contains(">Loop: May 2020 to Apr 2025, counterclockwise, about")
   })
-}
-
-// Returns what each loop is called and its dates, from the notes.
-fn loops_in(image: Str) -> List<Text> {
-  texts(image, `font-size="13"`, "</text>")
-    .filter(note => note.starts_with("Loop"))
-    .map(note => "{note.cut(',').0}")
 }
 
 const one_trip = """
@@ -1054,7 +1020,7 @@ const one_trip = """
 test "a trip that jitter closes several times is one loop" with scenarios {
   with_tool(() => {
     image = saved_chart(rows_from(2024, one_trip))
-    expect loops_in(image) == ["Loop: Mar 2024 to Nov 2024"] and image.count(`class="loop"`) == 1
+    expect image.loops() == ["Loop: Mar 2024 to Nov 2024"] and image.svg.count(`class="loop"`) == 1
   })
 }
 
@@ -1075,7 +1041,7 @@ const two_trips = """
 
 test "two trips are two loops, each dated by its shortest closing" with scenarios {
   with_tool(() => {
-    expect loops_in(saved_chart(rows_from(2018, two_trips), "--raw"))
+    expect saved_chart(rows_from(2018, two_trips), "--raw").loops()
       == ["Loop 1: Feb 2019 to Apr 2020", "Loop 2: Mar 2022 to Jan 2023"]
   })
 }
@@ -1097,7 +1063,7 @@ const nested_loops = """
 
 test "a five-year loop is called out, as well as the two-year one inside it" with scenarios {
   with_tool(() => {
-    expect loops_in(saved_chart(rows_from(2019, nested_loops), "--raw"))
+    expect saved_chart(rows_from(2019, nested_loops), "--raw").loops()
       == ["Loop 1: May 2019 to Feb 2024", "Loop 2: Sep 2020 to Sep 2022"]
   })
 }

@@ -82,8 +82,8 @@ fn Element.set(edit self, attributes: Str) {
   }
 }
 
-// `month` is from the dot's hover text.
-pub data Dot { month: Text, at: Point, is_hollow: Bool }
+// `month` is how the dot's hover text begins.
+pub data Dot { month: Text, hover_text: Text, at: Point, is_hollow: Bool }
 
 pub data Words { heading: Text, details: List<Text>, box: Rect }
 
@@ -117,8 +117,9 @@ pub fn drawing_of(elements: [Element], of_inset: Bool) -> Drawing {
     if each.classes.has("inset") != of_inset { continue }
     match (each.name[..], each.classes.last() else "") {
       ("circle", "month") if each.has_ink("stroke") and each.number("r") > 1.0 => {
-        month = elements[position + 1].text.cut(':').0
-        drawing.dots.push(Dot { month, at: each.place(), is_hollow: not each.has_ink("fill") })
+        hover_text = elements[position + 1].text
+        (month, is_hollow) = (hover_text.cut(':').0, not each.has_ink("fill"))
+        drawing.dots.push(Dot { month, hover_text, at: each.place(), is_hollow })
       }
       ("circle", _) if each.has_ink("stroke") => drawing.rings.push(each.place())
       ("path", "line") if each.has_ink("stroke") and each.number("stroke-width") > 1.0 =>
@@ -140,4 +141,62 @@ pub fn drawing_of(elements: [Element], of_inset: Bool) -> Drawing {
   }
 
   drawing
+}
+
+// A long subtitle is wrapped over several lines.
+pub fn subtitle_lines(elements: [Element]) -> List<Element> {
+  elements.filter(each => each.get("font-size") == "14" and each.get("font-weight") == "400")
+}
+
+fn note_lines(elements: [Element]) -> List<Text> {
+  elements.filter(each => each.get("font-size") == "13").map(each => each.text)
+}
+
+// Returns the notes under the plot, run together.
+pub fn notes_in(elements: [Element]) -> Text { note_lines(elements).join(" ") }
+
+// What a reader can read on a whole chart. `dots` has the hover text of each dot in the main plot,
+// and `inset_dates` is none if there's no inset.
+pub data Picture {
+  svg: Text,
+  subtitle: Text,
+  note_lines: List<Text>,
+  dots: List<Text>,
+  labels: List<Words>,
+  inset_dates: List<Text>?,
+}
+
+pub fn Picture.of(svg: Str) -> Picture {
+  elements = elements_of(svg)
+  plot = drawing_of(elements, of_inset: false)
+  inset_dates: List<Text>? = if elements.any(each => each.classes.has("inset")) {
+    drawing_of(elements, of_inset: true).labels.map(label => label.heading)
+  } else {
+    none
+  }
+
+  Picture {
+    svg,
+    subtitle: subtitle_lines(elements).map(line => line.text).join(" "),
+    note_lines: note_lines(elements),
+    dots: plot.dots.map(dot => dot.hover_text),
+    labels: plot.labels,
+    inset_dates,
+  }
+}
+
+pub fn Picture.notes(self) -> Text { @note_lines.join(" ") }
+
+// Returns what the subtitle says after the period.
+pub fn Picture.season_words(self) -> Text {
+  @subtitle.cut_text(". ").1 else panic("the subtitle has two sentences")
+}
+
+pub fn Picture.has_label(self, month: Str, role: Str) -> Bool {
+  @labels.any(label => label.heading == month and label.details.any(detail => detail == role))
+}
+
+// Returns what each loop is called and its dates, from the notes.
+pub fn Picture.loops(self) -> List<Text> {
+  @note_lines.filter(line => line.starts_with("Loop")).map(line => "{line.cut(',').0}")
 }

@@ -1,7 +1,7 @@
 // These tests go from CSV to SVG, and judge the picture by the figures alone.
 import random
 import ./geometry { Line, Rect, distance }
-import ./picture { Drawing, Element, drawing_of, elements_of, number_in }
+import ./picture { Drawing, Element, drawing_of, elements_of, notes_in, number_in, subtitle_lines }
 import ./samples { Move, scatter, walk, wander }
 import ./series { Series }
 import ./trail { Measure, Reading }
@@ -61,11 +61,6 @@ fn page_of(elements: [Element]) -> Rect {
   Rect.sized(vec2(0.0, 0.0), vec2(elements[0].number("width"), elements[0].number("height")))
 }
 
-// Returns the notes under the plot, run together.
-fn notes_in(elements: [Element]) -> Text {
-  elements.filter(each => each.get("font-size") == "13").map(each => each.text).join(" ")
-}
-
 test "each month has one dot, at its figures by the axes, and hollow just beside a gap" (
   course: Course,
   keeps_season: Bool,
@@ -122,8 +117,7 @@ test "the longest subtitle is whole and on the page, even the narrowest" {
     samples.through(List.filled_by(36, i => (F64(i % 2), F64(i) / 10.0))),
     keeps_season: false,
   )
-  lines =
-    elements.filter(each => each.get("font-size") == "14" and each.get("font-weight") == "400")
+  lines = subtitle_lines(elements)
   expect page_of(elements).high.x < 800.0
   expect lines.map(line => line.text).join(" ").ends_with("three times without a zero.")
   for line in lines {
@@ -137,8 +131,7 @@ test "a subtitle that names a large market is whole, on the page and above the p
   tall = samples.through(List.filled_by(36, i => (F64(i % 2), F64(i) / 10.0)))
   laid_out = chart.lay_out(Series.of(tall, keeps_season: false))
   elements = elements_of(render(laid_out, "Title", columns))
-  lines =
-    elements.filter(each => each.get("font-size") == "14" and each.get("font-weight") == "400")
+  lines = subtitle_lines(elements)
   expect lines
     .map(line => line.text)
     .join("")

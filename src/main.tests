@@ -1,19 +1,21 @@
 // These tests run the real main on a simulated machine.
-import time { YearMonth }
 import server/scenarios { CommandResult, read_file, run_command, start_command, write_file }
+import ./command/boards {
+  Flaws, Offset, Row, board, crowded_tangle, fall, row_at, rows_from, seasonal_fall, steady_year,
+  wide_circle, with_blank, with_flaws,
+}
+import ./command/runs {
+  adjusted, dots_in_table, left_raw, printed_chart, read_chart, refusal, rough, run_on, saved_chart,
+  shortfall, table_header, table_of, too_many_zeros, too_short, write_board,
+}
 import ./picture { Picture }
 import ./samples
 import ./trail { month_text }
 
 const months = "month,openings,applicants\n2024-04,30,5\n2024-01,10,9\n2024-02,20,8\n2024-05,25,2\n"
-const board: Str = embed "../examples/board.csv"
 
 fn with_tool(scene: fn()) {
   scenarios.run(main, autostart: false, files: [("in", months)], scene)
-}
-
-fn refusal(exit_code: u8, message: Str) -> CommandResult {
-  CommandResult { exit_code, stderr: "trail: {message}\n" }
 }
 
 test "the chart is the same from a file or a pipe, printed or saved" with scenarios {
@@ -44,66 +46,6 @@ test "the chart says whether the season was removed" with scenarios {
     expect raw.svg.contains(". Not seasonally adjusted.</text>")
     expect raw.svg.contains("Jan 2014: 12,574 openings, 63,867 applicants")
   })
-}
-
-const adjusted = "Seasonally adjusted."
-const too_short = "Not seasonally adjusted: that needs each calendar month three times."
-
-const too_many_zeros =
-  "Not seasonally adjusted: that needs each calendar month three times without a zero."
-
-const left_raw = "Not seasonally adjusted."
-const rough = "The seasonal adjustment is rough, as it rests on fewer than five full years."
-
-// `offset` counts months from Jan 2019, and a figure that's none is left blank.
-data Row { offset: Int, openings: Int?, applicants: Int? }
-
-fn Row.month(self) -> YearMonth { samples.month_at(19 * 12 + @offset) }
-
-fn row_at(offset: Int, openings: Int) -> Row {
-  Row { offset, openings, applicants: 5000 + 10 * offset }
-}
-
-// Openings are 1,000 until Mar 2020, and 600 from then on.
-fn fall(count: Int) -> List<Row> {
-  List.filled_by(count, offset => row_at(offset, if offset < 15 { 1000 } else { 600 }))
-}
-
-// The same fall, with Januaries a fifth high and Decembers a fifth low.
-fn seasonal_fall(count: Int) -> List<Row> {
-  fifths = [6, 5, 5, 5, 5, 5, 5, 5, 5, 5, 5, 4]
-  fall(count)
-    .map(row => Row { ..row, openings: row.openings.map(n => n / 5 * fifths[row.offset % 12]) })
-}
-
-fn with_blank(take rows: List<Row>, offset: Int) -> List<Row> {
-  rows[offset].openings = none
-  rows
-}
-
-fn write_board(rows: [Row]) {
-  var text = "month,openings,applicants\n"
-  for row in rows {
-    cells = [row.openings, row.applicants].map(figure => figure.map(n => "{n}") else "")
-    text.add("{row.month()},{cells.join(",")}\n")
-  }
-
-  write_file("board.csv", text)
-}
-
-fn read_chart() -> Picture {
-  Picture.of(read_file("chart.svg") else panic("the chart was saved"))
-}
-
-// Writes these rows to board.csv, and draws them.
-fn saved_chart(rows: [Row], options: Str = "") -> Picture {
-  write_board(rows)
-  expect run_command("{options} board.csv -o chart.svg") == CommandResult { exit_code: 0 }
-  read_chart()
-}
-
-fn printed_chart(options: Str, input: Str = "") -> Picture {
-  Picture.of(run_command(options, input).stdout)
 }
 
 fn dots_as_reported(rows: [Row]) -> List<Text> {
@@ -211,32 +153,6 @@ test "a fall after the first of just three years comes with a warning" with scen
   })
 }
 
-// `figures` has openings and applicants for each month from January of `year` on.
-fn rows_from(year: Int, figures: Str) -> List<Row> {
-  pairs = figures.words().list()
-  List.filled_by(pairs.size, index => {
-    (openings, applicants) = pairs[index].cut(',')
-    Row {
-      offset: 12 * (year - 2019) + index,
-      openings: openings.to_int(),
-      applicants: applicants?.to_int(),
-    }
-  })
-}
-
-const wide_circle = """
-  1681,10830 1407,11187 1420,11539 1440,11883 1465,12214 1497,12531
-  1534,12830 1576,13109 1622,13364 1673,13594 1728,13796 1428,13968
-  2214,14110 1906,14221 1969,14298 2031,14343 2094,14356 2155,14335
-  2215,14283 2272,14201 2327,14089 2378,13949 2424,13784 1973,13595
-  3004,13386 2535,13159 2560,12918 2580,12664 2593,12402 2599,12135
-  2599,11865 2593,11598 2580,11336 2560,11082 2535,10841 2003,10614
-  2960,10405 2424,10216 2378,10051 2327,9911 2272,9799 2215,9717
-  2155,9665 2094,9644 2031,9657 1969,9702 1906,9779 1476,9890
-  2142,10032 1728,10204 1673,10406 1622,10636 1576,10891 1534,11170
-  1497,11469 1465,11786 1440,12117 1420,12461 1407,12813 1121,13170
-  """
-
 test "five full years need no warning" with scenarios {
   with_tool(() => {
     image = saved_chart(rows_from(2019, wide_circle))
@@ -261,17 +177,6 @@ test "the noise isn't blamed for a loop that a missing month breaks" with scenar
   })
 }
 
-const crowded_tangle = """
-  5219,37677 5221,33484 5499,31821 5427,29707 5283,30289 4989,30460
-  4859,29545 4951,29053 5229,31310 5064,28802 4679,25980 3853,22669
-  5240,38477 5260,33733 5434,31707 5342,30541 5201,30093 5001,30411
-  4869,30083 4983,29756 5063,30418 5064,29094 4560,26640 3864,22695
-  5173,37144 5258,32965 5434,31576 5477,29953 5206,30149 4963,30491
-  4842,29894 4921,29321 5141,30945 5144,29311 4577,26634 3862,22118
-  5249,36725 5271,33137 5476,31875 5301,30453 5229,29668 5012,30620
-  4848,29880 4920,29213 5147,30345 5010,29140 4601,26716 3874,22565
-  """
-
 test "a crowded inset dates its earliest dot" with scenarios {
   with_tool(() => {
     image = saved_chart(rows_from(2015, crowded_tangle))
@@ -293,25 +198,6 @@ test "an inset with no dot is dated by a note" with scenarios {
     expect image.inset_dates is some([])
     expect image.svg.contains(">The inset shows lines from May 2015 to Oct 2016.</text>")
   })
-}
-
-type Offset = Int where 0 <= it < 48
-type Flaw = no_row | blank_openings | blank_applicants | zero_openings | zero_applicants
-type Flaws = List<(Offset, Flaw)> where it.size <= 6
-
-fn with_flaws(take rows: List<Row>, flaws: Flaws) -> List<Row> {
-  for (offset, flaw) in flaws {
-    index = rows.find_where(row => row.offset == offset) else continue
-    match flaw {
-      :no_row => _ = rows.remove(index)
-      :blank_openings => rows[index].openings = none
-      :blank_applicants => rows[index].applicants = none
-      :zero_openings => rows[index].openings = 0
-      :zero_applicants => rows[index].applicants = 0
-    }
-  }
-
-  rows
 }
 
 // Returns how often the rarest calendar month has both of its figures at `least` or more.
@@ -369,16 +255,6 @@ test "the table goes where the chart would" with scenarios {
   })
 }
 
-// Returns the hover text that each month with figures in a table should have.
-fn dots_in_table(text: Str) -> List<Text> {
-  text.lines()[1..].filter_map(line => {
-    [date, openings, applicants, _, _] = line.split(',').list() else panic("it has five cells")
-    if openings == "" { return none }
-    month = month_text(YearMonth.parse(date) else panic("it's a month"))
-    "{month}: {openings.with_commas()} openings, {applicants.with_commas()} applicants"
-  })
-}
-
 test "the table has the chart's months and figures" (flaws: Flaws) with scenarios {
   with_tool(() => {
     options = each("", "--raw")
@@ -386,16 +262,6 @@ test "the table has the chart's months and figures" (flaws: Flaws) with scenario
     expect dots_in_table(run_command("{options} board.csv --table").stdout) == image.dots
   })
 }
-
-const table_header = "month,openings,applicants,applicants_per_opening,adjusted\n"
-
-fn table_of(rows: [Str]) -> Text { table_header + rows.map(row => "{row}\n").join("") }
-
-const steady_year = """
-  1000,7500 1050,6600 1100,6300 1100,6000 1050,6000 1000,6000
-  950,5700 1000,5700 1050,6300 1000,6000 900,5400 800,4500
-
-  """
 
 test "a short period is adjusted by the whole history, and may reach beyond it" with scenarios {
   with_tool(() => {
@@ -468,12 +334,6 @@ test "a bad month in an option, or a period that runs backward, is refused" with
   })
 }
 
-// Runs the tool on an export with these rows.
-fn run_on(rows: Str, options: Str) -> CommandResult {
-  write_file("export.csv", "{rows}\n")
-  run_command("export.csv {options}")
-}
-
 test "the season is removed from the totals, and not from each part" with scenarios {
   with_tool(() => {
     // The South never changes. From Apr 2021, the total's openings are two fifths lower.
@@ -530,10 +390,6 @@ test "a column that can't be summed, or a total that's too large, is refused" wi
       expect result.stderr.contains("can't be chosen or summed by month, openings or applicants")
     }
   })
-}
-
-fn shortfall(month: Str, part: Str) -> Text {
-  "trail: {month} has no total, as {part} lacks a figure\n"
 }
 
 test "each month of the period that only some parts have is reported, with one that lacks it"

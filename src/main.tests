@@ -1,20 +1,19 @@
-// These tests run the real main on a simulated machine.
-import server/scenarios { CommandResult, read_file, run_command, start_command, write_file }
-import ./command/boards {
-  Flaws, Offset, Row, board, crowded_tangle, fall, row_at, rows_from, seasonal_fall, steady_year,
-  wide_circle, with_blank, with_flaws,
-}
-import ./command/runs {
-  adjusted, dots_in_table, left_raw, printed_chart, read_chart, refusal, rough, run_on, saved_chart,
-  shortfall, table_header, table_of, too_many_zeros, too_short, write_board,
-}
+// These tests run the real main on a simulated machine. Those on one subject, such as seasons or
+// exports, are in command/.
+import server/scenarios { CommandResult, read_file, run_command, start_command }
 import ./picture { Picture }
 import ./samples
-import ./trail { month_text }
+import ./command/boards {
+  Flaws, board, crowded_tangle, rows_from, seasonal_fall, steady_year, wide_circle, with_flaws,
+}
+import ./command/runs {
+  adjusted, dots_in_table, printed_chart, read_chart, refusal, rough, run_on, saved_chart,
+  shortfall, table_header, table_of, too_short, write_board,
+}
 
 const months = "month,openings,applicants\n2024-04,30,5\n2024-01,10,9\n2024-02,20,8\n2024-05,25,2\n"
 
-fn with_tool(scene: fn()) {
+pub fn with_tool(scene: fn()) {
   scenarios.run(main, autostart: false, files: [("in", months)], scene)
 }
 
@@ -33,132 +32,6 @@ test "a missing month is left out of the line, and named" with scenarios {
     image = printed_chart("in")
     expect image.svg.count(`class="month"`) == 4 and image.svg.count(`class="line"`) == 2
     expect image.svg.contains("where months are missing: Mar 2024.")
-  })
-}
-
-test "the chart says whether the season was removed" with scenarios {
-  with_tool(() => {
-    expect run_command("", input: board).stdout.contains(". Seasonally adjusted.</text>")
-    expect run_command("in").stdout
-      .contains("adjusted: that needs each calendar month three times.")
-
-    raw = printed_chart("--raw", input: board)
-    expect raw.svg.contains(". Not seasonally adjusted.</text>")
-    expect raw.svg.contains("Jan 2014: 12,574 openings, 63,867 applicants")
-  })
-}
-
-fn dots_as_reported(rows: [Row]) -> List<Text> {
-  rows.filter_map(row => {
-    (openings, applicants) = ((try row.openings).with_commas(), (try row.applicants).with_commas())
-    "{month_text(row.month())}: {openings} openings, {applicants} applicants"
-  })
-}
-
-fn openings_in(hover_texts: [Text]) -> List<Text> {
-  hover_texts.map(text => "{text.cut_text(" openings").0}")
-}
-
-test "a fall in the second of two years isn't drawn as a boom in the first" with scenarios {
-  with_tool(() => {
-    (options, words) = each(("", too_short), ("--raw", left_raw))
-    image = saved_chart(fall(24), options)
-    expect image.dots == dots_as_reported(fall(24))
-    expect image.season_words() == words
-    expect image.has_label("Jan 2019", "most openings (tied)")
-    expect image.has_label("Apr 2020", "fewest openings (tied)")
-  })
-}
-
-test "part of each year isn't adjusted as if it were all of it" with scenarios {
-  with_tool(() => {
-    rows =
-      [0, 12, 24].flat_map(at => [row_at(at, 1000), row_at(at + 1, 1100), row_at(at + 2, 1300)])
-    image = saved_chart(rows)
-    expect image.dots == dots_as_reported(rows)
-    expect image.season_words() == too_short
-  })
-}
-
-test "one month short of three years is drawn as reported" with scenarios {
-  with_tool(() => {
-    rows = each(seasonal_fall(35), with_blank(seasonal_fall(36), 18))
-    image = saved_chart(rows)
-    expect image.dots == dots_as_reported(rows)
-    expect image.season_words() == too_short
-  })
-}
-
-test "with each calendar month three times, the season goes and the fall stays" with scenarios {
-  with_tool(() => {
-    (rows, wanted) = each(
-      (seasonal_fall(36), fall(36)),
-      (with_blank(seasonal_fall(37), 12), with_blank(fall(37), 12)),
-    )
-    image = saved_chart(rows)
-    expect openings_in(image.dots) == openings_in(dots_as_reported(wanted))
-    expect image.season_words() == adjusted
-    expect image.has_label("Jan 2019", "most openings (tied)")
-    expect image.has_label("Apr 2020", "fewest openings (tied)")
-  })
-}
-
-// The same rows for a board that began a year earlier, so that it has gained more applicants.
-fn older(rows: [Row]) -> List<Row> {
-  rows.map(row => Row { ..row, applicants: row.applicants.map(n => n + 120) })
-}
-
-fn after_a_year_of_zeros(rows: [Row]) -> List<Row> {
-  older(List.filled_by(12, month => row_at(month - 12, 0)) + rows)
-}
-
-test "a year of zeros doesn't turn a later fall into a boom" with scenarios {
-  with_tool(() => {
-    rows = after_a_year_of_zeros(fall(24))
-    image = saved_chart(rows)
-    expect image.dots == dots_as_reported(rows)
-    expect image.season_words() == too_many_zeros
-    expect image.has_label("Jan 2019", "most openings (tied)")
-    expect not image.svg.contains("rough")
-  })
-}
-
-test "in just three years, one zero leaves both measures as reported" with scenarios {
-  with_tool(() => {
-    var rows = older(seasonal_fall(36))
-    rows[18].applicants = 0
-    image = saved_chart(rows)
-    expect image.dots == dots_as_reported(rows)
-    expect image.season_words() == too_many_zeros
-    expect not image.svg.contains("rough")
-  })
-}
-
-test "three years after a year of zeros are adjusted, and the zeros stay" with scenarios {
-  with_tool(() => {
-    image = saved_chart(after_a_year_of_zeros(seasonal_fall(36)))
-    expect openings_in(image.dots) == openings_in(dots_as_reported(after_a_year_of_zeros(fall(36))))
-    expect image.season_words() == adjusted
-    expect image.notes() == rough
-  })
-}
-
-test "a fall after the first of just three years comes with a warning" with scenarios {
-  with_tool(() => {
-    var rows = older(seasonal_fall(36))
-    (rows[12].openings, rows[13].openings, rows[14].openings) = (720, 600, 600)
-    image = saved_chart(rows)
-    expect image.season_words() == adjusted
-    expect image.notes() == rough
-  })
-}
-
-test "five full years need no warning" with scenarios {
-  with_tool(() => {
-    image = saved_chart(rows_from(2019, wide_circle))
-    expect image.season_words() == adjusted and image.dots.size == 60
-    expect image.notes().starts_with("Loop: May 2019 to Aug 2023, ")
-    expect not image.svg.contains("rough")
   })
 }
 
@@ -200,50 +73,6 @@ test "an inset with no dot is dated by a note" with scenarios {
   })
 }
 
-// Returns how often the rarest calendar month has both of its figures at `least` or more.
-fn full_years(rows: [Row], least: Int) -> Int {
-  var counts = [0; 12]
-  for row in rows {
-    (some(openings), some(applicants)) = (row.openings, row.applicants) else continue
-    if openings >= least and applicants >= least { counts[row.offset % 12] += 1 }
-  }
-
-  counts.min() else panic("there are twelve")
-}
-
-// The histories are close to three years long, so that one flaw often decides the matter.
-test "a chart is adjusted just if each calendar month counts three times, or else is as reported" (
-  flaws: Flaws,
-) with scenarios {
-  with_tool(() => {
-    rows = with_flaws(seasonal_fall(each(35, 36, 42, 48)), flaws)
-    image = saved_chart(rows)
-    if full_years(rows, least: 1) >= 3 {
-      expect image.season_words() == adjusted
-    } else {
-      is_long_enough = full_years(rows, least: 0) >= 3
-      expect image.season_words() == if is_long_enough { too_many_zeros } else { too_short }
-      expect image.dots == dots_as_reported(rows)
-    }
-
-    raw = saved_chart(rows, "--raw")
-    expect raw.season_words() == left_raw
-    expect raw.dots == dots_as_reported(rows)
-  })
-}
-
-test "the last note is a warning just if the chart is adjusted from under five full years" (
-  flaws: Flaws,
-) with scenarios {
-  with_tool(() => {
-    rows = with_flaws(seasonal_fall(each(36, 59, 60, 72)), flaws)
-    image = saved_chart(rows)
-    is_rough = 3 <= full_years(rows, least: 1) < 5
-    expect image.notes().ends_with(rough) == is_rough and image.svg.contains("rough") == is_rough
-    expect not saved_chart(rows, "--raw").svg.contains("rough")
-  })
-}
-
 test "the table goes where the chart would" with scenarios {
   with_tool(() => {
     printed = run_command("in --table").stdout
@@ -260,77 +89,6 @@ test "the table has the chart's months and figures" (flaws: Flaws) with scenario
     options = each("", "--raw")
     image = saved_chart(with_flaws(seasonal_fall(48), flaws), options)
     expect dots_in_table(run_command("{options} board.csv --table").stdout) == image.dots
-  })
-}
-
-test "a short period is adjusted by the whole history, and may reach beyond it" with scenarios {
-  with_tool(() => {
-    write_board(rows_from(2019, steady_year.repeat(3)))
-    expect run_command("board.csv --from 2021-11 --to 2030-01 --table") == CommandResult {
-      stdout: table_of(["2021-11,1000,6000,6,rough", "2021-12,1000,6000,6,rough"]),
-    }
-
-    expect run_command("board.csv --to 2019-01-15 --table").stdout
-      == table_of(["2019-01,1000,6000,6,rough"])
-  })
-}
-
-test "the example's last December doesn't have the fewest applicants of its last two years"
-    with scenarios {
-  with_tool(() => {
-    image = printed_chart("--from 2025-01 --to 2026-12", input: board)
-    expect image.svg.contains(">Each dot is a month, Jan 2025 to Dec 2026. Seasonally adjusted.<")
-    expect image.has_label("Jan 2025", "first month") and image.has_label("Dec 2026", "last month")
-    expect not image.has_label("Dec 2026", "fewest applicants")
-  })
-}
-
-test "a period's chart and table have just its months, with their figures and season unchanged" (
-  flaws: Flaws,
-  start: Offset,
-  length: Offset,
-) with scenarios {
-  with_tool(() => {
-    rows = with_flaws(seasonal_fall(each(36, 60)), flaws)
-    whole = saved_chart(rows)
-    (from, to) = (row_at(start - 2, 0).month(), row_at(start - 2 + length, 0).month())
-    names = from.through(to).map(month_text)
-    wanted = whole.dots.filter(dot => names.has(dot.cut(':').0))
-    options = "board.csv --from {from} --to {to}"
-    (drawn, listed) = (run_command(options), run_command("{options} --table"))
-    if wanted.is_empty() {
-      expect drawn == refusal(1, "no month in that period has both openings and applicants")
-      expect listed == drawn
-    } else {
-      image = Picture.of(drawn.stdout)
-      expect image.dots == wanted and dots_in_table(listed.stdout) == wanted
-      expect image.season_words() == whole.season_words()
-      expect image.notes().ends_with(rough) == whole.notes().ends_with(rough)
-    }
-  })
-}
-
-test "apart from the season, a period is drawn as if the file had no other month" (
-  start: Offset,
-  length: Offset,
-) with scenarios {
-  with_tool(() => {
-    rows = with_blank(rows_from(2019, each(wide_circle, crowded_tangle)), 3)
-    (from, to) = (rows[start].month(), row_at(start + length + 1, 0).month())
-    expect saved_chart(rows, "--raw --from {from} --to {to}").svg
-      == saved_chart(rows.filter(row => from <= row.month() <= to), "--raw").svg
-  })
-}
-
-test "a bad month in an option, or a period that runs backward, is refused" with scenarios {
-  with_tool(() => {
-    (options, message) = each(
-      ("--from 2021-03 --to 2021-02", "--from is after --to"),
-      ("--from 2021-13", "--from must look like 2024-03 or 2024-03-01"),
-      ("--to 2021", "--to must look like 2024-03 or 2024-03-01"),
-    )
-    result = run_command("in {options} --table")
-    expect (result.exit_code, result.stdout) == (2, "") and result.stderr.contains(message)
   })
 }
 

@@ -1,9 +1,11 @@
 // These tests run the real main on a simulated machine. Those on one subject, such as seasons or
 // exports, are in command/.
-import server/scenarios { CommandResult, read_file, run_command, start_command }
+import server/scenarios { CommandResult, read_file, run_command, start_command, write_file }
 import ./samples
 import ./command/boards { Flaws, board, crowded_tangle, rows_from, seasonal_fall, with_flaws }
-import ./command/runs { adjusted, dots_in_table, printed_chart, refusal, rough, saved_chart }
+import ./command/runs {
+  adjusted, dots_in_table, printed_chart, refusal, rough, saved_chart, table_of,
+}
 
 const months = "month,openings,applicants\n2024-04,30,5\n2024-01,10,9\n2024-02,20,8\n2024-05,25,2\n"
 
@@ -59,7 +61,25 @@ test "the table goes where the chart would" with scenarios {
     expect run_command("in --table -o out.csv") == CommandResult { exit_code: 0 }
     expect read_file("out.csv") == printed
     expect run_command("in --table -o in") == refusal(2, "--out would overwrite the input")
+    expect run_command("in --table -o ./in") == refusal(2, "--out would overwrite the input")
+    expect read_file("in") == months
     expect run_command("in --table -o no/out.csv").stderr.contains("can't write the table")
+  })
+}
+
+test "a spreadsheet's own CSV is read, with its dates, blanks and other columns" with scenarios {
+  with_tool(() => {
+    lines = [
+      "\u{feff}Applicants,% change, Month ,OPENINGS,% change",
+      `7925,"-1,4",2024-03-31, 1310 ,4.8`,
+      ",,,,",
+      "8040,,2024-01-01,1250,",
+      "8100,0.7,2024-02-29,,",
+    ]
+    write_file("sheet.csv", lines.join("\r\n") + "\r\n")
+    expect run_command("sheet.csv --table") == CommandResult {
+      stdout: table_of(["2024-01,1250,8040,6.432,no", "2024-02,,,,", "2024-03,1310,7925,6.05,no"]),
+    }
   })
 }
 

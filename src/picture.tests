@@ -156,7 +156,7 @@ fn note_lines(elements: [Element]) -> List<Text> {
 pub fn notes_in(elements: [Element]) -> Text { note_lines(elements).join(" ") }
 
 // What a reader can read on a whole chart. `dots` has the hover text of each dot in the main plot,
-// and `inset_dates` is none if there's no inset.
+// and `inset_dates` is none if there's no inset. Text is still escaped, as it is in the SVG.
 pub data Picture {
   svg: Text,
   subtitle: Text,

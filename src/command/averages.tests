@@ -109,6 +109,27 @@ test "totals are averaged, so a month with no total adds nothing" with scenarios
   })
 }
 
+test "decimals as small as any figure are added up and then averaged exactly" with scenarios {
+  with_tool(() => {
+    rows = """
+      month,region,openings,applicants
+      2024-01,North,0.1,0.000001
+      2024-01,South,0.2,0.000002
+      2024-02,North,0.35,0.000006
+      2024-02,South,0.25,0
+      2024-03,North,0.899,0.0000105
+      2024-03,South,1e-3,0.0000015
+      """
+    expect run_on(rows, "--sum region --smooth --table") == CommandResult {
+      stdout: table_of([
+        "2024-01,0.3,0.000003,0.00001,no",
+        "2024-02,0.45,0.0000045,0.00001,no",
+        "2024-03,0.6,0.000007,0.00001167,no",
+      ]),
+    }
+  })
+}
+
 // From May, openings are three tenths lower than in a steady year, and applicants half as high
 // again.
 const changed_year = """

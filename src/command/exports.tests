@@ -63,6 +63,21 @@ test "a column that can't be summed, or a total that's too large, is refused" wi
   })
 }
 
+test "a total of 1e15 is allowed, but not a millionth more, even outside the period"
+    with scenarios {
+  with_tool(() => {
+    rows = """
+      month,region,openings,applicants
+      2024-01,North,1,999999999999999.9
+      2024-01,South,1,0.1
+      2024-02,North,1,1e15
+      2024-02,South,1,0.000001
+      """
+    expect run_on(rows, "--sum region --to 2024-01 --table")
+      == refusal(1, "the total of applicants for 2024-02 is above 1e15")
+  })
+}
+
 test "each month of the period that only some parts have is reported, with one that lacks it"
     with scenarios {
   with_tool(() => {
@@ -222,6 +237,35 @@ test "each name for a total is refused beside any other value, and named as the 
     other = each("2024-01,North,1,2", "2024-02,,1,2", "2024-01,North,,")
     rows = "month, Region ,openings,applicants\n{other}\n2024-01, {name} ,3,4\n2024-02,ALL,3,4"
     expect run_on(rows, "--sum region --from 2024-02") == mixed_total("Region \"{name}\"")
+  })
+}
+
+test "of two names for a total, the first is named, even with no figures and outside the period"
+    with scenarios {
+  with_tool(() => {
+    rows = """
+      month,sector,region,openings,applicants
+      2024-02,Care,North,10,50
+      2024-01,Care, SubTotal ,,
+      2024-02,Care,ALL,10,50
+      """
+    expect run_on(rows, "--sum sector --sum region --from 2024-02 --table")
+      == mixed_total(`region "SubTotal"`)
+  })
+}
+
+test "a total in a row that's left out doesn't stop the others from being added up" with scenarios {
+  with_tool(() => {
+    rows = """
+      month,pay,region,openings,applicants
+      2024-01,>=20,Totals,10,40
+      2024-01, ,All regions,6,20
+      2024-01,low,Total,99,99
+      2024-02,,all regions,5,30
+      2024-02,>=20,TOTALS,15,60
+      """
+    expect run_on(rows, "--only pay=>=20 --only pay= --sum region --table")
+      == CommandResult { stdout: table_of(["2024-01,16,60,3.75,no", "2024-02,20,90,4.5,no"]) }
   })
 }
 

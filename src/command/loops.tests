@@ -108,6 +108,22 @@ test "two trips are two loops, each dated by its shortest closing" with scenario
   })
 }
 
+const square_lap = """
+  50,50 50,51 50,52 50,53 50,54 50,55 51,55 52,55 53,55 54,55
+  55,55 55,54 55,53 55,52 55,51 55,50 54,50 53,50 52,50 51,50
+
+  """
+
+test "twice round one square is two loops, which share two months" with scenarios {
+  with_tool(() => {
+    image = saved_chart(rows_from(2024, square_lap.repeat(2) + "50,50"), "--raw")
+    shape = "counterclockwise, about 5 times as wide as an ordinary month&#39;s change."
+    expect image.note_lines.filter(line => line.starts_with("Loop"))
+      == ["Loop 1: Feb 2024 to Aug 2025, {shape}", "Loop 2: Jul 2025 to Jan 2027, {shape}"]
+    expect image.svg.count(`class="loop"`) == 2
+  })
+}
+
 const nested_loops = """
   909,6852 948,6918 990,6948 1032,6941 1072,6896 1110,6815
   1145,6702 1174,6562 1198,6398 1215,6219 1225,6030 1227,5839

@@ -7,7 +7,9 @@ import ./boards {
   Flaws, Offset, board, crowded_tangle, row_at, rows_from, seasonal_fall, steady_year, wide_circle,
   with_blank, with_flaws,
 }
-import ./runs { dots_in_table, printed_chart, refusal, rough, saved_chart, table_of, write_board }
+import ./runs {
+  dots_in_table, printed_chart, refusal, rough, run_on, saved_chart, table_of, write_board,
+}
 
 test "a short period is adjusted by the whole history, and may reach beyond it" with scenarios {
   with_tool(() => {
@@ -77,5 +79,18 @@ test "a bad month in an option, or a period that runs backward, is refused" with
     )
     result = run_command("in {options} --table")
     expect (result.exit_code, result.stdout) == (2, "") and result.stderr.contains(message)
+  })
+}
+
+test "a bad figure is refused even outside the period" with scenarios {
+  with_tool(() => {
+    rows = """
+      month,openings,applicants
+      2024-01,980,7600
+      2024-02,"1,250",8040
+      2024-03,1310,7925
+      """
+    expect run_on(rows, "--from 2024-03 --table")
+      == refusal(1, "line 3: openings must be blank, 0, or a plain number from 0.000001 to 1e15")
   })
 }

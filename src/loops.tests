@@ -98,11 +98,11 @@ test "a wide loop is called out, however many of its months one inside it takes"
   expect loops_of(through(route(legs))).map(each => each.width) == [F64(outer), F64(inner)]
 }
 
-test "a loop around two others is called out, whether or not they take a third of its months" {
+test "a loop around two others is called out, however far it reaches beyond them" {
   inner = [('E', 12), ('N', 4), ('W', 4), ('S', 5), ('E', 10), ('N', 12), ('W', 17), ('S', 21)]
-  length = each(63, 62)
-  trail = through(route([('E', length)] + inner + [('W', length), ('N', 11)]))
-  expect loops_of(trail).size == 3
+  reach = each(10..=70)
+  trail = through(route([('E', reach)] + inner + [('W', reach), ('N', 11)]))
+  expect spans_of(trail) == [(2, 2 * reach + 94), (reach + 2, reach + 74), (reach + 9, reach + 23)]
 }
 
 test "a last lap that's three quarters done is a loop, and one that's half done isn't" {

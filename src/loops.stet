@@ -69,7 +69,7 @@ pub fn large_width(trail: Trail, crossing: Crossing, noise: Noise) -> F64? {
     return none
   }
 
-  overall = noise.overall()
+  overall = noise.overall
   during = noise.between(first, last)
   at_start = noise.between(first - 12, first + 6)
   at_end = noise.between(last - 6, last + 12)
@@ -101,15 +101,13 @@ pub fn find(trail: Trail, crossings: [Crossing], noise: Noise) -> List<Loop> {
     }
   }
 
-  overall = noise.overall()
-  laps = find_laps(trail, crossings, noise, overall)
+  laps = find_laps(trail, crossings, noise)
   if laps.is_empty() { return [] }
 
   // Jitter can close one trip several times over, and the closing with the fewest months counts.
   // But one that runs from the middle of a lap to the middle of the next would take the place of
   // both.
-  straddling =
-    Set.of(crossings.filter(each => straddles(trail, each, noise, overall, laps)).map(span_of))
+  straddling = Set.of(crossings.filter(each => straddles(trail, each, noise, laps)).map(span_of))
   in_order = crossings.sorted_by(each => {
     (first, last) = span_of(each)
     (straddling.has((first, last)), last - first, first)
@@ -132,7 +130,7 @@ pub fn find(trail: Trail, crossings: [Crossing], noise: Noise) -> List<Loop> {
       }
     }
 
-    if judge(trail, crossing, noise, overall, loops) is some(found) { loops.push(found) }
+    if judge(trail, crossing, noise, loops) is some(found) { loops.push(found) }
   }
 
   loops.sorted_by(each => each.first)
@@ -143,8 +141,7 @@ fn span_of(crossing: Crossing) -> (Int, Int) { (crossing.earlier.index + 1, cros
 
 // Returns a closing for each time that the trail goes round, leaving out loops around other loops.
 // They're taken in the order in which they close, which leaves the most months for the next.
-fn find_laps(trail: Trail, crossings: [Crossing], noise: Noise, overall: Point) -> List<Loop> {
-  proved require identical(overall, noise.overall())
+fn find_laps(trail: Trail, crossings: [Crossing], noise: Noise) -> List<Loop> {
   claim every crossing in crossings {
     if large_width(trail, crossing, noise) returns some(_) { result.size > 0 }
   }
@@ -158,10 +155,10 @@ fn find_laps(trail: Trail, crossings: [Crossing], noise: Noise, overall: Point) 
 
     (first, last) = span_of(crossing)
     if laps.any(lap => lap.is_within(first, last)) { continue }
-    if judge(trail, crossing, noise, overall, laps) is some(lap) {
+    if judge(trail, crossing, noise, laps) is some(lap) {
       laps.push(lap)
     } else if follows_better(first, laps)
-        and judge(trail, crossing, noise, overall, laps[..laps.size - 1]) is some(lap) {
+        and judge(trail, crossing, noise, laps[..laps.size - 1]) is some(lap) {
       laps[laps.size - 1] = lap
     }
   }
@@ -178,19 +175,16 @@ fn follows_better(first: Int, laps: [Loop]) -> Bool {
 }
 
 // Whether a crossing closes a loop that's made of large parts of two laps.
-fn straddles(trail: Trail, crossing: Crossing, noise: Noise, overall: Point, laps: [Loop]) -> Bool {
-  proved require identical(overall, noise.overall())
-
+fn straddles(trail: Trail, crossing: Crossing, noise: Noise, laps: [Loop]) -> Bool {
   (first, last) = span_of(crossing)
   shared = laps.filter(lap => lap.overlaps(first, last))
   if shared.size < 2 or shared.any(lap => lap.is_within(first, last)) { return false }
-  found = judge(trail, crossing, noise, overall, []) else return false
+  found = judge(trail, crossing, noise, []) else return false
   shared.count(lap => is_repeat(trail, found, [lap], opening_in_step)) >= 2
 }
 
 // Returns the loop that a crossing closes, if it's large and isn't one of the `known` ones.
-fn judge(trail: Trail, crossing: Crossing, noise: Noise, overall: Point, known: [Loop]) -> Loop? {
-  proved require identical(overall, noise.overall())
+fn judge(trail: Trail, crossing: Crossing, noise: Noise, known: [Loop]) -> Loop? {
   claim if result is some(found) { found.is_unbroken(trail) and found.is_closed_by(crossing) }
   claim if large_width(trail, crossing, noise) returns width and result is some(found) {
     width == found.width or any other in known { other.is_inside(found) }
@@ -219,9 +213,9 @@ fn judge(trail: Trail, crossing: Crossing, noise: Noise, overall: Point, known: 
     )
   }
 
-  if signed_width(outline, overall).abs() < least_width { return none }
+  if signed_width(outline, noise.overall).abs() < least_width { return none }
 
-  unit = overall.max(local_noise(noise, first, last))
+  unit = noise.overall.max(local_noise(noise, first, last))
   signed = signed_width(outline, unit)
   width = signed.abs()
   if not (width >= least_width) { return none }

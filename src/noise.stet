@@ -9,11 +9,21 @@ import ./trail { Measure, Reading, Trail }
 //
 // Removing the season moves every figure a little, so the monthly ones alone would make a board
 // that seldom changes seem to change by tiny amounts all the time.
-pub type Noise { monthly: List<Reading>, reported: List<Reading>, least: Point }
+pub type Noise {
+  monthly: List<Reading>,
+  reported: List<Reading>,
+  least: Point,
+  pub readonly overall: Point,
+}
+  // The noise of the whole trail is kept, since every closing of a loop is measured against it.
+  claim if ordinary_change(@monthly, @reported, @least) returns change {
+    identical(@overall, change)
+  }
 
 pub fn Noise.of(monthly: Trail, reported: Trail) -> Noise {
   least = vec2(finest_step(reported, :applicants), finest_step(reported, :openings))
-  Noise { monthly: monthly.readings, reported: reported.readings, least }
+  overall = ordinary_change(monthly.readings, reported.readings, least)
+  Noise { monthly: monthly.readings, reported: reported.readings, least, overall }
 }
 
 // Returns the least by which any two figures differ, which is usually 1 on a small board.
@@ -23,16 +33,17 @@ fn finest_step(trail: Trail, measure: Measure) -> F64 {
   List.filled_by(amounts.size - 1, i => amounts[i + 1] - amounts[i]).min() else 0.0
 }
 
-pub fn Noise.overall(self) -> Point { @between(0, @monthly.size - 1) }
-
-// Returns each measure's ordinary change from one month to the next, or 0 if it never changes.
 // `first` and `last` are indexes of readings, and may reach beyond the trail's ends.
 pub fn Noise.between(self, first: Int, last: Int) -> Point {
   (start, end) = (max(first, 0), min(last + 1, @monthly.size))
-  (monthly, reported) = (@monthly[start..end], @reported[start..end])
+  ordinary_change(@monthly[start..end], @reported[start..end], @least)
+}
+
+// Returns each measure's ordinary change from one month to the next, or 0 if it never changes.
+fn ordinary_change(monthly: [Reading], reported: [Reading], least: Point) -> Point {
   vec2(
-    median_at_least(@least.x, changes_in(monthly, reported, :applicants)),
-    median_at_least(@least.y, changes_in(monthly, reported, :openings)),
+    median_at_least(least.x, changes_in(monthly, reported, :applicants)),
+    median_at_least(least.y, changes_in(monthly, reported, :openings)),
   )
 }
 

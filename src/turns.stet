@@ -16,7 +16,7 @@ pub data Turn { index: Int, depth: F64 }
 // month that's farthest from the shortcut between two kept months, for as long as it's far enough.
 pub fn find(trail: Trail, view: View, noise: Noise) -> List<Turn> {
   places = trail.readings.map(reading => view.place(reading))
-  jitter = noise.overall().over(view.shown.size()).times(view.frame.size())
+  jitter = noise.overall.over(view.shown.size()).times(view.frame.size())
   threshold = max(least_depth, least_noise_multiple * jitter.length())
 
   var turns = List<Turn>(), stretches = trail.runs()

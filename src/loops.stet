@@ -1,4 +1,15 @@
 // Separates large loops from jitter.
+//
+// Each crossing makes a *closing*, which is the months between the trail's two passes through that
+// point. Jitter can close one trip round many times over, and just one of those closings should be
+// its loop. So `find` tries the closings in turn, and keeps each that's wide enough unless it's a
+// *repeat*, which doesn't go round without the months of the loops that it has already kept.
+//
+// The order of the closings therefore decides which one dates a trip. Those with the fewest months
+// come first, except where that would miscount the *laps* of a cycle. laps.stet works out that
+// order, and nothing else, so a lap is called out by the same test as any other loop.
+part laps
+
 import time { YearMonth }
 import ./crossings { Crossing }
 import ./geometry { Point, distance }
@@ -8,10 +19,9 @@ import ./trail { Trail }
 // Pure noise often makes loops that are one or two ordinary changes wide, but hardly ever three.
 pub const least_width = 3.0
 
-// A loop that shares months with another is left open without them. These are how far, as shares of
-// its width. On a circle, they're what a third of a lap and a sixth of one leave.
-const most_opening = 1.0
-const opening_in_step = 0.5
+// A loop that shares months with another is left open without them, so its outline has to jump. A
+// new loop may jump by this share of its width, which is what a third of a circle leaves.
+const longest_jump = 1.0
 
 // A stretch of the trail between two passes through one point. `first` and `last` are the indexes
 // of the readings in between, and `width` is in ordinary month-to-month changes, which `unit` has.
@@ -101,18 +111,7 @@ pub fn find(trail: Trail, crossings: [Crossing], noise: Noise) -> List<Loop> {
     }
   }
 
-  laps = find_laps(trail, crossings, noise)
-  if laps.is_empty() { return [] }
-
-  // Jitter can close one trip several times over, and the closing with the fewest months counts.
-  // But one that runs from the middle of a lap to the middle of the next would take the place of
-  // both.
-  straddling = Set.of(crossings.filter(each => straddles(trail, each, noise, laps)).map(span_of))
-  in_order = crossings.sorted_by(each => {
-    (first, last) = span_of(each)
-    (straddling.has((first, last)), last - first, first)
-  })
-
+  in_order = order_to_try(trail, crossings, noise)
   var loops = List<Loop>()
   for position, crossing in in_order {
     invariant every each in loops {
@@ -130,7 +129,7 @@ pub fn find(trail: Trail, crossings: [Crossing], noise: Noise) -> List<Loop> {
       }
     }
 
-    if judge(trail, crossing, noise, loops) is some(found) { loops.push(found) }
+    if new_loop(trail, crossing, noise, loops) is some(found) { loops.push(found) }
   }
 
   loops.sorted_by(each => each.first)
@@ -139,52 +138,8 @@ pub fn find(trail: Trail, crossings: [Crossing], noise: Noise) -> List<Loop> {
 // Returns the indexes of the first and last readings in the stretch that a crossing closes.
 fn span_of(crossing: Crossing) -> (Int, Int) { (crossing.earlier.index + 1, crossing.later.index) }
 
-// Returns a closing for each time that the trail goes round, leaving out loops around other loops.
-// They're taken in the order in which they close, which leaves the most months for the next.
-fn find_laps(trail: Trail, crossings: [Crossing], noise: Noise) -> List<Loop> {
-  claim every crossing in crossings {
-    if large_width(trail, crossing, noise) returns some(_) { result.size > 0 }
-  }
-
-  var laps = List<Loop>()
-  in_order = crossings.sorted_by(each => (each.later.index, -each.earlier.index))
-  for position, crossing in in_order {
-    invariant every done in in_order[..position] {
-      if large_width(trail, done, noise) returns some(_) { laps.size > 0 }
-    }
-
-    (first, last) = span_of(crossing)
-    if laps.any(lap => lap.is_within(first, last)) { continue }
-    if judge(trail, crossing, noise, laps) is some(lap) {
-      laps.push(lap)
-    } else if follows_better(first, laps)
-        and judge(trail, crossing, noise, laps[..laps.size - 1]) is some(lap) {
-      laps[laps.size - 1] = lap
-    }
-  }
-
-  laps
-}
-
-// Whether `first` is as near as the latest lap's start to the end of the lap before. If each lap
-// began early, they'd creep backward until there was room for one too many.
-fn follows_better(first: Int, laps: [Loop]) -> Bool {
-  [before, latest] = laps.last_items(2) else return false
-  due = before.last + 1
-  (first - due).abs() <= due - latest.first
-}
-
-// Whether a crossing closes a loop that's made of large parts of two laps.
-fn straddles(trail: Trail, crossing: Crossing, noise: Noise, laps: [Loop]) -> Bool {
-  (first, last) = span_of(crossing)
-  shared = laps.filter(lap => lap.overlaps(first, last))
-  if shared.size < 2 or shared.any(lap => lap.is_within(first, last)) { return false }
-  found = judge(trail, crossing, noise, []) else return false
-  shared.count(lap => is_repeat(trail, found, [lap], opening_in_step)) >= 2
-}
-
-// Returns the loop that a crossing closes, if it's large and isn't one of the `known` ones.
-fn judge(trail: Trail, crossing: Crossing, noise: Noise, known: [Loop]) -> Loop? {
+// Returns the loop that a crossing closes, if it's wide enough and no repeat of the `known` ones.
+fn new_loop(trail: Trail, crossing: Crossing, noise: Noise, known: [Loop]) -> Loop? {
   claim if result is some(found) { found.is_unbroken(trail) and found.is_closed_by(crossing) }
   claim if large_width(trail, crossing, noise) returns width and result is some(found) {
     width == found.width or any other in known { other.is_inside(found) }
@@ -194,23 +149,27 @@ fn judge(trail: Trail, crossing: Crossing, noise: Noise, known: [Loop]) -> Loop?
     result is not none or any each in known { each.shares_months_with(crossing) }
   }
 
+  found = try wide_loop(trail, crossing, noise, known)
+  if is_repeat(trail, found, known, longest_jump) { none } else { found }
+}
+
+// Returns the loop that a crossing closes, if it's unbroken, and is wide enough without the help of
+// any `known` loops inside it.
+fn wide_loop(trail: Trail, crossing: Crossing, noise: Noise, known: [Loop]) -> Loop? {
+  claim if result is some(found) { found.is_unbroken(trail) and found.is_closed_by(crossing) }
+  claim if large_width(trail, crossing, noise) returns some(_) {
+    result is not none or any each in known { each.shares_months_with(crossing) }
+  }
+
   (first, last) = span_of(crossing)
   months = trail.readings[first - 1].month.months_until(trail.readings[last + 1].month)
   if first > last or months != last - first + 2 { return none }
 
-  // A loop has to be large without the help of the known loops inside it.
   inside = known.filter(each => each.is_within(first, last))
-  (outline, _) = outline_without(trail, first, last, crossing.point, inside)
+  outline = remainder(trail, first, last, crossing.point, inside).outline
   prove if inside.size > 0 { inside[0].shares_months_with(crossing) }
   prove if inside.size > 0 {
     any each in known { each.shares_months_with(crossing) }
-  }
-
-  prove if inside.size == 0 {
-    identical(
-      outline,
-      [crossing.point] + trail.readings[first..=last].map(reading => reading.point()),
-    )
   }
 
   if signed_width(outline, noise.overall).abs() < least_width { return none }
@@ -219,21 +178,20 @@ fn judge(trail: Trail, crossing: Crossing, noise: Noise, known: [Loop]) -> Loop?
   signed = signed_width(outline, unit)
   width = signed.abs()
   if not (width >= least_width) { return none }
-  found = Loop { first, last, closing: crossing.point, width, is_clockwise: signed < 0.0, unit }
-  if is_repeat(trail, found, known, most_opening) { none } else { found }
+  Loop { first, last, closing: crossing.point, width, is_clockwise: signed < 0.0, unit }
 }
 
-// Each of the `others` is cut off at its crossing, which the outline still passes through. If one
-// overlaps another or either end, the outline has to jump there, so the jumps are returned too.
-fn outline_without(
-  trail: Trail,
-  first: Int,
-  last: Int,
-  closing: Point,
-  others: [Loop],
-) -> (List<Point>, List<Point>) {
+// What's left of a closing once other loops are cut out of it. Each is cut off at its crossing,
+// which the outline still passes through. If one overlaps another or either end, the outline has to
+// jump there, and `jumps` has those steps.
+data Remainder { outline: List<Point>, jumps: List<Point> }
+
+fn remainder(trail: Trail, first: Int, last: Int, closing: Point, others: [Loop]) -> Remainder {
   claim if others.size == 0 and 0 <= first <= last < trail.readings.size {
-    identical(result.0, [closing] + trail.readings[first..=last].map(reading => reading.point()))
+    identical(
+      result.outline,
+      [closing] + trail.readings[first..=last].map(reading => reading.point()),
+    )
   }
 
   var outline: List<Point> = [closing], jumps = List<Point>(), next = first
@@ -247,7 +205,7 @@ fn outline_without(
 
   if next > last + 1 { jumps.push(closing - outline[outline.size - 1]) }
   for index in next..=last { outline.push(trail.readings[index].point()) }
-  (outline, jumps)
+  Remainder { outline, jumps }
 }
 
 // Noise changes as a job board grows, so a loop also has to beat the noise of its own time. That's
@@ -263,18 +221,19 @@ fn local_noise(noise: Noise, first: Int, last: Int) -> Point {
 
 // A loop is new only if it still goes round without the months of the known ones. It doesn't matter
 // how many those are, since a level market can spend years going nowhere. Half a lap is wide too,
-// so what's left also has to come back to about where it began.
-fn is_repeat(trail: Trail, found: Loop, known: [Loop], opening: F64) -> Bool {
+// so what's left also has to come back to about where it began: its jumps may add up to just
+// `jump_share` of its width, or to the width of the smallest loop.
+fn is_repeat(trail: Trail, found: Loop, known: [Loop], jump_share: F64) -> Bool {
   claim if result {
     any other in known { other.first <= found.last and found.first <= other.last }
   }
 
   others = known.filter(each => each.overlaps(found.first, found.last))
   if others.is_empty() { return false }
-  (outline, jumps) = outline_without(trail, found.first, found.last, found.closing, others)
+  Remainder { outline, jumps } = remainder(trail, found.first, found.last, found.closing, others)
   width = signed_width(outline, found.unit).abs()
   left_open = jumps.map(jump => jump.over(found.unit).length()).sum()
-  width < least_width or left_open > max(least_width, opening * width)
+  width < least_width or left_open > max(least_width, jump_share * width)
 }
 
 // Returns four times the area over the perimeter, with each measure counted in units of its noise.

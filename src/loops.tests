@@ -200,17 +200,17 @@ fn plain_rest(trail: Trail, crossing: Crossing, others: [PlainLoop]) -> (PlainLo
   }
 
   corners[0].1 = holder is some(held) and held.last > last
-  var area = 0.0, perimeter = 0.0, opening = 0.0
+  var area = 0.0, perimeter = 0.0, left_open = 0.0
   for index, (from, _) in corners {
     (to, is_jump) = corners[(index + 1) % corners.size]
     area += (from.x - to.x) / across * (from.y + to.y) / 2.0 / up
     length = ((to.x - from.x) / across).hypot((to.y - from.y) / up)
     perimeter += length
-    if is_jump { opening += length }
+    if is_jump { left_open += length }
   }
 
   width = 4.0 * area.abs() / perimeter
-  (PlainLoop { first, last, closing: crossing.point, width, is_clockwise: area < 0.0 }, opening)
+  (PlainLoop { first, last, closing: crossing.point, width, is_clockwise: area < 0.0 }, left_open)
 }
 
 fn PlainLoop.is_closed_in(self, crossing: Crossing) -> Bool {
@@ -232,8 +232,8 @@ fn plain_loop(trail: Trail, crossing: Crossing, known: [PlainLoop]) -> PlainLoop
 }
 
 fn goes_round(trail: Trail, crossing: Crossing, others: [PlainLoop], share: F64) -> Bool {
-  (rest, opening) = plain_rest(trail, crossing, others)
-  rest.width >= 3.0 and (opening <= 3.0 or opening <= share * rest.width)
+  (rest, left_open) = plain_rest(trail, crossing, others)
+  rest.width >= 3.0 and (left_open <= 3.0 or left_open <= share * rest.width)
 }
 
 fn plain_laps(trail: Trail, closings: [Crossing]) -> List<PlainLoop> {
@@ -245,8 +245,8 @@ fn plain_laps(trail: Trail, closings: [Crossing]) -> List<PlainLoop> {
       laps.push(lap)
     } else if laps.last_items(2) is [before, latest] {
       earlier = copy laps[..laps.size - 1]
-      (gap, overlap) = (lap.first - before.last - 1, before.last - latest.first + 1)
-      if gap.abs() <= overlap and goes_round(trail, crossing, earlier, 1.0) {
+      (skipped, overlap) = (lap.first - before.last - 1, before.last - latest.first + 1)
+      if skipped.abs() <= overlap and goes_round(trail, crossing, earlier, 1.0) {
         laps = earlier + [lap]
       }
     }

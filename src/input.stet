@@ -52,6 +52,10 @@ spec fn History.readings(self) -> [Reading] {
 // whole file is one part.
 pub type Key = List<Text>
 
+// The file's first row. `headings` are as it spells them, without surrounding spaces, and `keys`
+// are what they're matched by.
+data Header { headings: List<Text>, keys: List<Text> }
+
 // A row with a blank figure is a missing month, just as if the row weren't there.
 pub fn read_history(text: Str, market: [Column]) -> History fails Problem {
   spec end = sheet.cells(text).size
@@ -91,13 +95,13 @@ pub fn read_history(text: Str, market: [Column]) -> History fails Problem {
 
   claim if market.size == 0 { never fails :too_large(_, _) }
 
-  (parts, names) = read_parts(text, market) catch csv.ParseError(error) {
+  (parts, header) = read_parts(text, market) catch csv.ParseError(error) {
     fail Problem.not_csv(error)
   }
 
   proof sheet.no_columns_make_one_part(parts, text, market)
   added = totals.add_up(parts.values()) catch e { fail Problem.too_large(e.month, e.measure) }
-  columns = market.sorted_by(column => position_of(names, column.key()))
+  columns = header.in_order(market)
   history = History { trail: Trail.of(added.readings), shortfalls: added.shortfalls, columns }
 
   // A month with a total is one that the file has in full, and any such month gives a trail.
@@ -107,10 +111,10 @@ pub fn read_history(text: Str, market: [Column]) -> History fails Problem {
   history
 }
 
-// Returns the headings too. The library's named reader would refuse any two that are the same.
-fn read_header(text: Str, market: [Column]) -> (csv.Reader, List<Text>) {
+// The library's named reader would refuse any two headings that are the same.
+fn read_header(text: Str, market: [Column]) -> (csv.Reader, Header) {
   claim if succeeds {
-    sheet.is_past(result.0, text, 0) and sheet.are_headings(result.1, text)
+    sheet.is_past(result.0, text, 0) and sheet.are_heading_keys(result.1.keys, text)
   }
 
   claim never fails Problem.too_large(_, _)
@@ -119,35 +123,35 @@ fn read_header(text: Str, market: [Column]) -> (csv.Reader, List<Text>) {
 
   var rows = csv.reader(text, ',')
   if not rows.next() { fail Problem.no_column("month") }
-  names: List<Text> = rows.row.map(name => name.trim().lower_ascii())
+  headings: List<Text> = rows.row.map(heading => heading.trim())
+  keys: List<Text> = rows.row.map(heading => heading.trim().lower_ascii())
   prove rows.row.size == sheet.cells(text)[0].size
     and every i in 0..rows.row.size { rows.row[i] == sheet.cells(text)[0][i] }
-  prove every name: Text {
-    (names.count(each => each == name) == 1) == sheet.has_once(text, name)
+  prove every key: Text {
+    (keys.count(each => each == key) == 1) == sheet.has_once(text, key)
   } by {
-    sheet.heading_is_counted(names, text, name)
+    sheet.heading_is_counted(keys, text, key)
   }
 
-  for name in ["month", "openings", "applicants"] { check_column(names, name, name) }
+  for name in ["month", "openings", "applicants"] { check_column(keys, name, name) }
   for position, column in market {
     invariant sheet.has_market(text, market[..position])
 
-    check_column(names, column.key(), column.name)
+    check_column(keys, column.key(), column.name)
   }
 
-  (rows, names)
+  (rows, Header { headings, keys })
 }
 
-fn check_column(names: [Text], key: Str, spelling: Str) {
-  claim succeeds == (names.count(each => each == key) == 1)
+fn check_column(keys: [Text], key: Str, spelling: Str) {
+  claim succeeds == (keys.count(each => each == key) == 1)
 
-  count = names.count(each => each == key)
+  count = keys.count(each => each == key)
   if count == 0 { fail Problem.no_column(spelling) }
   if count > 1 { fail Problem.repeated_column(spelling) }
 }
 
-// Returns the headings too.
-fn read_parts(text: Str, market: [Column]) -> (Map<Key, Part>, List<Text>) {
+fn read_parts(text: Str, market: [Column]) -> (Map<Key, Part>, Header) {
   spec end = sheet.cells(text).size
   claim if succeeds { sheet.are_parts(result.0, text, market, end) }
   claim if succeeds { not sheet.has_total_among_parts(text, market) }
@@ -159,8 +163,7 @@ fn read_parts(text: Str, market: [Column]) -> (Map<Key, Part>, List<Text>) {
         and every row in 1..end { sheet.is_valid_row(text, market, row) })
   }
 
-  (reader, names) = read_header(text, market)
-  headings = copy reader.row
+  (reader, header) = read_header(text, market)
   var rows = reader
   var parts = Map<Key, Part>(), lines = Map<(Key, YearMonth), Int>()
   var total_names = Map<Int, Text>()  // This has each column's first total, as the file spells it.
@@ -177,22 +180,22 @@ fn read_parts(text: Str, market: [Column]) -> (Map<Key, Part>, List<Text>) {
     prove sheet.is_past(rows, text, row)
     prove rows.row.size == sheet.cells(text)[row].size
       and every i in 0..rows.row.size { rows.row[i] == sheet.cells(text)[row][i] }
-    if rows.row.size != names.size {
+    if rows.row.size != header.keys.size {
       fail csv.ParseError { line: rows.line, kind: :wrong_cell_count }
     }
 
     prove rows.row.all(each => each.is_blank()) == sheet.is_blank(text, row)
-    proof cell_is_read(rows, names, text, row, "month")
-    proof cell_is_read(rows, names, text, row, "applicants")
-    proof cell_is_read(rows, names, text, row, "openings")
+    proof cell_is_read(rows, header, text, row, "month")
+    proof cell_is_read(rows, header, text, row, "applicants")
+    proof cell_is_read(rows, header, text, row, "openings")
     if rows.row.all(each => each.is_blank()) {
       proof sheet.row_is_left_out(parts, lines, text, market, row)
       continue
     }
 
-    key: Key = market.map(column => cell(rows, names, column.key()).lower_ascii())
+    key: Key = market.map(column => cell(rows, header, column.key()).lower_ascii())
     prove every i in 0..market.size { key[i] == sheet.value(text, row, market[i]) } by {
-      cell_is_read(rows, names, text, row, market[i].key())
+      cell_is_read(rows, header, text, row, market[i].key())
     }
 
     prove sheet.has_key(text, market, row, key)
@@ -208,18 +211,18 @@ fn read_parts(text: Str, market: [Column]) -> (Map<Key, Part>, List<Text>) {
     spec parts_before = parts
     spec lines_before = lines
     if not parts.has(key) {
-      parts[key] = Part { name: part_name(headings, rows.row, market) }
-      name_totals(edit total_names, key, headings, rows.row, market)
+      parts[key] = Part { name: part_name(header, rows.row, market) }
+      name_totals(edit total_names, key, header, rows.row, market)
     }
 
     proof sheet.validity(lines, text, market, row, key)
-    month = parse_month(cell(rows, names, "month")) else fail Problem.bad_month(rows.line)
+    month = parse_month(cell(rows, header, "month")) else fail Problem.bad_month(rows.line)
     if lines.get((key, month)) is some(first_line) {
       fail Problem.repeated_month(rows.line, month, first_line, parts[key].name)
     }
 
     lines[(key, month)] = rows.line
-    amounts = (read_amount(rows, names, :applicants), read_amount(rows, names, :openings))
+    amounts = (read_amount(rows, header, :applicants), read_amount(rows, header, :openings))
     if amounts is (some(applicants), some(openings)) {
       prove sheet.says(text, row, Reading { month, applicants, openings })
       parts[key].readings[month] = Reading { month, applicants, openings }
@@ -234,14 +237,14 @@ fn read_parts(text: Str, market: [Column]) -> (Map<Key, Part>, List<Text>) {
   check_values(seen, market)
   proof sheet.totals_are_seen(parts, text, market)
   check_totals(parts.keys(), market, total_names)
-  (parts, names)
+  (parts, header)
 }
 
-proof fn cell_is_read(rows: csv.Reader, names: [Text], text: Str, row: Int, column: Str) {
-  require 0 <= row < sheet.cells(text).size, sheet.are_headings(names, text)
-  require rows.row.size == names.size, rows.row.size == sheet.cells(text)[row].size
+proof fn cell_is_read(rows: csv.Reader, header: Header, text: Str, row: Int, column: Str) {
+  require 0 <= row < sheet.cells(text).size, sheet.are_heading_keys(header.keys, text)
+  require rows.row.size == header.keys.size, rows.row.size == sheet.cells(text)[row].size
   require every i in 0..rows.row.size { rows.row[i] == sheet.cells(text)[row][i] }
-  claim if cell(rows, names, column) returns written { written == sheet.cell(text, row, column) }
+  claim if cell(rows, header, column) returns written { written == sheet.cell(text, row, column) }
 }
 
 fn is_kept(key: Key, market: [Column]) -> Bool {
@@ -269,18 +272,20 @@ fn check_values(seen: Set<Key>, market: [Column]) {
 }
 
 // Only these names are recognized. A value's key is in lower case, with no surrounding spaces.
-fn is_total(value_key: Str) -> Bool { value_key is "total" | "subtotal" | "grand total" | "all" }
+fn is_name_for_total(value_key: Str) -> Bool {
+  value_key is "total" | "subtotal" | "grand total" | "all"
+}
 
 fn name_totals(
   edit names: Map<Int, Text>,
   key: Key,
-  headings: [Text],
+  header: Header,
   row: [Text],
   market: [Column],
 ) {
   for index, column in market {
-    if is_total(key[index]) and not names.has(index) {
-      names[index] = part_name(headings, row, [column])
+    if is_name_for_total(key[index]) and not names.has(index) {
+      names[index] = part_name(header, row, [column])
     }
   }
 }
@@ -293,29 +298,32 @@ fn check_totals(keys: [Key], market: [Column], names: Map<Int, Text>) {
 
   for index, column in market {
     if not column.values.is_empty() { continue }
-    total = keys.first_where(key => is_total(key[index])) else continue
+    total = keys.first_where(key => is_name_for_total(key[index])) else continue
     if keys.any(key => key[index] != total[index]) { fail Problem.total_among_parts(names[index]) }
   }
 }
 
 // Returns words such as `sector "Care", region "South"`, in the file's own order and spelling.
-fn part_name(headings: [Text], row: [Text], market: [Column]) -> Text {
+fn part_name(header: Header, row: [Text], market: [Column]) -> Text {
   var words = List<Text>()
-  for position, heading in headings {
-    if market.any(column => column.key() == key_of(heading)) {
-      words.push("{heading.trim()} \"{row[position].trim()}\"")
-    }
+  for column in header.in_order(market) {
+    position = header.position_of(column.key())
+    words.push("{header.headings[position]} \"{row[position].trim()}\"")
   }
 
   words.join(", ")
 }
 
-fn cell(rows: csv.Reader, names: [Text], column: Str) -> Text {
-  rows.row[position_of(names, column)].trim()
+fn Header.in_order(self, market: [Column]) -> List<Column> {
+  market.sorted_by(column => @position_of(column.key()))
 }
 
-fn position_of(names: [Text], column: Str) -> Int {
-  names.find_where(name => name == column) else panic("the header was checked")
+fn Header.position_of(self, column: Str) -> Int {
+  @keys.find_where(key => key == column) else panic("the header was checked")
+}
+
+fn cell(rows: csv.Reader, header: Header, column: Str) -> Text {
+  rows.row[header.position_of(column)].trim()
 }
 
 // Spreadsheets tend to turn a month into a date, so any date stands for its month.
@@ -327,14 +335,14 @@ pub fn parse_month(text: Str) -> YearMonth? {
 }
 
 // Returns none for a blank cell.
-fn read_amount(rows: csv.Reader, names: [Text], measure: Measure) -> F64? {
-  spec written = cell(rows, names, measure.name)
+fn read_amount(rows: csv.Reader, header: Header, measure: Measure) -> F64? {
+  spec written = cell(rows, header, measure.name)
   claim succeeds == (written == "" or sheet.figure_in(written) is not none)
   claim succeeds or fails Problem.bad_amount(_, _)
   claim if succeeds { (result is none) == (written == "") }
   claim if succeeds and written != "" { identical(result, sheet.figure_in(written)) }
 
-  text = cell(rows, names, measure.name)
+  text = cell(rows, header, measure.name)
   if text.is_empty() { return none }
   amount = text.to_float() else fail Problem.bad_amount(rows.line, measure)
   if amount == 0.0 { return 0.0 }  // This drops the sign of "-0".

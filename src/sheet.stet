@@ -227,9 +227,9 @@ pub spec fn is_valid_row(text: Str, market: [Column], row: Int) -> Bool {
       })
 }
 
-pub spec fn are_headings(names: [Text], text: Str) -> Bool {
-  names.size == header(text).size
-    and every i in 0..names.size { names[i] == header(text)[i].trim().lower_ascii() }
+pub spec fn are_heading_keys(keys: [Text], text: Str) -> Bool {
+  keys.size == header(text).size
+    and every i in 0..keys.size { keys[i] == header(text)[i].trim().lower_ascii() }
 }
 
 // The reader has yet to read the rows after `row`.

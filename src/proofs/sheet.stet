@@ -1,9 +1,9 @@
 // How each row that input.stet reads keeps its maps true to the file.
 part of sheet
 
-pub proof fn heading_is_counted(names: [Text], text: Str, name: Str) {
-  require are_headings(names, text)
-  claim (names.count(each => each == name) == 1) == has_once(text, name)
+pub proof fn heading_is_counted(keys: [Text], text: Str, key: Str) {
+  require are_heading_keys(keys, text)
+  claim (keys.count(each => each == key) == 1) == has_once(text, key)
 }
 
 pub proof fn key_decides(text: Str, market: [Column], row: Int, key: Key) {

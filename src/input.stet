@@ -56,16 +56,21 @@ pub type Key = List<Text>
 // are what they're matched by.
 data Header { headings: List<Text>, keys: List<Text> }
 
+// All that the file lists for one part. `values` has words such as `region "South"` for each of the
+// market's columns, as the part's first row spells them. `lines` says where each month is listed,
+// even one with a blank figure.
+pub data Listing { part: Part, values: List<Text>, lines: Map<YearMonth, Int> = Map() }
+
 // A row with a blank figure is a missing month, just as if the row weren't there.
 pub fn read_history(text: Str, market: [Column]) -> History fails Problem {
   spec end = sheet.cells(text).size
 
   // The months are the totals of the file's parts.
   claim if succeeds {
-    any parts: Map<Key, Part> {
-      sheet.are_parts(parts, text, market, end)
-        and totals.are_totals(result.readings(), parts.values())
-        and totals.are_shortfalls(result.shortfalls, parts.values())
+    any listings: Map<Key, Listing> {
+      sheet.are_parts(listings, text, market, end)
+        and totals.are_totals(result.readings(), sheet.parts_in(listings))
+        and totals.are_shortfalls(result.shortfalls, sheet.parts_in(listings))
     }
   }
 
@@ -95,19 +100,20 @@ pub fn read_history(text: Str, market: [Column]) -> History fails Problem {
 
   claim if market.size == 0 { never fails :too_large(_, _) }
 
-  (parts, header) = read_parts(text, market) catch csv.ParseError(error) {
+  (listings, header) = read_parts(text, market) catch csv.ParseError(error) {
     fail Problem.not_csv(error)
   }
 
-  proof sheet.no_columns_make_one_part(parts, text, market)
-  added = totals.add_up(parts.values()) catch e { fail Problem.too_large(e.month, e.measure) }
-  columns = header.in_order(market)
+  proof sheet.no_columns_make_one_part(listings, text, market)
+  parts = listings.map((_, listing) => listing.part)
+  added = totals.add_up(parts) catch e { fail Problem.too_large(e.month, e.measure) }
+  columns = market.sorted_by(column => header.position_of(column.key()))
   history = History { trail: Trail.of(added.readings), shortfalls: added.shortfalls, columns }
 
   // A month with a total is one that the file has in full, and any such month gives a trail.
-  proof sheet.totals_are_complete(history.readings(), parts, text, market)
-  proof sheet.full_month_has_total(history.readings(), parts, text, market)
-  proof sheet.one_part_is_read(history.readings(), parts, text, market)
+  proof sheet.totals_are_complete(history.readings(), listings, text, market)
+  proof sheet.full_month_has_total(history.readings(), listings, text, market)
+  proof sheet.one_part_is_read(history.readings(), listings, text, market)
   history
 }
 
@@ -151,7 +157,8 @@ fn check_column(keys: [Text], key: Str, spelling: Str) {
   if count > 1 { fail Problem.repeated_column(spelling) }
 }
 
-fn read_parts(text: Str, market: [Column]) -> (Map<Key, Part>, Header) {
+// Sorts the rows that are kept into their parts, in the order of each part's first row.
+fn read_parts(text: Str, market: [Column]) -> (Map<Key, Listing>, Header) {
   spec end = sheet.cells(text).size
   claim if succeeds { sheet.are_parts(result.0, text, market, end) }
   claim if succeeds { not sheet.has_total_among_parts(text, market) }
@@ -164,32 +171,26 @@ fn read_parts(text: Str, market: [Column]) -> (Map<Key, Part>, Header) {
   }
 
   (reader, header) = read_header(text, market)
-  var rows = reader
-  var parts = Map<Key, Part>(), lines = Map<(Key, YearMonth), Int>()
-  var total_names = Map<Int, Text>()  // This has each column's first total, as the file spells it.
-  var seen = Set<Key>()               // This has the rows that are left out too.
-  spec var row = 0                    // This is how many rows have been read.
+  var rows = reader, listings = Map<Key, Listing>()
+  var seen = Set<Key>()  // This has the rows that are left out too.
+  spec var row = 0       // This is how many rows have been read.
   while rows.next() {
     invariant sheet.is_past(rows, text, row)
-    invariant sheet.are_parts(parts, text, market, row + 1)
-    invariant sheet.are_listed(lines, text, market, row + 1)
+    invariant sheet.are_parts(listings, text, market, row + 1)
+    invariant sheet.are_listed(listings, text, market, row + 1)
     invariant sheet.are_seen(seen, text, market, row + 1)
     invariant every done in 1..row + 1 { sheet.is_valid_row(text, market, done) }
 
     spec row += 1
     prove sheet.is_past(rows, text, row)
-    prove rows.row.size == sheet.cells(text)[row].size
-      and every i in 0..rows.row.size { rows.row[i] == sheet.cells(text)[row][i] }
+    prove sheet.is_row(rows.row, text, row)
     if rows.row.size != header.keys.size {
       fail csv.ParseError { line: rows.line, kind: :wrong_cell_count }
     }
 
     prove rows.row.all(each => each.is_blank()) == sheet.is_blank(text, row)
-    proof cell_is_read(rows, header, text, row, "month")
-    proof cell_is_read(rows, header, text, row, "applicants")
-    proof cell_is_read(rows, header, text, row, "openings")
     if rows.row.all(each => each.is_blank()) {
-      proof sheet.row_is_left_out(parts, lines, text, market, row)
+      proof sheet.row_is_left_out(listings, text, market, row)
       continue
     }
 
@@ -203,47 +204,76 @@ fn read_parts(text: Str, market: [Column]) -> (Map<Key, Part>, Header) {
     seen.add(key)
     proof sheet.key_is_seen(seen_before, seen, text, market, row, key)
     proof sheet.key_decides(text, market, row, key)
-    if not is_kept(key, market) {
-      proof sheet.row_is_left_out(parts, lines, text, market, row)
-      continue
+    if is_kept(key, market) {
+      add_row(edit listings, key, rows, header, market, text, proof_only(row))
+    } else {
+      proof sheet.row_is_left_out(listings, text, market, row)
     }
-
-    spec parts_before = parts
-    spec lines_before = lines
-    if not parts.has(key) {
-      parts[key] = Part { name: part_name(header, rows.row, market) }
-      name_totals(edit total_names, key, header, rows.row, market)
-    }
-
-    proof sheet.validity(lines, text, market, row, key)
-    month = parse_month(cell(rows, header, "month")) else fail Problem.bad_month(rows.line)
-    if lines.get((key, month)) is some(first_line) {
-      fail Problem.repeated_month(rows.line, month, first_line, parts[key].name)
-    }
-
-    lines[(key, month)] = rows.line
-    amounts = (read_amount(rows, header, :applicants), read_amount(rows, header, :openings))
-    if amounts is (some(applicants), some(openings)) {
-      prove sheet.says(text, row, Reading { month, applicants, openings })
-      parts[key].readings[month] = Reading { month, applicants, openings }
-    }
-
-    proof sheet.row_is_listed(lines_before, lines, text, market, row, key, month)
-    proof sheet.month_is_new(parts_before, lines_before, text, market, row, key, month)
-    proof sheet.row_is_added(parts_before, parts, text, market, row, key, month)
   }
 
   proof sheet.values_are_seen(seen, text, market)
   check_values(seen, market)
-  proof sheet.totals_are_seen(parts, text, market)
-  check_totals(parts.keys(), market, total_names)
-  (parts, header)
+  proof sheet.totals_are_seen(listings, text, market)
+  check_totals(listings, market)
+  (listings, header)
+}
+
+// Adds the reader's current row to its part, unless it has a mistake or its month is already there.
+// `text` and `row` are only there for the claims.
+fn add_row(
+  edit listings: Map<Key, Listing>,
+  key: Key,
+  rows: csv.Reader,
+  header: Header,
+  market: [Column],
+  text: Str,
+  row: ProofOnly<Int>,
+) {
+  proved require row >= 1
+    and sheet.is_row(rows.row, text, row)
+    and sheet.is_in_part(text, market, row, key)
+  proved require sheet.are_heading_keys(header.keys, text) and rows.row.size == header.keys.size
+  proved require sheet.are_parts(listings, text, market, row)
+    and sheet.are_listed(listings, text, market, row)
+  claim succeeds == sheet.is_valid_row(text, market, row)
+  claim never fails Problem.too_large(_, _)
+  claim if succeeds {
+    sheet.are_parts(listings, text, market, row + 1)
+      and sheet.are_listed(listings, text, market, row + 1)
+  }
+
+  proof cell_is_read(rows, header, text, row, "month")
+  proof cell_is_read(rows, header, text, row, "applicants")
+  proof cell_is_read(rows, header, text, row, "openings")
+  proof sheet.validity(listings, text, market, row, key)
+  edit listing = listings.get_or_insert_by(key, () => Listing.start(header, rows.row, market))
+  month = parse_month(cell(rows, header, "month")) else fail Problem.bad_month(rows.line)
+  if listing.lines.get(month) is some(first_line) {
+    fail Problem.repeated_month(rows.line, month, first_line, listing.part.name)
+  }
+
+  listing.lines[month] = rows.line
+  amounts = (read_amount(rows, header, :applicants), read_amount(rows, header, :openings))
+  if amounts is (some(applicants), some(openings)) {
+    prove sheet.says(text, row, Reading { month, applicants, openings })
+    listing.part.readings[month] = Reading { month, applicants, openings }
+  }
+
+  proof sheet.row_is_listed(old listings, listings, text, market, row, key, month)
+  proof sheet.month_is_new(old listings, text, market, row, key, month)
+  proof sheet.row_is_added(old listings, listings, text, market, row, key, month)
+}
+
+// A part is named by words such as `sector "Care", region "South"`, in the file's own order.
+fn Listing.start(header: Header, row: [Text], market: [Column]) -> Listing {
+  positions = market.map(column => header.position_of(column.key()))
+  name = positions.sorted().map(position => header.describe(row, position)).join(", ")
+  Listing { part: Part { name }, values: positions.map(position => header.describe(row, position)) }
 }
 
 proof fn cell_is_read(rows: csv.Reader, header: Header, text: Str, row: Int, column: Str) {
-  require 0 <= row < sheet.cells(text).size, sheet.are_heading_keys(header.keys, text)
-  require rows.row.size == header.keys.size, rows.row.size == sheet.cells(text)[row].size
-  require every i in 0..rows.row.size { rows.row[i] == sheet.cells(text)[row][i] }
+  require sheet.is_row(rows.row, text, row), sheet.are_heading_keys(header.keys, text)
+  require rows.row.size == header.keys.size
   claim if cell(rows, header, column) returns written { written == sheet.cell(text, row, column) }
 }
 
@@ -276,46 +306,25 @@ fn is_name_for_total(value_key: Str) -> Bool {
   value_key is "total" | "subtotal" | "grand total" | "all"
 }
 
-fn name_totals(
-  edit names: Map<Int, Text>,
-  key: Key,
-  header: Header,
-  row: [Text],
-  market: [Column],
-) {
+// An export's own totals would otherwise count their parts twice. A column with chosen values keeps
+// no others, so any total in it was asked for.
+fn check_totals(listings: Map<Key, Listing>, market: [Column]) {
+  claim succeeds
+    == every i in 0..market.size { not sheet.mixes_total(market[i], listings.keys(), i) }
+  claim succeeds or fails Problem.total_among_parts(_)
+
+  keys = listings.keys()
   for index, column in market {
-    if is_name_for_total(key[index]) and not names.has(index) {
-      names[index] = part_name(header, row, [column])
+    if not column.values.is_empty() { continue }
+    total = keys.first_where(key => is_name_for_total(key[index])) else continue
+    if keys.any(key => key[index] != total[index]) {
+      fail Problem.total_among_parts(listings[total].values[index])
     }
   }
 }
 
-// An export's own totals would otherwise count their parts twice. A column with chosen values keeps
-// no others, so any total in it was asked for.
-fn check_totals(keys: [Key], market: [Column], names: Map<Int, Text>) {
-  claim succeeds == every i in 0..market.size { not sheet.mixes_total(market[i], keys, i) }
-  claim succeeds or fails Problem.total_among_parts(_)
-
-  for index, column in market {
-    if not column.values.is_empty() { continue }
-    total = keys.first_where(key => is_name_for_total(key[index])) else continue
-    if keys.any(key => key[index] != total[index]) { fail Problem.total_among_parts(names[index]) }
-  }
-}
-
-// Returns words such as `sector "Care", region "South"`, in the file's own order and spelling.
-fn part_name(header: Header, row: [Text], market: [Column]) -> Text {
-  var words = List<Text>()
-  for column in header.in_order(market) {
-    position = header.position_of(column.key())
-    words.push("{header.headings[position]} \"{row[position].trim()}\"")
-  }
-
-  words.join(", ")
-}
-
-fn Header.in_order(self, market: [Column]) -> List<Column> {
-  market.sorted_by(column => @position_of(column.key()))
+fn Header.describe(self, row: [Text], position: Int) -> Text {
+  "{@headings[position]} \"{row[position].trim()}\""
 }
 
 fn Header.position_of(self, column: Str) -> Int {

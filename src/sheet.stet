@@ -3,7 +3,7 @@ part proofs/sheet
 
 import csv
 import time { YearMonth }
-import ./input { Key }
+import ./input { Key, Listing }
 import ./market { Column }
 import ./totals { Part }
 import ./trail { Reading }
@@ -152,14 +152,19 @@ pub spec fn is_part(part: Part, key: Key, text: Str, market: [Column], end: Int)
 }
 
 // These are all the parts that the kept rows before `end` have.
-pub spec fn are_parts(parts: Map<Key, Part>, text: Str, market: [Column], end: Int) -> Bool {
+pub spec fn are_parts(listings: Map<Key, Listing>, text: Str, market: [Column], end: Int) -> Bool {
   opaque
 
-  (every key, part in parts { is_part(part, key, text, market, end) }) and every row in 1..end {
-    if is_kept(text, market, row) {
-      any key, _ in parts { has_key(text, market, row, key) }
+  (every key, listing in listings { is_part(listing.part, key, text, market, end) })
+    and every row in 1..end {
+      if is_kept(text, market, row) {
+        any key, _ in listings { has_key(text, market, row, key) }
+      }
     }
-  }
+}
+
+pub spec fn parts_in(listings: Map<Key, Listing>) -> [Part] {
+  listings.values().map(listing => listing.part)
 }
 
 // Each kept row's part has a row with both figures for this month.
@@ -230,6 +235,12 @@ pub spec fn is_valid_row(text: Str, market: [Column], row: Int) -> Bool {
 pub spec fn are_heading_keys(keys: [Text], text: Str) -> Bool {
   keys.size == header(text).size
     and every i in 0..keys.size { keys[i] == header(text)[i].trim().lower_ascii() }
+}
+
+pub spec fn is_row(written: [Text], text: Str, row: Int) -> Bool {
+  0 <= row < cells(text).size
+    and written.size == cells(text)[row].size
+    and every i in 0..written.size { written[i] == cells(text)[row][i] }
 }
 
 // The reader has yet to read the rows after `row`.

@@ -61,24 +61,23 @@ pub spec fn mixes_total(column: Column, keys: [Key], position: Int) -> Bool {
   }
 }
 
-pub proof fn totals_are_seen(parts: Map<Key, Part>, text: Str, market: [Column]) {
-  require are_parts(parts, text, market, cells(text).size)
+pub proof fn totals_are_seen(listings: Map<Key, Listing>, text: Str, market: [Column]) {
+  require are_parts(listings, text, market, cells(text).size)
   claim has_total_among_parts(text, market)
-    == any i in 0..market.size { mixes_total(market[i], parts.keys(), i) }
+    == any i in 0..market.size { mixes_total(market[i], listings.keys(), i) }
 }
 
-// The map has the part and month of each kept row before `end`, and no others.
-pub spec fn are_listed(
-  lines: Map<(Key, YearMonth), Int>,
-  text: Str,
-  market: [Column],
-  end: Int,
-) -> Bool {
+pub spec fn has_line(listings: Map<Key, Listing>, key: Key, month: YearMonth) -> Bool {
+  listings.get(key) is some(listing) and listing.lines.has(month)
+}
+
+// There's a line for the part and month of each kept row before `end`, and for no others.
+pub spec fn are_listed(listings: Map<Key, Listing>, text: Str, market: [Column], end: Int) -> Bool {
   opaque
 
   every key: Key {
     every month: YearMonth {
-      lines.has((key, month)) == any row in 1..end {
+      has_line(listings, key, month) == any row in 1..end {
         is_in_part(text, market, row, key) and month_of(text, row) == month
       }
     }
@@ -86,19 +85,19 @@ pub spec fn are_listed(
 }
 
 pub proof fn validity(
-  lines: Map<(Key, YearMonth), Int>,
+  listings: Map<Key, Listing>,
   text: Str,
   market: [Column],
   row: Int,
   key: Key,
 ) {
-  require are_listed(lines, text, market, row), is_in_part(text, market, row, key)
+  require are_listed(listings, text, market, row), is_in_part(text, market, row, key)
 
   spec applicants = cell(text, row, "applicants")
   spec openings = cell(text, row, "openings")
   claim is_valid_row(text, market, row)
     == (month_of(text, row) is some(month)
-      and not lines.has((key, month))
+      and not has_line(listings, key, month)
       and (applicants == "" or figure_in(applicants) is not none)
       and (openings == "" or figure_in(openings) is not none))
 
@@ -108,8 +107,8 @@ pub proof fn validity(
 }
 
 pub proof fn row_is_listed(
-  before: Map<(Key, YearMonth), Int>,
-  after: Map<(Key, YearMonth), Int>,
+  before: Map<Key, Listing>,
+  after: Map<Key, Listing>,
   text: Str,
   market: [Column],
   row: Int,
@@ -118,8 +117,11 @@ pub proof fn row_is_listed(
 ) {
   require row >= 1, are_listed(before, text, market, row)
   require is_in_part(text, market, row, key), month_of(text, row) == month
-  require every other: (Key, YearMonth) {
-    after.has(other) == (other == (key, month) or before.has(other))
+  require every other: Key {
+    every each: YearMonth {
+      has_line(after, other, each)
+        == ((other == key and each == month) or has_line(before, other, each))
+    }
   }
 
   claim are_listed(after, text, market, row + 1)
@@ -130,32 +132,25 @@ proof fn part_is_untouched(part: Part, key: Key, text: Str, market: [Column], ro
   claim is_part(part, key, text, market, row + 1)
 }
 
-pub proof fn row_is_left_out(
-  parts: Map<Key, Part>,
-  lines: Map<(Key, YearMonth), Int>,
-  text: Str,
-  market: [Column],
-  row: Int,
-) {
-  require are_parts(parts, text, market, row), are_listed(lines, text, market, row)
+pub proof fn row_is_left_out(listings: Map<Key, Listing>, text: Str, market: [Column], row: Int) {
+  require are_parts(listings, text, market, row), are_listed(listings, text, market, row)
   require not is_kept(text, market, row)
-  claim are_parts(parts, text, market, row + 1)
-  claim are_listed(lines, text, market, row + 1)
+  claim are_parts(listings, text, market, row + 1)
+  claim are_listed(listings, text, market, row + 1)
   claim is_valid_row(text, market, row)
 }
 
 pub proof fn month_is_new(
-  parts: Map<Key, Part>,
-  lines: Map<(Key, YearMonth), Int>,
+  listings: Map<Key, Listing>,
   text: Str,
   market: [Column],
   row: Int,
   key: Key,
   month: YearMonth,
 ) {
-  require are_parts(parts, text, market, row), are_listed(lines, text, market, row)
-  require not lines.has((key, month))
-  claim if parts.get(key) is some(part) { not part.readings.has(month) }
+  require are_parts(listings, text, market, row), are_listed(listings, text, market, row)
+  require not has_line(listings, key, month)
+  claim if listings.get(key) is some(listing) { not listing.part.readings.has(month) }
 }
 
 // The part has what it had, which is nothing if it's new, and the row's figures if it has both.
@@ -203,8 +198,8 @@ proof fn part_is_continued(
 }
 
 pub proof fn row_is_added(
-  before: Map<Key, Part>,
-  after: Map<Key, Part>,
+  before: Map<Key, Listing>,
+  after: Map<Key, Listing>,
   text: Str,
   market: [Column],
   row: Int,
@@ -216,11 +211,11 @@ pub proof fn row_is_added(
     other == key or identical(after.get(other), before.get(other))
   }
 
-  require after.has(key), has_gained(before.get(key), after[key], text, row, month)
+  require after.has(key), has_gained(before.get(key)?.part, after[key].part, text, row, month)
   claim are_parts(after, text, market, row + 1)
 
-  if before.get(key) is some(part) {
-    part_is_continued(part, after[key], key, text, market, row, month)
+  if before.get(key) is some(listing) {
+    part_is_continued(listing.part, after[key].part, key, text, market, row, month)
   } else {
     prove every earlier in 1..row { not is_in_part(text, market, earlier, key) } by {
       prove every other, _ in before {
@@ -230,35 +225,41 @@ pub proof fn row_is_added(
       }
     }
 
-    part_is_started(after[key], key, text, market, row, month)
+    part_is_started(after[key].part, key, text, market, row, month)
   }
 
-  prove every other, part in before {
-    if other != key { is_part(part, other, text, market, row + 1) }
+  prove every other, listing in before {
+    if other != key { is_part(listing.part, other, text, market, row + 1) }
   } by {
     one_key(text, market, row, key, other)
-    part_is_untouched(part, other, text, market, row)
+    part_is_untouched(listing.part, other, text, market, row)
   }
 }
 
-proof fn month_is_complete(parts: Map<Key, Part>, text: Str, market: [Column], month: YearMonth) {
-  require are_parts(parts, text, market, cells(text).size), totals.all_have(parts.values(), month)
+proof fn month_is_complete(
+  listings: Map<Key, Listing>,
+  text: Str,
+  market: [Column],
+  month: YearMonth,
+) {
+  require are_parts(listings, text, market, cells(text).size),
+    totals.all_have(parts_in(listings), month)
   claim is_complete(text, market, month)
 
-  prove every key, part in parts {
+  prove every key, listing in listings {
     any other in 1..cells(text).size {
       has_key(text, market, other, key)
         and has_figures(text, other)
         and month_of(text, other) == month
     }
   } by {
-    prove part.readings.has(month)
-    prove is_part(part, key, text, market, cells(text).size)
+    prove listing.part.readings.has(month)
+    prove is_part(listing.part, key, text, market, cells(text).size)
   }
 
   prove every row in 1..cells(text).size {
     every other in 1..cells(text).size {
-      every key, _ in parts {
+      every key, _ in listings {
         if has_key(text, market, row, key) and has_key(text, market, other, key) {
           share_a_part(text, market, row, other)
         }
@@ -269,14 +270,14 @@ proof fn month_is_complete(parts: Map<Key, Part>, text: Str, market: [Column], m
 
 pub proof fn totals_are_complete(
   readings: [Reading],
-  parts: Map<Key, Part>,
+  listings: Map<Key, Listing>,
   text: Str,
   market: [Column],
 ) {
-  require are_parts(parts, text, market, cells(text).size),
-    totals.are_totals(readings, parts.values())
+  require are_parts(listings, text, market, cells(text).size),
+    totals.are_totals(readings, parts_in(listings))
   claim every reading in readings { is_complete(text, market, reading.month) } by {
-    month_is_complete(parts, text, market, reading.month)
+    month_is_complete(listings, text, market, reading.month)
   }
 }
 
@@ -297,18 +298,18 @@ proof fn part_has_month(part: Part, key: Key, text: Str, market: [Column], month
 
 pub proof fn full_month_has_total(
   readings: [Reading],
-  parts: Map<Key, Part>,
+  listings: Map<Key, Listing>,
   text: Str,
   market: [Column],
 ) {
-  require are_parts(parts, text, market, cells(text).size),
-    totals.are_totals(readings, parts.values())
+  require are_parts(listings, text, market, cells(text).size),
+    totals.are_totals(readings, parts_in(listings))
   claim (readings.size > 0) == has_full_month(text, market)
 
   if readings.size > 0 {
     spec month = readings[0].month
-    month_is_complete(parts, text, market, month)
-    prove any key, part in parts { part.readings.has(month) }
+    month_is_complete(listings, text, market, month)
+    prove any key, listing in listings { listing.part.readings.has(month) }
     prove any row in 1..cells(text).size {
       is_kept(text, market, row) and has_figures(text, row) and month_of(text, row) == month
     }
@@ -319,38 +320,45 @@ pub proof fn full_month_has_total(
       }
     } by {
       if month_of(text, row) is some(month) and is_complete(text, market, month) {
-        prove every key, part in parts { part.readings.has(month) } by {
-          part_has_month(part, key, text, market, month)
+        prove every key, listing in listings { listing.part.readings.has(month) } by {
+          part_has_month(listing.part, key, text, market, month)
         }
       }
     }
   }
 }
 
-pub proof fn no_columns_make_one_part(parts: Map<Key, Part>, text: Str, market: [Column]) {
-  require are_parts(parts, text, market, cells(text).size)
-  claim if market.size == 0 { parts.size <= 1 }
+pub proof fn no_columns_make_one_part(listings: Map<Key, Listing>, text: Str, market: [Column]) {
+  require are_parts(listings, text, market, cells(text).size)
+  claim if market.size == 0 { listings.size <= 1 }
 
-  if market.size == 0 and parts.size > 1 {
-    prove every key, _ in parts { key.size == 0 }
+  if market.size == 0 and listings.size > 1 {
+    prove every key, _ in listings { key.size == 0 }
   }
 }
 
 pub proof fn one_part_is_read(
   readings: [Reading],
-  parts: Map<Key, Part>,
+  listings: Map<Key, Listing>,
   text: Str,
   market: [Column],
 ) {
-  require are_parts(parts, text, market, cells(text).size),
-    totals.are_totals(readings, parts.values())
+  require are_parts(listings, text, market, cells(text).size),
+    totals.are_totals(readings, parts_in(listings))
   claim if market.size == 0 { are_read(readings, text, cells(text).size) }
 
-  no_columns_make_one_part(parts, text, market)
+  no_columns_make_one_part(listings, text, market)
   if market.size == 0 {
     prove every row in 1..cells(text).size { is_kept(text, market, row) == not is_blank(text, row) }
-    if parts.size == 1 {
-      only_part_is_read(readings, parts.values()[0], parts.keys()[0], parts.values(), text, market)
+    if listings.size == 1 {
+      only_part_is_read(
+        readings,
+        listings.values()[0].part,
+        listings.keys()[0],
+        parts_in(listings),
+        text,
+        market,
+      )
     }
   }
 }

@@ -1,6 +1,6 @@
 // Calms a trail by averaging each month with the two calendar months before it.
-import big { Integer }
 import time { YearMonth }
+import ./decimals
 import ./trail { Measure, Reading, Trail }
 
 // The readings of this calendar month and the two before it.
@@ -73,9 +73,7 @@ proof fn quarter_is_nearby(trail: Trail, index: Int) {
 fn mean(figures: [F64]) -> F64 {
   claim is_within(result, figures)
 
-  places = decimal_places(figures)
-  divisor = Integer.from_int(10).pow(places).mul_int(figures.size)
-  nearest = exact_sum(figures, places).divide_to_float(divisor) else panic("there's a figure")
+  nearest = decimals.mean(figures)
 
   // The prover can't follow a float to its digits and back, so this is checked on every call.
   if not (figures.any(figure => figure <= nearest) and figures.any(figure => figure >= nearest)) {
@@ -84,22 +82,3 @@ fn mean(figures: [F64]) -> F64 {
 
   nearest
 }
-
-// Returns the most digits that any of these figures prints after its point.
-pub fn decimal_places(figures: [F64]) -> Int {
-  var places = 0
-  for figure in figures { places = max(places, -digits_of(figure).1) }
-  places
-}
-
-// Returns the sum times ten to the `places`, which have to be enough to make each figure whole.
-pub fn exact_sum(figures: [F64], places: Int) -> Integer {
-  var sum = Integer.from_int(0)
-  for (digits, exponent) in figures.map(digits_of) {
-    sum = sum.add(Integer.from_int(10).pow(exponent + places).mul_int(digits))
-  }
-
-  sum
-}
-
-fn digits_of(figure: F64) -> (Int, Int) { figure.decimal_digits() else panic("a figure is finite") }

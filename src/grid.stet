@@ -2,7 +2,7 @@
 // by floats alone, a month that's on a line would seem to be on either side of it.
 import big { Integer }
 import vectors { vec2 }
-import ./averages { decimal_places, exact_sum }
+import ./decimals
 import ./geometry { Point }
 import ./trail { Measure, Reading }
 
@@ -25,15 +25,21 @@ pub fn Grid.of(sources: [List<Reading>]) -> Grid {
 
 fn whole_numbers(sources: [List<Reading>], measure: Measure) -> List<Integer> {
   figures = sources.map(readings => readings.map(reading => reading.amount(measure)))
-  places = decimal_places(figures.join([]))
+  places = decimals.places_in(figures.join([]))
 
   // Six times a mean of one, two or three whole numbers is whole.
-  means = figures.map(each => exact_sum(each, places).mul_int(6 / each.size))
+  means = figures.map(each => decimals.scaled_sum(each, places).mul_int(6 / each.size))
   least = means.min_by(float_of) else panic("a trail has a month")
   means.map(mean => mean.sub(least))
 }
 
 fn float_of(number: Integer) -> F64 { number.to_float() else panic("figures are limited") }
+
+// The most that floats can be off in `side`, as a share of the largest x times the largest y. Each
+// rounding is off by up to 2^-53 of its result. So a difference is off by 4 such parts of the
+// largest coordinate, each product of two differences by 20, and the difference of the products
+// by 48. That comes to 5.3e-15, and this leaves some to spare.
+const float_error = 1e-14
 
 // Returns twice the area of a triangle of months, which is negative if it runs clockwise. The size
 // may be rounded, but the sign is exact, and it's 0 just if they're on one line.
@@ -41,10 +47,10 @@ pub fn Grid.side(self, from: Int, to: Int, month: Int) -> F64 {
   (a, b, c) = (@nodes[from], @nodes[to], @nodes[month])
 
   // Floats are much faster. They're off by less than `error`, and not at all if that's under 1,
-  // since every step is then a whole number that they can hold.
+  // since every step is then a whole number below 8e14, which they can hold.
   estimate = (b.rounded - a.rounded).cross(c.rounded - a.rounded)
   reach = a.rounded.abs().max(b.rounded.abs()).max(c.rounded.abs())
-  error = reach.x * reach.y * 1e-14
+  error = reach.x * reach.y * float_error
   if error < 1.0 or estimate.abs() > error { return estimate }
 
   float_of(b.x.sub(a.x).mul(c.y.sub(a.y)).sub(b.y.sub(a.y).mul(c.x.sub(a.x))))

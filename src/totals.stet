@@ -1,5 +1,6 @@
 // Adds up the parts of a market, month by month.
 import time { YearMonth }
+import ./decimals { Units, exact_units, from_units, to_units }
 import ./trail { Measure, Reading }
 
 // `readings` has the months for which the part has both figures.
@@ -38,13 +39,6 @@ pub spec fn exact_total(parts: [Part], month: YearMonth, measure: Measure) -> In
   } else {
     0
   })
-}
-
-spec fn exact_units(amount: F64) -> Int {
-  claim result >= 0
-
-  (digits, exponent) = amount.decimal_digits() else return 0
-  max(digits, 0) * 10.power(max(exponent + 22, 0))
 }
 
 spec fn adds_up(reading: Reading, parts: [Part]) -> Bool {
@@ -133,12 +127,6 @@ fn months_of(parts: [Part]) -> List<YearMonth> {
   months.keys().sorted_by(month => month.year * 12 + month.month)
 }
 
-// Figures are added as whole numbers of a tiny unit. As floats, their order would change the total,
-// and 0.1 + 0.2 would differ from 0.3, which would break a tie and pass for a month's noise. The
-// smallest figure is 0.000001 and a float has up to 17 digits, so none has more places than this.
-const places = 22
-
-type Units = i128 where it >= 0
 const largest_total: Units = 10_000_000_000_000_000_000_000_000_000_000_000_000  // This is 1e15.
 
 // Returns none if the total is above 1e15. Every part has to have the month.
@@ -160,19 +148,3 @@ fn total(parts: [Part], month: YearMonth, measure: Measure) -> F64? {
 
   from_units(sum)
 }
-
-fn to_units(amount: F64) -> Units {
-  claim result == exact_units(amount)
-
-  (digits, exponent) = amount.decimal_digits() else panic("a figure is finite")
-  var units: Units = digits
-  for done in 0..exponent + places {
-    invariant units == digits * 10.power(done)
-
-    units *= 10
-  }
-
-  units
-}
-
-fn from_units(units: Units) -> F64 { "{units}e-{places}".to_float() else panic("it's a number") }

@@ -27,18 +27,29 @@ pub spec fn are_averages(averages: Trail, trail: Trail) -> Bool {
   }
 }
 
-pub fn smooth(trail: Trail) -> Trail {
-  claim result.has_same_months_as(trail)
-  claim are_averages(result, trail)
+// The readings that one month's average is made from.
+pub data Window { month: YearMonth, readings: List<Reading> }
 
-  trail.with_amounts((index, measure) => {
-    mean(window(trail, index).map(reading => reading.amount(measure)))
+// `windows` has one for each month of `averages`.
+pub data Smoothed { averages: Trail, windows: List<Window> }
+
+pub fn smooth(trail: Trail) -> Smoothed {
+  claim result.averages.has_same_months_as(trail)
+  claim are_averages(result.averages, trail)
+
+  windows = List.filled_by(trail.readings.size, index => {
+    Window { month: trail.readings[index].month, readings: window(trail, index) }
   })
+
+  averages = trail.with_amounts((index, measure) => {
+    mean(windows[index].readings.map(reading => reading.amount(measure)))
+  })
+
+  Smoothed { averages, windows }
 }
 
-// Returns the readings that a month's average is made from. No earlier one stands in for a missing
-// month.
-pub fn window(trail: Trail, index: Int) -> List<Reading> {
+// No earlier reading stands in for a missing month.
+fn window(trail: Trail, index: Int) -> List<Reading> {
   require 0 <= index < trail.readings.size
   claim identical(result, quarter_to(trail, trail.readings[index].month)) and result.size <= 3
 

@@ -5,7 +5,7 @@ import ./trail { Measure }
 test "an average leaves out a missing month, counts a zero, and reaches no further back" {
   openings = [(0, 10.0), (1, 20.0), (2, 0.0), (3, 70.0), (5, 30.0), (6, 0.0), (9, 8.0)]
   trail = trail_of(openings.map(((offset, amount)) => reading_at(offset, 1.0, amount)))
-  expect smooth(trail).readings.map(reading => reading.openings)
+  expect smooth(trail).averages.readings.map(reading => reading.openings)
     == [10.0, 15.0, 10.0, 30.0, 50.0, 15.0, 8.0]
 }
 
@@ -16,7 +16,7 @@ test "averages match a plain model" (moves: List<Move>) {
     Reading { ..each, applicants: each.applicants / 100.0, openings: each.openings / 100.0 }
   }))
 
-  averages = smooth(trail).readings
+  averages = smooth(trail).averages.readings
   expect averages.map(each => each.month) == trail.readings.map(each => each.month)
   for average in averages {
     months = [0, -1, -2].filter_map(back => average.month.plus_months(back))

@@ -29,7 +29,7 @@ pub data Chart {
 
 pub fn lay_out(series: Series) -> Chart {
   claim identical(result.trail, series.plotted) and result.season == series.season
-  claim result.is_averaged == series.is_averaged
+  claim result.is_averaged == series.is_averaged()
   claim landmarks.are_labeled(result.trail, result.plot.labels)
   claim name_their_months(result.plot.labels, result.trail, result.plot.view)
   claim if result.inset is some(shown) {
@@ -49,7 +49,7 @@ pub fn lay_out(series: Series) -> Chart {
   claim result.plot.traces(result.trail, result.crossings)
   claim if result.inset is some(shown) { shown.panel.traces(result.trail, result.crossings) }
 
-  (trail, season, is_averaged) = (series.plotted, series.season, series.is_averaged)
+  (trail, season, is_averaged) = (series.plotted, series.season, series.is_averaged())
   view = View.of(trail)
   found = crossings.find(trail.segments(), series.grid())
   noise = Noise.of(series.monthly, series.reported)

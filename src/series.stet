@@ -1,5 +1,5 @@
 // The months that are shown, and their figures.
-import ./averages
+import ./averages { Smoothed, Window }
 import ./grid { Grid }
 import ./seasons { times_listed, times_without_zero }
 import ./trail { Period, Reading, Trail }
@@ -7,23 +7,25 @@ import ./trail { Period, Reading, Trail }
 pub type Season = removed(is_rough: Bool) | kept | too_little_history | too_many_zeros
 
 // `monthly` has each month's own figures, once any season is removed and before any averaging.
-// `history` has them for the months outside the period too.
+// If the plotted figures are averages, `windows` has what each was made from, which may include
+// months before the period.
 pub type Series {
   pub readonly reported: Trail,
   pub readonly monthly: Trail,
   pub readonly plotted: Trail,
   pub readonly season: Season,
-  pub readonly is_averaged: Bool,
-  history: Trail,
+  windows: List<Window>?,
 }
   claim @monthly.has_same_months_as(@reported) and @plotted.has_same_months_as(@reported)
 
   // No figure is changed unless the season or the averaging says so.
   claim if @season is not :removed(_) { identical(@monthly, @reported) }
-  claim if not @is_averaged { identical(@plotted, @monthly) }
+  claim if @windows is none { identical(@plotted, @monthly) }
+
+pub fn Series.is_averaged(self) -> Bool { @windows is not none }
 
 pub fn Series.of(reported: Trail, keeps_season: Bool, is_averaged: Bool = false) -> Series {
-  claim identical(result.reported, reported) and result.is_averaged == is_averaged
+  claim identical(result.reported, reported) and result.is_averaged() == is_averaged
   claim if is_averaged { averages.are_averages(result.plotted, result.monthly) }
 
   // The season is removed just when it's wanted, and each calendar month counts three times.
@@ -40,16 +42,18 @@ pub fn Series.of(reported: Trail, keeps_season: Bool, is_averaged: Bool = false)
     == (not keeps_season and any month in 1..=12 { times_listed(reported, month) < 3 })
 
   (monthly, season) = without_season(reported, keeps_season)
-  plotted = if is_averaged { averages.smooth(monthly) } else { monthly }
-  Series { reported, monthly, plotted, season, is_averaged, history: monthly }
+  if not is_averaged {
+    return Series { reported, monthly, plotted: monthly, season, windows: none }
+  }
+
+  Smoothed { averages: plotted, windows } = averages.smooth(monthly)
+  Series { reported, monthly, plotted, season, windows }
 }
 
 // Returns where the plotted months are, before their averages are rounded.
 pub fn Series.grid(self) -> Grid {
-  shown = Period { from: @plotted.first().month, to: @plotted.last().month }
-  Grid.of(@history.indexes_where(reading => shown.has(reading.month)).map(index => {
-    if @is_averaged { averages.window(@history, index) } else { [@history.readings[index]] }
-  }))
+  windows = @windows else return Grid.of(@plotted.readings.map(reading => [reading]))
+  Grid.of(windows.map(window => window.readings))
 }
 
 fn without_season(reported: Trail, keeps_season: Bool) -> (Trail, Season) {
@@ -73,7 +77,7 @@ pub fn Series.within(self, period: Period) -> Series? {
         @reported.readings.filter(each => period.has(each.month)),
       )
       and part.season == @season
-      and part.is_averaged == @is_averaged
+      and part.is_averaged() == @is_averaged()
   }
 
   proof same_months_are_kept(@plotted.readings, @reported.readings, period)
@@ -83,8 +87,7 @@ pub fn Series.within(self, period: Period) -> Series? {
     monthly: try @monthly.within(period),
     plotted: try @plotted.within(period),
     season: @season,
-    is_averaged: @is_averaged,
-    history: @history,
+    windows: @windows.map(windows => windows.filter(window => period.has(window.month))),
   }
 }
 

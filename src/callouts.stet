@@ -3,6 +3,7 @@ import vectors { vec2 }
 import ./geometry { Line, Point, Rect }
 import ./labels { Board, Request, has_label, name_their_months }
 import ./loops { Loop }
+import ./obstacles { Obstacle, of_lines }
 import ./trail { Trail, period_text }
 import ./view { View }
 
@@ -19,18 +20,18 @@ pub fn label(edit board: Board, trail: Trail, view: View, found: [Loop]) {
   for position, each in found {
     outline = outlines[position]
     bounds = Rect.around(outline)
-    lines = board.lines.filter(line => bounds.touches(line))
-      + board.labels.flat_map(label => label.box.edges())
-      + board.reserved.flat_map(box => box.edges())
+    nearby = board.obstacles.filter(obstacle => obstacle.touches(bounds))
+      + of_lines(board.labels.flat_map(label => label.box.edges()))
+      + of_lines(board.reserved.flat_map(box => box.edges()))
 
     // Where loops overlap, a label is clearest in the part that's in only its own.
     anchor = most_open_point(
       outline,
-      lines,
+      nearby,
       board.reserved,
       point => outlines.count(other => encloses(other, point)) == 1,
     )
-      else most_open_point(outline, lines, board.reserved, _ => true)
+      else most_open_point(outline, nearby, board.reserved, _ => true)
       else continue
     (first, last) = each.months(trail)
     heading = name(position, found.size)
@@ -46,10 +47,10 @@ pub fn name(position: Int, count: Int) -> Text {
   if count == 1 { "Loop" } else { "Loop {position + 1}" }
 }
 
-// Returns the point inside the outline that's farthest from these lines, and isn't hidden.
+// Returns the point inside the outline that's farthest from the obstacles, and isn't hidden.
 fn most_open_point(
   outline: [Point],
-  lines: [Line],
+  obstacles: [Obstacle],
   hidden: [Rect],
   is_allowed: fn(Point) -> Bool,
 ) -> Point? {
@@ -58,12 +59,14 @@ fn most_open_point(
   for row in 1..samples_per_side {
     for column in 1..samples_per_side {
       point = bounds.low + bounds.size().times(vec2(F64(column), F64(row))) / F64(samples_per_side)
-      if not encloses(outline, point) or lines.any(line => line.distance_to(point) <= most_room) {
+      if not encloses(outline, point)
+          or obstacles.any(each => each.distance_to(point) <= most_room) {
         continue
       }
 
       if hidden.any(box => box.has(point)) or not is_allowed(point) { continue }
-      most_room = lines.map(line => line.distance_to(point)).min() else panic("a loop has lines")
+      most_room =
+        obstacles.map(each => each.distance_to(point)).min() else panic("a loop has lines")
       best = point
     }
   }
@@ -89,5 +92,5 @@ test "the most open point of an L is in the L, and not in the middle of its boun
     ((x, y)) => vec2(F64(x), F64(y))
   )
   lines = List.filled_by(6, i => Line { from: outline[i], to: outline[(i + 1) % 6] })
-  expect most_open_point(outline, lines, [], _ => true) == vec2(20.0, 20.0)
+  expect most_open_point(outline, of_lines(lines), [], _ => true) == vec2(20.0, 20.0)
 }

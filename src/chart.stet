@@ -8,6 +8,7 @@ import ./labels { Board, name_their_months }
 import ./landmarks
 import ./loops { Loop }
 import ./noise { Noise }
+import ./obstacles
 import ./panel { Dates, Panel }
 import ./series { Season, Series }
 import ./strokes
@@ -54,7 +55,7 @@ pub fn lay_out(series: Series) -> Chart {
   found = crossings.find(trail.segments(), series.grid())
   noise = Noise.of(series.monthly, series.reported)
   large = loops.find(trail, found, noise)
-  var board = Board.new(view.frame, panel.obstacles(trail, view))
+  var board = Board.new(view.frame, obstacles.in_view(trail, view))
   landmarks.label(edit board, trail, view)
   tangle = tangles.find_worst(trail, found, view)
   closeup = tangle.map(source => inset.enlarge(source, trail, found, view, board))

@@ -177,7 +177,7 @@ test "labels name their own months, and never overlap" (moves: List<Move>, keeps
 fn expect_faithful(chart: Chart, shown: Inset) {
   (whole, close) = (chart.plot.view, shown.panel.view)
   expect shown.zoom() > 2.0
-  expect not panel.obstacles(chart.trail, whole).any(line => shown.box.touches(line))
+  expect not obstacles.in_view(chart.trail, whole).any(each => each.touches(shown.box))
   expect not chart.plot.labels.any(label => label.box.overlaps(shown.box))
   for label in chart.plot.labels {
     expect not shown.box.has(label.request.anchor)

@@ -4,6 +4,7 @@ import ./arrows
 import ./crossings { Crossing }
 import ./geometry { Line, Rect, distance }
 import ./labels { Board, Label, Request, name_their_months }
+import ./obstacles
 import ./panel { Dates, Panel }
 import ./strokes
 import ./trail { Reading, Trail }
@@ -112,7 +113,7 @@ fn date(trail: Trail, view: View) -> List<Label> {
   claim name_their_months(result, trail, view)
   claim date_the_dots(result, trail, view)
 
-  var board = Board.new(view.frame, panel.obstacles(trail, view))
+  var board = Board.new(view.frame, obstacles.in_view(trail, view))
   shown = dots_in_view(trail, view)
   dates = Dates { indexes: worth_dating(shown, trail, view), limit: 9, spacing: 24.0 }
   panel.add_dates(edit board, trail, view, dates)

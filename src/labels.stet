@@ -3,6 +3,7 @@ import math { tau }
 import vectors { vec2 }
 import ./geometry { Line, Point, Rect, distance }
 import ./lettering
+import ./obstacles { Obstacle, of_lines }
 import ./trail { Trail, month_text }
 import ./view { View }
 
@@ -65,25 +66,24 @@ fn leader_between(anchor: Point, tip: Point) -> Line? {
   Line { from: anchor, to: tip }
 }
 
-// A frame that's being labeled. `lines` is the trail, in which a month's dot is a line of no
-// length.
+// A frame that's being labeled.
 pub type Board {
   frame: Rect,
-  pub readonly lines: List<Line>,
+  pub readonly obstacles: List<Obstacle>,
   pub readonly labels: List<Label> = [],
   pub readonly reserved: List<Rect> = [],
 }
 
-pub fn Board.new(frame: Rect, lines: [Line]) -> Board { Board { frame, lines } }
+pub fn Board.new(frame: Rect, obstacles: [Obstacle]) -> Board { Board { frame, obstacles } }
 
 // Keeps later labels and their leaders out of a box, and off some more lines.
 pub fn Board.reserve(edit self, box: Rect, lines: [Line]) {
   @reserved.push(box)
-  @lines.extend(lines)
+  @obstacles.extend(of_lines(lines))
 }
 
 pub fn Board.is_clear(self, box: Rect) -> Bool {
-  not @lines.any(line => box.touches(line))
+  not @obstacles.any(each => each.touches(box))
     and not @labels.any(label => box.overlaps(label.box))
     and not @labels.any(label => label.leader() is some(leader) and box.touches(leader))
 }
@@ -125,7 +125,7 @@ pub fn Board.insist_plainly(edit self, request: Request) {
   // A plain leader isn't worth words that can't be read.
   most_covered = max(@count_covered(label.box), 1)
   for clearance in [ample_clearance, least_clearance] {
-    if is_plain(label.leader(), @lines, clearance) { break }
+    if is_plain(label.leader(), @obstacles, clearance) { break }
     if @plain_place(request, clearance, most_covered) is some(place) {
       (label.box, label.tip) = place
     }
@@ -169,7 +169,7 @@ fn Board.plain_place(self, request: Request, clearance: F64, most_covered: Int) 
   (anchor, size) = (request.anchor, size_of(request))
 
   // In a dense tangle, this lets most leaders be ruled out at once.
-  nearest_first = @lines.sorted_by(line => line.distance_to(anchor))
+  nearest_first = @obstacles.sorted_by(each => each.distance_to(anchor))
   var best: (Rect, Point)? = none, least = struck_out_cost
   for reach in reaches {
     if reach > least { break }
@@ -205,29 +205,25 @@ fn tips_of(box: Rect, anchor: Point) -> List<Point> {
 }
 
 fn Board.count_covered(self, box: Rect) -> Int {
-  @lines.count(line => box.grown(padding).touches(line))
+  @obstacles.count(each => each.touches(box.grown(padding)))
 }
 
 // Returns the labels whose leaders could seem to point at another month.
 pub fn Board.unclear_labels(self) -> List<Label> {
-  @labels.filter(label => not is_plain(label.leader(), @lines, least_clearance))
+  @labels.filter(label => not is_plain(label.leader(), @obstacles, least_clearance))
 }
 
 // Whether a leader, if there is one, keeps off the other dots and only crosses the line.
-fn is_plain(leader: Line?, lines: [Line], clearance: F64) -> Bool {
+fn is_plain(leader: Line?, obstacles: [Obstacle], clearance: F64) -> Bool {
   own = leader else return true
   ahead = (own.to - own.from).normalize_or_zero()
   beyond_dot = Line { ..own, from: own.from + ahead * adjacent }
-  not lines.any(line => {
-    if line.from == line.to {
-      offset = line.from - own.from
-      offset.length() > landmark_ring
-        and offset.dot(ahead) > 0.0
-        and own.distance_to(line.from) < clearance
-    } else {
-      ahead.cross((line.to - line.from).normalize_or_zero()).abs() < shallow_sine
-        and beyond_dot.distance_to_line(line) < clearance
-    }
+  not obstacles.any(each => match each {
+    :dot(at) => distance(at, own.from) > landmark_ring
+      and (at - own.from).dot(ahead) > 0.0
+      and own.distance_to(at) < clearance
+    :line(line) => ahead.cross((line.to - line.from).normalize_or_zero()).abs() < shallow_sine
+      and beyond_dot.distance_to_line(line) < clearance
   })
 }
 
@@ -260,15 +256,17 @@ fn Board.cost(self, anchor: Point, box: Rect, tip: Point, limit: F64) -> F64 {
     if leader is some(own) and own.crosses(theirs) { cost += covering_cost }
   }
 
-  for line in @lines {
+  for obstacle in @obstacles {
     if cost >= limit { break }
-    if padded.touches(line) {
+    if obstacle.touches(padded) {
       cost += covering_cost
-    } else if box.grown(9.0).touches(line) {
+    } else if obstacle.touches(box.grown(9.0)) {
       cost += 2.0
     }
 
-    if leader is some(own) and own.crosses(line) { cost += leader_crossing_cost }
+    if leader is some(own) and obstacle is :line(line) and own.crosses(line) {
+      cost += leader_crossing_cost
+    }
   }
 
   cost

@@ -7,7 +7,7 @@ fn request_at(x: F64, y: F64) -> Request {
 test "a label goes right beside its month, on the side away from the line" {
   corner = vec2(300.0, 300.0)
   lines = [vec2(500.0, 280.0), vec2(500.0, 320.0)].map(to => Line { from: corner, to })
-  var board = Board.new(frame, lines)
+  var board = Board.new(frame, of_lines(lines))
   expect board.offer(request_at(300.0, 300.0))
   expect board.labels[0].leader() is none
   expect not lines.any(line => board.labels[0].box.touches(line))
@@ -26,7 +26,7 @@ test "labels for one spot spread out on leaders, even in a corner" {
 test "where the line is everywhere, only an essential label is added" {
   hatching =
     List.filled_by(60, i => Line { from: vec2(0.0, F64(10 * i)), to: vec2(600.0, F64(10 * i)) })
-  var board = Board.new(frame, hatching)
+  var board = Board.new(frame, of_lines(hatching))
   expect not board.offer(request_at(300.0, 300.0))
   board.insist(request_at(300.0, 300.0))
   expect board.labels.size == 1
@@ -39,7 +39,7 @@ test "a leader slants away from a line that runs along the plot's edge" {
     Line { from: vec2(0.0, F64(200 + 10 * i)), to: vec2(530.0, F64(200 + 10 * i)) }
   })
 
-  var board = Board.new(frame, hatching + [edge])
+  var board = Board.new(frame, of_lines(hatching + [edge]))
   board.insist_plainly(Request { ..request_at(540.0, 300.0), details: ["most applicants (tied)"] })
   leader = board.labels[0].leader() else panic("it's far from its month")
   expect leader.to.y < 200.0 and (leader.to.x - 540.0).abs() > 30.0
@@ -47,7 +47,7 @@ test "a leader slants away from a line that runs along the plot's edge" {
 
 test "where no leader would be plain, the words still go where they can be read" {
   dots = List.filled_by(41 * 41, i => vec2(F64(200 + i % 41 * 5), F64(200 + i / 41 * 5)))
-  var board = Board.new(frame, dots.map(dot => Line { from: dot, to: dot }))
+  var board = Board.new(frame, dots.map(dot => Obstacle.dot(dot)))
   board.insist_plainly(request_at(300.0, 300.0))
   expect not dots.any(dot => board.labels[0].box.has(dot))
 }

@@ -1,7 +1,7 @@
 // What's drawn in one frame.
 import ./arrows { Arrow }
 import ./crossings { Crossing }
-import ./geometry { Line, distance }
+import ./geometry { distance }
 import ./labels { Board, Label, Request, has_label, name_their_months }
 import ./strokes { Stroke }
 import ./trail { Trail, month_text }
@@ -12,14 +12,6 @@ pub data Panel { view: View, strokes: List<Stroke>, arrows: List<Arrow>, labels:
 // The strokes join each month to the very next one and nothing else, and break only under bridges.
 pub spec fn Panel.traces(self, trail: Trail, crossings: [Crossing]) -> Bool {
   strokes.follow(@strokes, trail) and strokes.cover(@strokes, trail, crossings, @view)
-}
-
-// Returns the line and the dots that show in a view, for labels to keep clear of.
-pub fn obstacles(trail: Trail, view: View) -> List<Line> {
-  lines =
-    trail.segments().map(each => Line { from: view.place(each.from), to: view.place(each.to) })
-  dots = trail.readings.map(each => Line { from: view.place(each), to: view.place(each) })
-  (lines + dots).filter(line => view.frame.touches(line))
 }
 
 // Months that would be worth a date, best first. Up to `limit` get one, if they're at least

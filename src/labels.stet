@@ -17,8 +17,8 @@ const adjacent = 10.0
 // A label needs this much room around its box.
 const padding = 4.0
 
-// These are the distances to try between a month and the edge of its label.
-const reaches = [7.0, 18.0, 30.0, 45.0, 65.0, 90.0, 125.0, 170.0, 230.0, 300.0]
+// These are the distances to try between a month and the edge of its label. 0 is on top of it.
+const reaches = [0.0, 7.0, 18.0, 30.0, 45.0, 65.0, 90.0, 125.0, 170.0, 230.0, 300.0]
 const directions = 24
 const directions_to_thread = 96  // A leader may have to find a narrow way between dots.
 
@@ -55,8 +55,13 @@ pub data Request {
 // `tip` is the point of the box that any leader goes to.
 pub data Label { request: Request, box: Rect, tip: Point }
 
-fn Label.at(request: Request, box: Rect) -> Label {
-  Label { request, box, tip: box.nearest(request.anchor) }
+// Somewhere that a label could go.
+data Place { box: Rect, tip: Point }
+
+fn Place.facing(anchor: Point, box: Rect) -> Place { Place { box, tip: box.nearest(anchor) } }
+
+fn Label.at(request: Request, place: Place) -> Label {
+  Label { request, box: place.box, tip: place.tip }
 }
 
 pub fn Label.leader(self) -> Line? { leader_between(@request.anchor, @tip) }
@@ -112,7 +117,7 @@ pub fn Board.insist(edit self, request: Request) {
   claim has_label(@labels, request.subject)
   claim every label in old @labels { has_label(@labels, label.request.subject) }
 
-  @labels.push(Label.at(request, @best_place(request, F64.infinity()).0))
+  @labels.push(Label.at(request, @best_place(request)))
 }
 
 // Like `insist`, but wherever there's room, the leader can't be lost in the line or among the dots.
@@ -120,74 +125,92 @@ pub fn Board.insist_plainly(edit self, request: Request) {
   claim has_label(@labels, request.subject)
   claim every label in old @labels { has_label(@labels, label.request.subject) }
 
-  var label = Label.at(request, @best_place(request, F64.infinity()).0)
+  var place = @best_place(request)
 
   // A plain leader isn't worth words that can't be read.
-  most_covered = max(@count_covered(label.box), 1)
+  most_covered = max(@count_covered(place.box), 1)
   for clearance in [ample_clearance, least_clearance] {
-    if is_plain(label.leader(), @obstacles, clearance) { break }
-    if @plain_place(request, clearance, most_covered) is some(place) {
-      (label.box, label.tip) = place
-    }
+    if is_plain(leader_between(request.anchor, place.tip), @obstacles, clearance) { break }
+    place = @plain_place(request, clearance, most_covered) else place
   }
 
-  @labels.push(label)
+  @labels.push(Label.at(request, place))
 }
 
 // Adds a label if there's a good place for it, and returns whether there was.
 pub fn Board.offer(edit self, request: Request) -> Bool {
   claim every label in old @labels { has_label(@labels, label.request.subject) }
 
-  (box, cost) = @best_place(request, acceptable_cost)
-  if cost >= acceptable_cost { return false }
-  @labels.push(Label.at(request, box))
+  place = @place_under(request, acceptable_cost) else return false
+  @labels.push(Label.at(request, place))
   true
 }
 
-// Returns the cheapest box and its cost. Nothing is tried further once it costs `limit`.
-fn Board.best_place(self, request: Request, limit: F64) -> (Rect, F64) {
-  (anchor, size) = (request.anchor, size_of(request))
-  var best = (Rect.sized(anchor, size), limit)
-  if request.subject is :area {
-    centered = Rect.sized(anchor - size / 2.0, size).moved_into(@frame)
-    best = (centered, min(@cost(anchor, centered, centered.nearest(anchor), limit), limit))
-  }
-
-  for reach in reaches {
-    if reach > best.1 { break }
-    for box in @boxes_around(anchor, size, reach, directions) {
-      cost = @cost(anchor, box, box.nearest(anchor), best.1)
-      if cost < best.1 { best = (box, cost) }
-    }
-  }
-
-  best
+// In a frame that's too small to have any place, the label starts at its anchor.
+fn Board.best_place(self, request: Request) -> Place {
+  @place_under(request, F64.infinity())
+    else Place.facing(request.anchor, Rect.sized(request.anchor, size_of(request)))
 }
 
-// Returns the cheapest box and tip that have a plain leader, and strike out no label.
-fn Board.plain_place(self, request: Request, clearance: F64, most_covered: Int) -> (Rect, Point)? {
+// Returns the cheapest place, if that costs less than `limit`.
+fn Board.place_under(self, request: Request, limit: F64) -> Place? {
+  (anchor, size) = (request.anchor, size_of(request))
+  @search(
+    anchor,
+    limit,
+    _ => true,
+    reach => {
+      @boxes_around(request, size, reach, directions).map(box => Place.facing(anchor, box))
+    },
+  )
+}
+
+// Returns the cheapest place that has a plain leader, and strikes out no label.
+fn Board.plain_place(self, request: Request, clearance: F64, most_covered: Int) -> Place? {
   (anchor, size) = (request.anchor, size_of(request))
 
   // In a dense tangle, this lets most leaders be ruled out at once.
   nearest_first = @obstacles.sorted_by(each => each.distance_to(anchor))
-  var best: (Rect, Point)? = none, least = struck_out_cost
+  @search(
+    anchor,
+    struck_out_cost,
+    place => @count_covered(place.box) <= most_covered,
+    reach => {
+      @boxes_around(request, size, reach, directions_to_thread)
+        .flat_map(box => slanting_places(anchor, box))
+        .filter(place => is_plain(leader_between(anchor, place.tip), nearest_first, clearance))
+    },
+  )
+}
+
+// Works outward through the places at each reach, and returns the cheapest that's allowed and costs
+// less than `limit`. `is_allowed` may be slow, so it's asked only of the best place so far.
+fn Board.search(
+  self,
+  anchor: Point,
+  limit: F64,
+  is_allowed: fn(Place) -> Bool,
+  places_at: fn(F64) -> List<Place>,
+) -> Place? {
+  var best: Place? = none, least = limit
   for reach in reaches {
     if reach > least { break }
-    for box in @boxes_around(anchor, size, reach, directions_to_thread) {
-      for tip in tips_of(box, anchor) {
-        if not is_plain(leader_between(anchor, tip), nearest_first, clearance) { continue }
-        cost = @cost(anchor, box, tip, least)
-        if cost < least and @count_covered(box) <= most_covered {
-          (best, least) = ((box, tip), cost)
-        }
-      }
+    for place in places_at(reach) {
+      cost = @cost(anchor, place, least)
+      if cost < least and is_allowed(place) { (best, least) = (place, cost) }
     }
   }
 
   best
 }
 
-fn Board.boxes_around(self, anchor: Point, size: Point, reach: F64, count: Int) -> List<Rect> {
+fn Board.boxes_around(self, request: Request, size: Point, reach: F64, count: Int) -> List<Rect> {
+  anchor = request.anchor
+  if reach == 0.0 {
+    if request.subject is not :area { return [] }
+    return [Rect.sized(anchor - size / 2.0, size).moved_into(@frame)]
+  }
+
   List
     .filled_by(count, step => {
       angle = tau * F64(step) / F64(count)
@@ -198,10 +221,11 @@ fn Board.boxes_around(self, anchor: Point, size: Point, reach: F64, count: Int) 
 
 // At the plot's edge a box can only be straight above or below its month, where the line often runs
 // too. So a leader may also slant to either end of the side that faces the month.
-fn tips_of(box: Rect, anchor: Point) -> List<Point> {
+fn slanting_places(anchor: Point, box: Rect) -> List<Place> {
   nearest = box.nearest(anchor)
   corners = box.edges().map(edge => edge.from)
-  [nearest] + corners.filter(corner => (corner.x == nearest.x) != (corner.y == nearest.y))
+  tips = [nearest] + corners.filter(corner => (corner.x == nearest.x) != (corner.y == nearest.y))
+  tips.map(tip => Place { box, tip })
 }
 
 fn Board.count_covered(self, box: Rect) -> Int {
@@ -241,9 +265,11 @@ fn beside(anchor: Point, size: Point, direction: Point, reach: F64) -> Rect {
   Rect.sized(center - size / 2.0, size)
 }
 
-fn Board.cost(self, anchor: Point, box: Rect, tip: Point, limit: F64) -> F64 {
+// Stops adding once the cost has reached `limit`.
+fn Board.cost(self, anchor: Point, place: Place, limit: F64) -> F64 {
+  Place { box, tip } = place
   leader = leader_between(anchor, tip)
-  padded = box.grown(padding)
+  (padded, nearby) = (box.grown(padding), box.grown(9.0))
   if @labels.any(other => padded.overlaps(other.box)) { return overlap_cost }
   if @reserved.any(other => padded.overlaps(other)) { return overlap_cost }
   if leader is some(own) and @reserved.any(other => other.touches(own)) { return overlap_cost }
@@ -260,7 +286,7 @@ fn Board.cost(self, anchor: Point, box: Rect, tip: Point, limit: F64) -> F64 {
     if cost >= limit { break }
     if obstacle.touches(padded) {
       cost += covering_cost
-    } else if obstacle.touches(box.grown(9.0)) {
+    } else if obstacle.touches(nearby) {
       cost += 2.0
     }
 

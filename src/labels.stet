@@ -93,10 +93,6 @@ pub fn Board.is_clear(self, box: Rect) -> Bool {
     and not @labels.any(label => label.leader() is some(leader) and box.touches(leader))
 }
 
-pub fn Board.has(self, subject: Subject) -> Bool {
-  @labels.any(label => label.request.subject == subject)
-}
-
 pub spec fn has_label(labels: [Label], subject: Subject) -> Bool {
   any label in labels { label.request.subject == subject }
 }
@@ -232,9 +228,11 @@ fn Board.count_covered(self, box: Rect) -> Int {
   @obstacles.count(each => each.touches(box.grown(padding)))
 }
 
-// Returns the labels whose leaders could seem to point at another month.
-pub fn Board.unclear_labels(self) -> List<Label> {
-  @labels.filter(label => not is_plain(label.leader(), @obstacles, least_clearance))
+// Returns the subjects of the labels whose leaders could seem to point at another month.
+pub fn Board.unclear_subjects(self) -> List<Subject> {
+  @labels
+    .filter(label => not is_plain(label.leader(), @obstacles, least_clearance))
+    .map(label => label.request.subject)
 }
 
 // Whether a leader, if there is one, keeps off the other dots and only crosses the line.

@@ -6,6 +6,10 @@ import ./view { View }
 data Landmark { index: Int, role: Text }
 type Extreme = most | fewest
 
+// Labels can take each other's places in a circle, so the search for an order needs an end. This is
+// enough for each landmark to go first once.
+const most_orders_to_try = 6
+
 pub spec fn are_labeled(trail: Trail, labels: [Label]) -> Bool {
   has_label(labels, :landmark(0))
     and has_label(labels, :landmark(trail.readings.size - 1))
@@ -33,62 +37,85 @@ pub fn label(edit board: Board, trail: Trail, view: View) {
 
   landmarks = find(trail)
   requests = requests_for(landmarks, trail, view)
-  in_order = favoring(requests, crowded_out(board, requests))
+  in_order = clearest_order(board, requests)
   for position, request in in_order {
     invariant every done in in_order[..position] { has_label(board.labels, done.subject) }
     invariant if name_their_months(old board.labels, trail, view) {
       name_their_months(board.labels, trail, view)
     }
 
-    if not board.has(request.subject) { board.insist_plainly(request) }
+    board.insist_plainly(request)
   }
 
-  prove every i in 0..6 { has_label(board.labels, requests[i].subject) }
+  prove every i in 0..6 { has_label(board.labels, :landmark(landmarks[i].index)) }
 }
 
 // A month with several roles gets one label, which lists them all.
 fn requests_for(landmarks: [Landmark], trail: Trail, view: View) -> List<Request> {
-  landmarks.map(landmark => {
-    reading = trail.readings[landmark.index]
+  claim every landmark in landmarks {
+    any request in result { request.subject == :landmark(landmark.index) }
+  }
+
+  claim every request in result {
+    request.subject is :landmark(index)
+      and 0 <= index < trail.readings.size
+      and request.heading == month_text(trail.readings[index].month)
+      and identical(request.anchor, view.place(trail.readings[index]))
+  }
+
+  Set.of(landmarks.map(landmark => landmark.index)).keys().map(index => {
+    reading = trail.readings[index]
     Request {
-      subject: :landmark(landmark.index),
+      subject: :landmark(index),
       anchor: view.place(reading),
       heading: month_text(reading.month),
-      details: landmarks.filter(each => each.index == landmark.index).map(each => each.role),
+      details: landmarks.filter(each => each.index == index).map(each => each.role),
     }
   })
 }
 
-// One label can take the only plain place of another. Returns those that should go first, which are
-// the ones that lost out in a few trials.
-fn crowded_out(board: Board, requests: [Request]) -> List<Subject> {
-  var favored = unclear_after(board, requests, takes_care: false)
-  if favored.is_empty() { return [] }
-  var best = favored, fewest = requests.size
-  for _ in requests {
-    unclear = unclear_after(board, favoring(requests, favored), takes_care: true)
-    if unclear.size < fewest { (best, fewest) = (favored, unclear.size) }
-    if favored.first_items(unclear.size) == unclear { break }  // Nothing is left to try.
-    favored = unclear + favored
+// One label can take the only plain place of another, so it matters which goes first. This tries an
+// order on a copy of the board, moves the labels that are left unclear to the front, and tries
+// again. It returns the earliest order that left the fewest unclear.
+fn clearest_order(board: Board, requests: [Request]) -> List<Request> {
+  claim is_permutation(result, requests)
+
+  crowded = unclear_in_best_places(copy board, requests)
+  if crowded.is_empty() { return requests }
+
+  var order = moved_to_front(requests, crowded)
+  var best = order, fewest = Int.max_value()
+  for _ in 0..most_orders_to_try {
+    invariant is_permutation(order, requests) and is_permutation(best, requests)
+
+    unclear = unclear_in_plain_places(copy board, order)
+    if unclear.size < fewest { (best, fewest) = (order, unclear.size) }
+
+    // If none is unclear, or those that are went first already, there's nothing new to try.
+    next = moved_to_front(order, unclear)
+    if next == order { break }
+    order = next
   }
 
   best
 }
 
-fn favoring(requests: [Request], favored: [Subject]) -> List<Request> {
+fn moved_to_front(requests: [Request], subjects: [Subject]) -> List<Request> {
   claim is_permutation(result, requests)
 
-  requests.sorted_by(request => favored.find(request.subject) else favored.size)
+  requests.sorted_by(request => subjects.find(request.subject) else subjects.size)
 }
 
-fn unclear_after(board: Board, requests: [Request], takes_care: Bool) -> List<Subject> {
-  var trial = copy board
-  for request in requests {
-    if trial.has(request.subject) { continue }
-    if takes_care { trial.insist_plainly(request) } else { trial.insist(request) }
-  }
+// Returns the labels that would be unclear if none gave any thought to its leader.
+fn unclear_in_best_places(take trial: Board, requests: [Request]) -> List<Subject> {
+  for request in requests { trial.insist(request) }
+  trial.unclear_subjects()
+}
 
-  trial.unclear_labels().map(label => label.request.subject)
+// Returns the labels that would be unclear even after each had looked for a plain place.
+fn unclear_in_plain_places(take trial: Board, requests: [Request]) -> List<Subject> {
+  for request in requests { trial.insist_plainly(request) }
+  trial.unclear_subjects()
 }
 
 fn find(trail: Trail) -> [Landmark; 6] {

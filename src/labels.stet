@@ -282,10 +282,8 @@ fn Board.cost(self, anchor: Point, place: Place, limit: F64) -> F64 {
 
   for obstacle in @obstacles {
     if cost >= limit { break }
-    if obstacle.touches(padded) {
-      cost += covering_cost
-    } else if obstacle.touches(nearby) {
-      cost += 2.0
+    if obstacle.touches(nearby) {
+      cost += if obstacle.touches(padded) { covering_cost } else { 2.0 }
     }
 
     if leader is some(own) and obstacle is :line(line) and own.crosses(line) {

@@ -120,6 +120,9 @@ pub fn Board.insist(edit self, request: Request) {
 pub fn Board.insist_plainly(edit self, request: Request) {
   claim has_label(@labels, request.subject)
   claim every label in old @labels { has_label(@labels, label.request.subject) }
+  claim @labels.size == (old @labels).size + 1
+    and identical(@labels[..@labels.size - 1], old @labels)
+    and identical(@labels[@labels.size - 1].request, request)
 
   var place = @best_place(request)
 

@@ -65,7 +65,7 @@ fn without_season(reported: Trail, keeps_season: Bool) -> (Trail, Season) {
 
 // Returns none if no month is in the period. The season and the averages still come from the whole
 // history.
-pub fn Series.within(self, period: Period) -> Series? {
+pub fn Series.within(take self, period: Period) -> Series? {
   claim (result is not none) == @plotted.readings.any(reading => period.has(reading.month))
 
   // A period only leaves months out. It changes no figure, nor what's said of them.
@@ -82,12 +82,16 @@ pub fn Series.within(self, period: Period) -> Series? {
 
   proof same_months_are_kept(@plotted.readings, @reported.readings, period)
   proof same_months_are_kept(@monthly.readings, @reported.readings, period)
+
+  // The windows are cut in place, since copying each one is slow for a long history.
+  var windows = take @windows
+  if edit windows is some(all) { all.retain(window => period.has(window.month)) }
   Series {
     reported: try @reported.within(period),
     monthly: try @monthly.within(period),
     plotted: try @plotted.within(period),
     season: @season,
-    windows: @windows.map(windows => windows.filter(window => period.has(window.month))),
+    windows,
   }
 }
 

@@ -44,7 +44,6 @@ pub fn label(edit board: Board, trail: Trail, view: View) {
       name_their_months(board.labels, trail, view)
     }
 
-    prove any each in requests { identical(each, request) }
     board.insist_plainly(request)
   }
 

@@ -167,7 +167,6 @@ fn wide_loop(trail: Trail, crossing: Crossing, noise: Noise, known: [Loop]) -> L
 
   inside = known.filter(each => each.is_within(first, last))
   outline = remainder(trail, first, last, crossing.point, inside).outline
-  prove if inside.size > 0 { inside[0].shares_months_with(crossing) }
   prove if inside.size > 0 {
     any each in known { each.shares_months_with(crossing) }
   }

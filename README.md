@@ -138,7 +138,7 @@ Tests read the SVG back, on generated trails. They check that each dot is at its
 - Only the four names above are recognized as an export's own totals, so "Totals", "All regions" or a blank is added like any part.
 - Two different values in a Shift-JIS file can be taken for one, so save such a file as UTF-8 first.
 - The program won't overwrite its input, whether that's named or redirected by `<`, but it can't tell where a pipe's input comes from.
-- Every pair of months is compared, so time grows faster than the data. A few decades take well under a second. It took 6 seconds to draw 250 years of pure noise, and 35 to draw 10,000 years of a random walk, or 50 with `--smooth`. Adding up an export of 1,200,000 rows took about a second and 320 MB.
+- Every pair of months is compared, so time grows faster than the data. A few decades take well under a second. It took 6 seconds to draw 250 years of pure noise, and 35 to draw 10,000 years of a random walk, or 50 with `--smooth`. Adding up an export of 1,200,000 rows took about a second and 280 MB.
 
 ### Loops and labels
 
